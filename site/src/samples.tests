@@ -1,0 +1,90 @@
+// Timetables that are written out by hand, so that the tests' answers can be checked by eye.
+import ./clock { Day, Time }
+import ./question { Question }
+import ./timetable { Bus, Exception, Footnote, Place, Service, Table }
+import ./town { Line }
+import ./trip { Change, Errand, Ride, Trip }
+
+pub const east = 0
+pub const west = 1
+pub const east_weekend = 2
+pub const south = 3
+
+// Reads 1005 as 10:05.
+pub fn at(hours_and_minutes: Int) -> Time { hours_and_minutes / 100 * 60 + hours_and_minutes % 100 }
+
+fn bus(times: [Int], letter: Str = "", exception: Exception? = none) -> Bus {
+  Bus {
+    times: times.map(time => at(time)),
+    footnote: exception.map(it => Footnote { letter, exception: it }),
+  }
+}
+
+pub fn tables() -> List<Table> {
+  eastbound = Line { route: :crosstown, is_outward: true }
+  [
+    Table {
+      line: eastbound,
+      service: :weekdays,
+      stops: [:library, :city_hall, :union_depot],
+      buses: [
+        bus([800, 806, 814]),
+        bus([830, 836, 844], "A", :not_on(:tuesday)),
+        bus([900, 906, 914], "B", :only_on(:friday)),
+        bus([930, 936, 944]),
+        bus([1000, 1006, 1014], "C", :no_pickup(:library)),
+        bus([1030, 1036, 1044], "D", :no_dropoff(:union_depot)),
+      ],
+    },
+    Table {
+      line: eastbound.opposite(),
+      service: :weekdays,
+      stops: [:union_depot, :city_hall, :library],
+      buses: [bus([810, 818, 824]), bus([910, 918, 924], "A", :only_on(:friday))],
+    },
+    Table {
+      line: eastbound,
+      service: :weekends,
+      stops: [:library, :city_hall, :union_depot],
+      buses: [bus([812, 818, 826]), bus([912, 918, 926])],
+    },
+    Table {
+      line: Line { route: :hillside, is_outward: true },
+      service: :every_day,
+      stops: [:hospital, :union_depot, :vet_center],
+      buses: [bus([811, 819, 828]), bus([840, 848, 857]), bus([940, 948, 957])],
+    },
+  ]
+}
+
+// From the library to the depot, on one bus.
+pub fn direct(day: Day, deadline: Int, wants_latest: Bool = false) -> Question {
+  ask(Errand { from: :library, to: :union_depot, day, deadline: at(deadline), wants_latest })
+}
+
+// From the library to the Vet Center, with five minutes to change at the depot.
+pub fn with_change(day: Day, deadline: Int, wants_latest: Bool = false) -> Question {
+  change = Change { stop: :union_depot, minutes: 5 }
+  ask(Errand { from: :library, to: :vet_center, change, day, deadline: at(deadline), wants_latest })
+}
+
+fn ask(errand: Errand) -> Question {
+  Question.of(errand, tables()) else panic("the sample has no answer")
+}
+
+// The ride between two printed times, each of which is given by its table and its time.
+pub fn ride(on: (Int, Int), off: (Int, Int)) -> Ride { Ride { on: cell(on), off: cell(off) } }
+
+pub fn cell(wanted: (Int, Int)) -> timetable.Cell {
+  timetable.cells(tables())
+      .first_where(it => it.place.table == wanted.0 and it.time == at(wanted.1))
+    else panic("that time isn't printed")
+}
+
+pub fn one_bus(table: Int, on: Int, off: Int) -> Trip {
+  Trip { first: ride((table, on), (table, off)) }
+}
+
+pub fn two_buses(on: Int, off: Int, on_again: Int, off_again: Int) -> Trip {
+  Trip { first: ride((east, on), (east, off)), second: ride((south, on_again), (south, off_again)) }
+}

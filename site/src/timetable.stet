@@ -1,0 +1,105 @@
+// A printed timetable: each column is a stop, and each row is one bus.
+import ./clock { Day, Time }
+import ./town { Line, Stop }
+
+// The days that a table is for.
+pub table Service | label: Str {
+  every_day       | "Every day"
+  weekdays        | "Monday to Friday"
+  weekends        | "Saturday and Sunday"
+  except_sundays  | "Monday to Saturday"
+  sundays         | "Sunday only"
+}
+
+pub table Service.covers(self, day: Day) -> Bool {
+  :every_day      | _                    => true
+  :weekdays       | :saturday or :sunday => false
+  :weekdays       | _                    => true
+  :weekends       | :saturday or :sunday => true
+  :except_sundays | :sunday              => false
+  :except_sundays | _                    => true
+  :sundays        | :sunday              => true
+  _               | _                    => false
+}
+
+// How one bus differs from the others in its table.
+pub type Exception = only_on(Day) | not_on(Day) | no_pickup(Stop) | no_dropoff(Stop)
+
+pub data Footnote { letter: Text, exception: Exception }
+
+pub fn Exception.rules_out(self, day: Day, from: Stop, to: Stop) -> Bool {
+  match self {
+    :only_on(only) => day != only
+    :not_on(day_off) => day == day_off
+    :no_pickup(stop) => from == stop
+    :no_dropoff(stop) => to == stop
+  }
+}
+
+pub fn Exception.text(self) -> Text {
+  match self {
+    :only_on(day) => "Runs on {day.label}s only."
+    :not_on(day) => "Does not run on {day.label}s."
+    :no_pickup(stop) => "Does not pick up at {stop.label}."
+    :no_dropoff(stop) => "Does not drop off at {stop.label}."
+  }
+}
+
+// `times` has one time for each of the table's stops.
+pub data Bus { times: List<Time>, footnote: Footnote? = none }
+
+pub data Table { line: Line, service: Service, stops: List<Stop>, buses: List<Bus> }
+
+// Where a time is printed. `table` counts from the first of a question's tables.
+pub data Place { table: Size, row: Size, column: Size }
+
+// One printed time, with all that its headings and its footnote say about it.
+pub data Cell {
+  place: Place,
+  line: Line,
+  service: Service,
+  footnote: Footnote?,
+  stop: Stop,
+  time: Time,
+}
+
+pub fn Cell.is_in_row_of(self, other: Cell) -> Bool {
+  @place.table == other.place.table and @place.row == other.place.row
+}
+
+pub fn cell_at(tables: [Table], place: Place) -> Cell {
+  table = tables[place.table]
+  bus = table.buses[place.row]
+  Cell {
+    place,
+    line: table.line,
+    service: table.service,
+    footnote: bus.footnote,
+    stop: table.stops[place.column],
+    time: bus.times[place.column],
+  }
+}
+
+// Every time that's printed in the tables.
+pub fn cells(tables: [Table]) -> List<Cell> {
+  var found = List<Cell>()
+  for index, table in tables {
+    for row in 0..table.buses.size {
+      for column in 0..table.stops.size {
+        found.push(cell_at(tables, Place { table: index, row, column }))
+      }
+    }
+  }
+
+  found
+}
+
+test "each heading covers the days that it names" {
+  expect Service.all.map(service => Day.all.filter(day => service.covers(day))) == [
+    [:monday, :tuesday, :wednesday, :thursday, :friday, :saturday, :sunday],
+    [:monday, :tuesday, :wednesday, :thursday, :friday],
+    [:saturday, :sunday],
+    [:monday, :tuesday, :wednesday, :thursday, :friday, :saturday],
+    [:sunday],
+  ]
+}

@@ -1,0 +1,68 @@
+// What it takes for a trip to get someone to their appointment.
+import ./clock { Day, Time }
+import ./timetable { Cell }
+import ./town { Stop }
+
+// Where to change buses, and the fewest minutes to allow for it.
+pub data Change { stop: Stop, minutes: Int } where 0 < minutes < 60
+
+pub data Errand {
+  from: Stop,
+  to: Stop,
+  change: Change? = none,
+  day: Day,
+  deadline: Time,
+  wants_latest: Bool = false,
+}
+
+// The part of an errand that one bus covers.
+pub data Leg { from: Stop, to: Stop }
+
+pub fn Errand.first_leg(self) -> Leg { Leg { from: @from, to: @change?.stop else @to } }
+
+pub fn Errand.second_leg(self) -> Leg? { Leg { from: (try @change).stop, to: @to } }
+
+// The times that were chosen for getting on and off. They may be any two, so this may be nonsense.
+pub data Ride { on: Cell, off: Cell }
+
+pub data Trip { first: Ride, second: Ride? = none }
+
+pub fn Trip.leaves(self) -> Time { @first.on.time }
+
+pub fn Trip.arrives(self) -> Time { (@second else @first).off.time }
+
+// Whether the two times belong to one bus, which goes from the leg's start to its end.
+pub fn Ride.follows(self, leg: Leg) -> Bool {
+  @on.stop == leg.from
+    and @off.stop == leg.to
+    and @on.is_in_row_of(@off)
+    and @on.place.column < @off.place.column
+}
+
+pub fn Ride.is_ruled_out_by_footnote(self, day: Day) -> Bool {
+  @on.footnote is some(note) and note.exception.rules_out(day, @on.stop, @off.stop)
+}
+
+pub fn Ride.works(self, leg: Leg, day: Day) -> Bool {
+  @follows(leg) and @on.service.covers(day) and not @is_ruled_out_by_footnote(day)
+}
+
+pub fn Trip.works(self, errand: Errand) -> Bool {
+  if not @first.works(errand.first_leg(), errand.day) { return false }
+  if @arrives() > errand.deadline { return false }
+  match (errand.change, @second) {
+    (none, none) => true
+    (some(change), some(second)) => {
+      second.works(Leg { from: change.stop, to: errand.to }, errand.day)
+        and Int(second.on.time) - @first.off.time >= change.minutes
+    }
+    else => false
+  }
+}
+
+// Whether all of the trip's times are among those that are printed.
+pub fn Trip.is_among(self, cells: [Cell]) -> Bool {
+  @first.is_among(cells) and (@second is not some(second) or second.is_among(cells))
+}
+
+pub fn Ride.is_among(self, cells: [Cell]) -> Bool { cells.has(@on) and cells.has(@off) }
