@@ -66,3 +66,8 @@ pub fn Trip.is_among(self, cells: [Cell]) -> Bool {
 }
 
 pub fn Ride.is_among(self, cells: [Cell]) -> Bool { cells.has(@on) and cells.has(@off) }
+
+// Whether the trip has a second bus just when the errand has a change.
+pub fn Trip.has_buses_for(self, errand: Errand) -> Bool {
+  (@second is none) == (errand.change is none)
+}

@@ -1,0 +1,123 @@
+// Judges a trip, and works out what was misread.
+import ./clock { Day }
+import ./question { Question }
+import ./trip { Errand, Leg, Ride, Trip }
+
+pub type Mistake =
+  | wrong_direction
+  | wrong_route
+  | wrong_start
+  | wrong_end
+  | slipped_line
+  | wrong_day
+  | skipped_footnote
+  | tight_change
+  | late
+
+// A mistake, the ride that it was made on, and the leg which that ride had to cover.
+pub data Fault { mistake: Mistake, ride: Ride, leg: Leg }
+
+// `not_latest` is for a trip that works, where the question asked for a later one.
+pub type Verdict = accepted | not_latest | misread(List<Fault>)
+
+pub fn judge(question: Question, trip: Trip) -> Verdict {
+  require trip.has_buses_for(question.errand)
+
+  spec errand = question.errand
+  spec is_latest = every other: Trip {
+    if other.is_among(question.cells) and other.works(errand) { other.leaves() <= trip.leaves() }
+  }
+
+  // Any trip that works is accepted, unless the question asks for the latest one.
+  claim (result is :accepted) == (trip.works(errand) and (is_latest or not errand.wants_latest))
+  claim (result is :misread(_)) == not trip.works(errand)
+  claim if result is :misread(found) { found == faults(errand, trip) }
+
+  // Nobody is told to rely on a trip that would make them late or leave them at a stop.
+  claim if result is :accepted {
+    trip.first.on.stop == errand.from
+      and trip.first.on.service.covers(errand.day)
+      and (trip.second else trip.first).off.stop == errand.to
+      and (trip.second else trip.first).off.time <= errand.deadline
+  }
+
+  claim if result is :accepted and trip.second is some(second) and errand.change is some(change) {
+    second.on.stop == trip.first.off.stop
+      and second.on.service.covers(errand.day)
+      and trip.first.off.time + change.minutes <= second.on.time
+  }
+
+  found = faults(question.errand, trip)
+  if not found.is_empty() { return :misread(found) }
+  if question.errand.wants_latest and trip.leaves() < question.latest.leaves() {
+    return :not_latest
+  }
+
+  :accepted
+}
+
+// Every mistake in a trip, so that one doesn't hide another.
+pub fn faults(errand: Errand, trip: Trip) -> List<Fault> {
+  require trip.has_buses_for(errand)
+
+  claim result.is_empty() == trip.works(errand)
+
+  // Each of the four tracked mistakes is blamed only when it was made.
+  claim every fault in result {
+    (fault.ride == trip.first or fault.ride == trip.second) and match fault.mistake {
+      :wrong_direction => fault.ride.on.line.leads(fault.leg.to, fault.leg.from)
+      :wrong_day => not fault.ride.on.service.covers(errand.day)
+      :skipped_footnote => fault.ride.is_ruled_out_by_footnote(errand.day)
+      :tight_change => is_change_too_tight(errand, trip)
+      else => true
+    }
+  }
+
+  var found = ride_faults(trip.first, errand.first_leg(), errand.day)
+  last_ride = trip.second else trip.first
+  last_leg = errand.second_leg() else errand.first_leg()
+  if is_change_too_tight(errand, trip) {
+    found.push(Fault { mistake: :tight_change, ride: last_ride, leg: last_leg })
+  }
+
+  if trip.second is not none { found.append(ride_faults(last_ride, last_leg, errand.day)) }
+  if last_ride.off.stop == errand.to and trip.arrives() > errand.deadline {
+    found.push(Fault { mistake: :late, ride: last_ride, leg: last_leg })
+  }
+
+  found
+}
+
+// Two times only make a change if both were read from the stop where the routes meet.
+pub fn is_change_too_tight(errand: Errand, trip: Trip) -> Bool {
+  change = errand.change else return false
+  second = trip.second else return false
+  trip.first.off.stop == change.stop
+    and second.on.stop == change.stop
+    and second.on.time - trip.first.off.time < change.minutes
+}
+
+fn ride_faults(ride: Ride, leg: Leg, day: Day) -> List<Fault> {
+  var found = List<Fault>()
+  if not ride.follows(leg) {
+    found.push(Fault { mistake: how_it_strays(ride, leg), ride, leg })
+  }
+
+  // A footnote makes no difference in a table that's for another day.
+  if not ride.on.service.covers(day) {
+    found.push(Fault { mistake: :wrong_day, ride, leg })
+  } else if ride.is_ruled_out_by_footnote(day) {
+    found.push(Fault { mistake: :skipped_footnote, ride, leg })
+  }
+
+  found
+}
+
+// Starting in the wrong table explains whatever was tapped next, so that's looked for first.
+fn how_it_strays(ride: Ride, leg: Leg) -> Mistake {
+  if ride.on.line.leads(leg.to, leg.from) { return :wrong_direction }
+  if not ride.on.line.leads(leg.from, leg.to) { return :wrong_route }
+  if ride.on.stop != leg.from { return :wrong_start }
+  if ride.off.stop != leg.to { return :wrong_end }
+  :slipped_line
+}
