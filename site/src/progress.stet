@@ -1,0 +1,120 @@
+// How far a learner has come in each skill, and which lessons that opens.
+import json { Json }
+import ./lesson { Lesson, Skill }
+
+// The number of right answers that finish a lesson. They needn't be in a row.
+pub const goal = 3
+
+type Count = Int where it >= 0
+
+// `needs_review` is set by a slip, and cleared by a right answer on the skill's small table.
+pub data Track {
+  right_on_small: Count = 0,
+  right_on_full: Count = 0,
+  slips: Count = 0,
+  needs_review: Bool = false,
+}
+
+pub Track is Json
+
+pub type Progress { tracks: List<Track> } where tracks.size == Skill.all.size
+  // Nobody has begun a skill while an earlier one is still unfamiliar.
+  claim every later in 0..@tracks.size {
+    every earlier in 0..later {
+      @tracks[later].right_on_small == 0 or @tracks[earlier].right_on_small >= goal
+    }
+  }
+
+pub Progress is Json
+
+pub fn Progress.new() -> Progress { Progress { tracks: List.filled(Skill.all.size, Track {}) } }
+
+pub fn Progress.track(self, skill: Skill) -> Track { @tracks[Int(skill)] }
+
+pub fn Progress.right_answers(self, lesson: Lesson) -> Int {
+  track = @track(lesson.skill)
+  if lesson.size == :small { track.right_on_small } else { track.right_on_full }
+}
+
+pub fn Progress.has_finished(self, lesson: Lesson) -> Bool { @right_answers(lesson) >= goal }
+
+pub fn Progress.has_finished_all(self) -> Bool { lesson.all().all(it => @has_finished(it)) }
+
+pub fn Progress.is_familiar(self, skill: Skill) -> Bool { @track(skill).right_on_small >= goal }
+
+pub fn Progress.has_reached(self, lesson: Lesson) -> Bool {
+  // Only one unfamiliar feature is introduced at a time.
+  claim if result {
+    Skill.all.count(skill => lesson.uses(skill) and not @is_familiar(skill)) <= 1
+  }
+
+  // Each feature is practiced on a small table before it appears in a full one.
+  claim if result and lesson.size == :full {
+    every skill: Skill {
+      if lesson.uses(skill) { @has_finished(Lesson { skill, size: :small }) }
+    }
+  }
+
+  Skill.all.all(skill => Int(skill) >= Int(lesson.skill) or @is_familiar(skill))
+    and (lesson.size == :small or @is_familiar(lesson.skill))
+}
+
+// After a slip, the full tables that use that skill wait until its small table has been done again.
+pub fn Progress.is_open(self, lesson: Lesson) -> Bool {
+  @has_reached(lesson)
+    and (lesson.size == :small
+      or not Skill.all.any(it => lesson.uses(it) and @track(it).needs_review))
+}
+
+// A review comes first, then the lesson in hand, and then the first one that isn't finished.
+pub fn Progress.next_lesson(self, current: Lesson) -> Lesson {
+  claim @is_open(result)
+
+  for skill in Skill.all {
+    review = Lesson { skill, size: :small }
+    if @track(skill).needs_review and @is_open(review) { return review }
+  }
+
+  if @is_open(current) and not @has_finished(current) { return current }
+  open = lesson.all().filter(it => @is_open(it))
+  open.first_where(it => not @has_finished(it)) else @least_secure(open)
+}
+
+// Once the course is over, practice goes to the feature with the fewest right answers to show for
+// its slips.
+fn Progress.least_secure(self, lessons: [Lesson]) -> Lesson {
+  lessons
+      .filter(it => it.size == :full and it.skill != :reading)
+      .min_by(it => @right_answers(it) - @track(it.skill).slips)
+    else lesson.first
+}
+
+pub fn Progress.record_right(edit self, lesson: Lesson) {
+  require @has_reached(lesson)
+
+  claim every other: Lesson {
+    @right_answers(other) == (old self).right_answers(other) + if other == lesson { 1 } else { 0 }
+  }
+
+  claim every skill: Skill { @track(skill).slips == (old self).track(skill).slips }
+
+  edit track = @tracks[Int(lesson.skill)]
+  if lesson.size == :small {
+    track.right_on_small += 1
+    track.needs_review = false
+  } else {
+    track.right_on_full += 1
+  }
+}
+
+pub fn Progress.record_slip(edit self, skill: Skill) {
+  // Each kind of slip is tracked separately.
+  claim @track(skill).slips == (old self).track(skill).slips + 1 and @track(skill).needs_review
+  claim every other: Skill { other == skill or @track(other) == (old self).track(other) }
+
+  // A slip never takes away a right answer.
+  claim every lesson: Lesson { @right_answers(lesson) == (old self).right_answers(lesson) }
+
+  @tracks[Int(skill)].slips += 1
+  @tracks[Int(skill)].needs_review = true
+}
