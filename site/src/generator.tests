@@ -1,0 +1,158 @@
+import ./lesson { Skill, skill_behind }
+import ./timetable { Cell, Table }
+import ./trip { Ride, Trip }
+import ./verdict
+
+fn questions(lesson: Lesson) -> List<Question> {
+  List.filled_by(100, seed => question_for(lesson, true, seed))
+}
+
+// The features that can be seen on the printed page.
+fn features_shown(question: Question) -> List<Skill> {
+  tables = question.tables
+  Skill.all.filter(skill => match skill {
+    :reading => true
+    :direction => tables.any(a => tables.any(b => a.line == b.line.opposite()))
+    :day => tables.any(table => table.service != :every_day)
+    :footnote => tables.any(table => table.buses.any(bus => bus.footnote is not none))
+    :transfer =>
+      question.errand.change is not none or tables.any(it => it.line.route != tables[0].line.route)
+  })
+}
+
+test "a question shows its lesson's features, and no others" (lesson: Lesson, seed: Int) {
+  expect features_shown(question_for(lesson, false, seed))
+    == Skill.all.filter(it => lesson.uses(it))
+}
+
+test "a table is the size that its lesson says, and its times run in order" (
+  lesson: Lesson,
+  seed: Int,
+) {
+  for table in question_for(lesson, false, seed).tables {
+    if lesson.size == :small {
+      expect table.stops.size == 3 and table.buses.size == 4
+    } else {
+      expect table.stops.size == 5 and table.buses.size >= 5
+    }
+
+    for row, bus in table.buses {
+      expect bus.times.size == table.stops.size and bus.times == bus.times.sorted()
+      expect row == 0 or table.buses[row - 1].times[0] < bus.times[0]
+    }
+  }
+}
+
+test "a bus from another day's table never turns up by chance" (seed: Int) {
+  cells = question_for(Lesson { skill: :day, size: :full }, false, seed).cells
+  for a in cells {
+    expect cells.count(b => a.line == b.line and a.stop == b.stop and a.time == b.time) == 1
+  }
+}
+
+test "the right table is sometimes the first and sometimes the second" {
+  skill = each(Skill.direction, Skill.day)
+  in_first =
+    questions(Lesson { skill, size: :small }).count(it => it.latest.first.on.place.table == 0)
+  expect 30 <= in_first <= 70
+}
+
+test "a footnote always rules out the last bus that's on time, but the answer often has one too" {
+  asked = questions(Lesson { skill: :footnote, size: :small })
+  for question in asked {
+    on_time = question.cells.filter(
+      it => it.stop == question.errand.to and it.time <= question.errand.deadline
+    )
+    expect question.latest.first.off != on_time.last()
+  }
+
+  expect 50 <= asked.count(it => it.latest.first.on.footnote is not none) < 100
+}
+
+test "ignoring the time for a change usually gives the wrong answer, but not always" {
+  fooled = questions(Lesson { skill: :transfer, size: :small }).count(question => {
+    change = question.errand.change.map(it => Change { ..it, minutes: 1 })
+    hasty = Question.of(Errand { ..question.errand, change }, question.tables)
+    hasty?.latest != question.latest
+  })
+
+  expect 60 <= fooled <= 90
+}
+
+// A plain model of a rider, which shares nothing with the rules. It reads the printed words, and
+// may get off anywhere. Each item is a pair of cells between which a bus really carries people.
+fn real_rides(question: Question) -> List<Ride> {
+  day = question.errand.day.label
+  var rides = List<Ride>()
+  for index, table in question.tables {
+    is_running = match table.service.label {
+      "Monday to Friday" => day != "Saturday" and day != "Sunday"
+      "Saturday and Sunday" => day == "Saturday" or day == "Sunday"
+      "Monday to Saturday" => day != "Sunday"
+      "Sunday only" => day == "Sunday"
+      else => true
+    }
+
+    if not is_running { continue }
+
+    for row, bus in table.buses {
+      note = bus.footnote.map(it => it.exception.text()) else ""
+      if note == "Does not run on {day}s." { continue }
+      if note.ends_with("only.") and not note.contains(day) { continue }
+      cells = question.cells.filter(it => it.place.table == index and it.place.row == row)
+      for on in cells {
+        for off in cells {
+          is_barred = note == "Does not pick up at {on.stop.label}."
+            or note == "Does not drop off at {off.stop.label}."
+          if on.time < off.time and not is_barred { rides.push(Ride { on, off }) }
+        }
+      }
+    }
+  }
+
+  rides
+}
+
+fn real_trips(question: Question) -> List<Trip> {
+  errand = question.errand
+  rides = real_rides(question)
+  firsts = rides.filter(it => it.on.stop == errand.from)
+  lasts = rides.filter(it => it.off.stop == errand.to and it.off.time <= errand.deadline)
+  change = errand.change else return firsts.filter(it => lasts.has(it)).map(first => Trip { first })
+  firsts.flat_map(first => {
+    lasts
+      .filter(it => it.on.stop == first.off.stop and it.on.time >= first.off.time + change.minutes)
+      .map(second => Trip { first, second })
+  })
+}
+
+test "the trips that are accepted are those that a rider could really make" (
+  lesson: Lesson,
+  wants_latest: Bool,
+  seed: Int,
+) {
+  asked = question_for(lesson, wants_latest, seed)
+  real = real_trips(asked)
+  expect real.has(asked.latest)
+  expect real.size == question.workable_trips(asked.errand, asked.cells).size
+  for trip in real {
+    is_latest = real.all(other => other.first.on.time <= trip.first.on.time)
+    expect verdict.judge(asked, trip)
+      == if is_latest or not wants_latest { :accepted } else { :not_latest }
+  }
+}
+
+test "a slip is never blamed on a feature that the table doesn't have" (lesson: Lesson, seed: Int) {
+  asked = question_for(lesson, false, seed)
+  var rng = random.new(seed)
+  for _ in 0..50 {
+    taps = rng.sample(asked.cells, 4)
+    second = asked.errand.change.map(_ => Ride { on: taps[2], off: taps[3] })
+    for fault in verdict.faults(asked.errand, Trip {
+      first: Ride { on: taps[0], off: taps[1] },
+      second,
+    }) {
+      expect lesson.uses(skill_behind(fault.mistake))
+    }
+  }
+}
