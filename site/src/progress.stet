@@ -90,7 +90,7 @@ fn Progress.least_secure(self, lessons: [Lesson]) -> Lesson {
 }
 
 pub fn Progress.record_right(edit self, lesson: Lesson) {
-  require @has_reached(lesson)
+  proved require @has_reached(lesson)
 
   claim every other: Lesson {
     @right_answers(other) == (old self).right_answers(other) + if other == lesson { 1 } else { 0 }

@@ -1,0 +1,42 @@
+import ./samples { direct, east, one_bus, west }
+
+fn slips(drill: Drill) -> List<Int> { Skill.all.map(skill => drill.progress.track(skill).slips) }
+
+test "each kind of mistake in a trip is counted once, under its own name" {
+  var drill = Drill(1)
+  expect drill.record(verdict.judge(direct(:monday, 900), one_bus(west, 924, 910)))
+  expect slips(drill) == [1, 1, 0, 1, 0]
+
+  drill.advance(2)
+  expect drill.record(verdict.judge(direct(:sunday, 900), one_bus(east, 806, 914)))
+  expect slips(drill) == [2, 1, 1, 1, 0]
+}
+
+test "a trip that works but isn't the latest is neither right nor a slip" {
+  var drill = Drill(1)
+  expect drill.record(:not_latest) and not drill.record(:accepted)
+  expect drill.progress == Progress()
+}
+
+test "an answer that was shown doesn't count" {
+  var drill = Drill(1)
+  drill.give_away()
+  expect not drill.record(:accepted) and drill.progress == Progress()
+}
+
+test "a lesson starts with any trip, and goes on to the latest" {
+  var drill = Drill(0), asked = List<Bool>()
+  for seed in 1..=6 {
+    asked.push(drill.setting.wants_latest)
+    expect drill.record(:accepted)
+    drill.advance(seed)
+  }
+
+  expect asked == [false, true, true, false, true, true]
+}
+
+test "a drill is read back as it was saved, unless it skips ahead" {
+  saved = json.encode(Drill(7))
+  expect json.try_decode<Drill>(saved) == Drill(7)
+  expect json.try_decode<Drill>(saved.replace(`"reading"`, `"transfer"`)) is none
+}
