@@ -1,5 +1,4 @@
 import ./lesson { Skill, skill_behind }
-import ./timetable { Cell, Table }
 import ./trip { Ride, Trip }
 import ./verdict
 

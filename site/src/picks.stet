@@ -13,7 +13,7 @@ pub fn steps(errand: Errand) -> List<Step> {
   [
     start,
     Step { verb: "Get off", stop: change.stop },
-    Step { verb: "Get on again", stop: change.stop },
+    Step { verb: "Get on", stop: change.stop },
     end,
   ]
 }

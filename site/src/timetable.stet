@@ -50,6 +50,10 @@ pub data Bus { times: List<Time>, footnote: Footnote? = none }
 
 pub data Table { line: Line, service: Service, stops: List<Stop>, buses: List<Bus> }
 
+pub fn Table.last_stop(self) -> Stop { @stops[@stops.size - 1] }
+
+pub fn Table.heading(self) -> Text { "{@line.heading()} to {@last_stop().label}" }
+
 // Where a time is printed. `table` counts from the first of a question's tables.
 pub data Place { table: Size, row: Size, column: Size }
 
@@ -65,6 +69,12 @@ pub data Cell {
 
 pub fn Cell.is_in_row_of(self, other: Cell) -> Bool {
   @place.table == other.place.table and @place.row == other.place.row
+}
+
+// What a screen reader says, since it can't glance at the headings.
+pub fn Cell.label(self) -> Text {
+  note = @footnote.map(it => ", note {it.letter}") else ""
+  "{clock.text(@time)} at {@stop.label}, {@line.route.label()} {@line.heading()}, {@service.label}{note}"
 }
 
 pub fn cell_at(tables: [Table], place: Place) -> Cell {

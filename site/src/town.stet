@@ -1,5 +1,6 @@
 // Alder Falls, a made-up town. Two routes run across it and two run down it, so a route across and
 // a route down share exactly one stop.
+import ./clock { Day }
 
 pub const name = "Alder Falls"
 
@@ -21,6 +22,10 @@ pub table Stop  | label: Str      | on_weekday: Str           | on_weekend: Str 
   hospital      | "Hospital"      | "Hearing test"            | "Visit with a friend"
   vet_center    | "Vet Center"    | "Counseling session"      | "Peer group"
   city_pool     | "City Pool"     | "Water therapy"           | "Swim class"
+}
+
+pub fn Stop.appointment(self, day: Day) -> Str {
+  if day.is_weekend() { @on_weekend } else { @on_weekday }
 }
 
 pub table Route | number: Int | title: Str   | outward: Str | back: Str {

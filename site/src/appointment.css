@@ -1,0 +1,26 @@
+.appointment {
+  display: grid;
+  gap: 0.6rem;
+  padding: 1rem 1.1rem;
+  border-radius: var(--radius);
+  background: var(--sheet);
+  box-shadow: var(--lift);
+}
+
+h2 { margin-top: -0.5rem; font-size: 1.5rem; line-height: 1.2 }
+
+dl { display: grid; grid-template-columns: 1fr 1fr; gap: 0.35rem 0.75rem; margin: 0 }
+dl > div { display: block; padding-top: 0.3rem; border-top: 1px solid var(--border) }
+dt { color: var(--muted-foreground); font-size: 0.85rem; line-height: 1.2 }
+dd { margin: 0; font-size: 1.2rem; font-weight: 700; line-height: 1.3 }
+
+.change, .ask { line-height: 1.35 }
+
+.ask {
+  padding: 0.5rem 0.75rem;
+  border-radius: 6px;
+  background: var(--muted);
+  font-weight: 700;
+}
+
+.ask.latest { background: var(--navy); color: #fff }

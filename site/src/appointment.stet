@@ -1,0 +1,34 @@
+// The question, drawn as the reminder card that a clinic hands out.
+import ./clock
+import ./trip { Errand }
+
+pub view AppointmentCard(errand: Errand) {
+  <section class="appointment" aria-label="Your appointment">
+    <p class="eyebrow">"Your appointment"</p>
+    <h2 id="question" tabindex="-1">{errand.to.appointment(errand.day)}</h2>
+    <dl>
+      <div><dt>"Day"</dt><dd>{errand.day.label}</dd></div>
+      <div><dt>"Arrive by"</dt><dd>{clock.text(errand.deadline)}</dd></div>
+      <div><dt>"From"</dt><dd>{errand.from.label}</dd></div>
+      <div><dt>"To"</dt><dd>{errand.to.label}</dd></div>
+    </dl>
+    if errand.change is some(change) {
+      <p class="change">
+        "Change buses at "
+        <b>{change.stop.label}</b>
+        ". Allow at least "
+        <b>{clock.span(change.minutes)}</b> "."
+      </p>
+    }
+    <p class="ask" class.latest={errand.wants_latest}>{request(errand)}</p>
+  </section>
+}
+
+fn request(errand: Errand) -> Str {
+  match (errand.wants_latest, errand.change) {
+    (false, none) => "Find any bus that gets you there on time."
+    (false, some(_)) => "Find any two buses that get you there on time."
+    (true, none) => "Find the latest bus that gets you there on time."
+    (true, some(_)) => "Find the latest you can leave and still be on time."
+  }
+}

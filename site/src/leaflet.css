@@ -1,0 +1,111 @@
+/* A leaflet is ink on paper, even when the rest of the page is dark. */
+.leaflet {
+  overflow: clip;
+  border-radius: 4px;
+  background: var(--paper);
+  box-shadow: var(--lift);
+  color: var(--ink);
+}
+
+header {
+  display: flex;
+  align-items: center;
+  justify-content: space-between;
+  gap: 1rem;
+  padding: 0.6rem 1rem;
+  background: var(--route);
+  color: #fff;
+}
+
+h2 { display: flex; align-items: center; gap: 0.7rem; font-size: 1.3rem }
+header p { font-size: 0.8rem; letter-spacing: 0.08em; text-align: end; text-transform: uppercase }
+
+.route-number { padding: 0.1rem 0.6rem; border-radius: 6px; background: #fff; color: var(--route); white-space: nowrap }
+.route-number small { color: inherit; font-size: 0.9rem }
+
+.tables {
+  display: grid;
+  grid-template-columns: repeat(auto-fit, minmax(min(100%, 24rem), 1fr));
+  gap: 1.5rem 1.25rem;
+  padding: 1rem;
+}
+
+.timetable { container-type: inline-size; break-inside: avoid }
+
+table { width: 100%; border-bottom: 2px solid var(--ink); border-collapse: collapse; table-layout: fixed }
+
+caption { caption-side: top; padding: 0; color: inherit; text-align: start }
+.days, .heading { display: block; padding: 0.25rem 0.6rem; font-size: 1.05rem; font-weight: 700 }
+.days { background: var(--ink); color: var(--paper) }
+.heading { background: color-mix(in srgb, var(--route) 14%, var(--paper)) }
+
+th, td { padding: 0; border: 0; color: inherit; text-align: center }
+th + th, td + td { border-inline-start: 1px solid #0002 }
+
+th {
+  height: 2.7rem;
+  padding: 0.2rem 0.1rem;
+  border-bottom: 2px solid var(--ink);
+  font-size: clamp(0.8rem, 3.6cqi, 1.1rem);
+  font-weight: 700;
+  line-height: 1.1;
+  vertical-align: middle;
+  white-space: normal;
+}
+
+tbody tr:nth-child(even) { background: #f1ede1 }
+
+/* The tint works like a ruler laid under the line. */
+tbody tr:has([data-step]) { background: #fff3bf }
+
+.letter { width: 2.3rem; font-weight: 700 }
+th.letter { font-size: 0.8rem; font-weight: 400 }
+
+.time {
+  position: relative;
+  display: block;
+  width: 100%;
+  min-height: 2.75rem;
+  padding: 0;
+  border-radius: 6px;
+  color: inherit;
+  font-size: clamp(1rem, 4.2cqi, 1.3rem);
+  font-variant-numeric: tabular-nums;
+  text-align: center;
+  white-space: nowrap;
+}
+
+.time small { color: inherit; font-size: 0.7em }
+
+@media (hover: hover) {
+  button.time:enabled:hover { box-shadow: inset 0 0 0 2px var(--navy) }
+}
+
+.time[data-step] { background: var(--highlighter); box-shadow: inset 0 0 0 2px var(--ink); font-weight: 700 }
+
+.time[data-step]::before {
+  content: attr(data-step);
+  position: absolute;
+  z-index: 1;
+  top: -0.45rem;
+  left: -0.3rem;
+  width: 1.25rem;
+  border-radius: 50%;
+  background: var(--navy);
+  color: #fff;
+  font-size: 0.8rem;
+  line-height: 1.25rem;
+}
+
+.footnote { margin-top: 0.3rem; padding-inline: 0.6rem; font-size: 1rem; line-height: 1.3 }
+.footnote b { margin-inline-end: 0.5rem }
+
+/* On a phone, a full table only has room for "am" and "pm" under the digits. */
+@container (width < 24rem) {
+  tr:has(td:nth-child(5)) .time { line-height: 1 }
+  tr:has(td:nth-child(5)) .time small { display: block }
+}
+
+@media (width < 56rem) {
+  .tables { padding: 0.75rem 0.4rem }
+}

@@ -1,0 +1,26 @@
+// What a learner does on the page, for the page tests to share.
+import json
+import test_tabs { BrowserTab, css, open_blank_tab }
+import ./drill { Drill }
+import ./lesson { Lesson, Skill, TableSize }
+
+// Opens the page for someone who has finished every earlier lesson. The question asks for the
+// latest trip if they have some right answers in this one.
+pub fn open_lesson(skill: Skill, size: TableSize, seed: Int, right_answers: Int = 0) -> BrowserTab {
+  wanted = Lesson { skill, size }
+  var drill = Drill(seed)
+  while drill.setting.lesson != wanted or drill.progress.right_answers(wanted) < right_answers {
+    _ = drill.record(:accepted)
+    drill.advance(seed)
+  }
+
+  tab = open_blank_tab()
+  tab.store(:local, "drill", json.encode(drill))
+  tab.visit("/")
+  tab
+}
+
+// Each time is given by the start of its label, such as "9:15 am at Library".
+pub fn tap(tab: BrowserTab, times: [Str]) {
+  for time in times { tab.click(css("button[aria-label^='{time}']")) }
+}

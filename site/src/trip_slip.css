@@ -1,0 +1,64 @@
+/* The slip rides along the bottom of the window, however long the timetable is. */
+.slip {
+  position: sticky;
+  bottom: 0;
+  z-index: 2;
+  display: grid;
+  grid-template-columns: minmax(0, 1fr) auto;
+  align-items: center;
+  gap: 0.35rem 1.5rem;
+  padding: 0.55rem var(--margin) 0.65rem;
+  background: var(--sheet);
+  box-shadow: 0 -2px 14px #0003;
+}
+
+.prompt { font-weight: 700; line-height: 1.3 }
+
+ol { display: flex; grid-column: 1; gap: 0.5rem; margin: 0; padding: 0; list-style: none }
+
+li {
+  display: flex;
+  flex: 0 1 16rem;
+  align-items: center;
+  gap: 0.45rem;
+  min-height: 2.9rem;
+  margin: 0;
+  padding-inline-start: 0.45rem;
+  border: 2px dashed var(--border);
+  border-radius: var(--radius);
+  line-height: 1.15;
+}
+
+li.current { border: 2px solid var(--foreground) }
+li.filled { border-style: solid; background: var(--muted) }
+
+.step-number {
+  display: grid;
+  flex: none;
+  place-items: center;
+  width: 1.6rem;
+  height: 1.6rem;
+  border: 2px solid var(--input);
+  border-radius: 50%;
+  font-size: 0.9rem;
+  font-weight: 700;
+}
+
+.current .step-number { border-color: var(--ink); background: var(--highlighter); color: var(--ink) }
+.filled .step-number { border-color: var(--navy); background: var(--navy); color: #fff }
+.step-words { flex: 1; font-size: 1rem; white-space: nowrap }
+.step-words small { display: block; font-size: 0.8rem }
+
+@media (width < 72rem) {
+  .filled .verb, li button { display: none }
+}
+
+@media (width < 56rem) {
+  .slip { grid-template-columns: minmax(0, 1fr) }
+  .prompt { font-size: 1rem }
+  ol { gap: 0.25rem }
+  li { flex: 1; gap: 0.2rem; min-height: 1.9rem; padding-inline-start: 0.15rem; border-width: 1px }
+  .verb, .step-words small { display: none }
+  .step-number { width: 1.2rem; height: 1.2rem; border-width: 1px; font-size: 0.75rem }
+  .step-words { font-size: 0.85rem }
+}

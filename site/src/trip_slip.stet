@@ -1,0 +1,52 @@
+// The times that have been tapped, and what to tap next.
+import icons { Icon }
+import ./clock
+import ./picks { Step }
+import ./session
+import ./timetable { Cell }
+
+pub view TripSlip() {
+  live steps = picks.steps(session.asked.errand)
+
+  <section class="slip" aria-label="Your trip" tabindex="-1">
+    <p class="prompt" role="status">{prompt(@steps)}</p>
+    <ol>
+      for slot, step in @steps key slot {
+        <StepRow slot={slot} step={step} cell={session.chosen.slots[slot]}/>
+      }
+    </ol>
+  </section>
+}
+
+// A row names the stop that's wanted, and not the one that was tapped, so a slip isn't given away.
+view StepRow(slot: Size, step: Step, cell: Cell?) {
+  <li class.current={session.chosen.next_empty() == slot} class.filled={cell is not none}>
+    <span class="step-number">"{slot + 1}"</span>
+    <span class="step-words">
+      <span class="verb">"{step.verb} "</span>
+      if cell is some(tapped) { <b>"{clock.text(tapped.time)} "</b> }
+      <small>"at {step.stop.label}"</small>
+    </span>
+    if cell is not none {
+      <button
+        class="ghost icon"
+        aria-label="Take back step {slot + 1}"
+        on.click={session.take_back(slot)}
+      >
+        <Icon name={icons.x}/>
+      </button>
+    }
+  </li>
+}
+
+fn prompt(steps: [Step]) -> Text {
+  if session.chosen.next_empty() is some(slot) {
+    return "Tap the time you {steps[slot].verb.lower_ascii()} at {steps[slot].stop.label}."
+  }
+
+  if session.is_overfull {
+    return "Your trip is full. To change a time, first tap it again."
+  }
+
+  "That's the whole trip. Check it when you're ready."
+}
