@@ -33,6 +33,11 @@ pub fn Question.of(errand: Errand, tables: List<Table>) -> Question? {
   Question { errand, tables, cells, latest }
 }
 
+// The rest of a bus's line, from the stop after this one.
+pub fn Question.stops_after(self, start: Cell) -> List<Cell> {
+  @cells.filter(cell => cell.is_in_row_of(start) and cell.place.column > start.place.column)
+}
+
 pub fn workable_trips(errand: Errand, cells: [Cell]) -> List<Trip> {
   claim every it: Trip { result.has(it) == (it.is_among(cells) and it.works(errand)) }
 

@@ -1,4 +1,5 @@
 // Timetables that are written out by hand, so that the tests' answers can be checked by eye.
+import random { Rng }
 import ./clock { Day, Time }
 import ./question { Question }
 import ./timetable { Bus, Exception, Footnote, Place, Service, Table }
@@ -87,4 +88,21 @@ pub fn one_bus(table: Int, on: Int, off: Int) -> Trip {
 
 pub fn two_buses(on: Int, off: Int, on_again: Int, off_again: Int) -> Trip {
   Trip { first: ride((east, on), (east, off)), second: ride((south, on_again), (south, off_again)) }
+}
+
+// The latest trip with some of its times swapped for others. Wholly random taps would seldom get
+// past the first stop.
+pub fn muddled_trip(asked: Question, edit rng: Rng) -> Trip {
+  Trip {
+    first: muddled_ride(asked, asked.latest.first, edit rng),
+    second: asked.latest.second.map(second => muddled_ride(asked, second, edit rng)),
+  }
+}
+
+fn muddled_ride(asked: Question, right: Ride, edit rng: Rng) -> Ride {
+  starts = asked.cells.filter(it => it.stop == right.on.stop or rng.chance(0.1))
+  on = if rng.chance(0.4) { right.on } else { starts[rng.below(starts.size)] }
+  across = asked.cells.first_where(it => it.is_in_row_of(on) and it.stop == right.off.stop)
+  anywhere = asked.cells[rng.below(asked.cells.size)]
+  Ride { on, off: if rng.chance(0.8) { across else anywhere } else { anywhere } }
 }

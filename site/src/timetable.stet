@@ -36,6 +36,10 @@ pub fn Exception.rules_out(self, day: Day, from: Stop, to: Stop) -> Bool {
   }
 }
 
+pub fn Exception.is_day_off(self, day: Day) -> Bool {
+  self == :not_on(day) or (self is :only_on(only) and only != day)
+}
+
 pub fn Exception.text(self) -> Text {
   match self {
     :only_on(day) => "Runs on {day.label}s only."
