@@ -28,8 +28,8 @@ pub fn Question.of(errand: Errand, tables: List<Table>) -> Question? {
 
   cells = timetable.cells(tables)
 
-  // Of the trips that leave last, the one that arrives first has the least waiting.
-  latest = try workable_trips(errand, cells).max_by(it => (it.leaves(), -it.arrives()))
+  // A tie goes to the later connection, which is the one that working back from the deadline finds.
+  latest = try workable_trips(errand, cells).max_by(it => (it.leaves(), it.arrives()))
   Question { errand, tables, cells, latest }
 }
 

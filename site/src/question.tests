@@ -13,7 +13,7 @@ test "the latest trip goes by the day and the footnotes" {
 }
 
 test "a change of exactly the stated time works, and one a minute shorter doesn't" {
-  expect with_change(:monday, 900).latest == two_buses(800, 814, 819, 828)
+  expect with_change(:monday, 850).latest == two_buses(800, 814, 819, 828)
   expect with_change(:monday, 1000).latest == two_buses(830, 844, 948, 957)
 }
 

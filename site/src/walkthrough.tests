@@ -1,0 +1,42 @@
+import ./generator
+import ./lesson { Lesson }
+import ./samples { direct, with_change }
+
+test "a worked answer steps up past each footnote that rules a bus out" {
+  expect steps(direct(:monday, 920)) == [
+    "Find the Route 4 table headed “Monday to Friday” and “Eastbound to Union Depot”. It has Library to the left of Union Depot.",
+    "Go down the Union Depot column. The last time that isn't after 9:20 am is 9:14 am.",
+    "The 9:14 am line is marked B: “Runs on Fridays only.” That rules it out, so move up a line.",
+    "The 8:44 am line is marked A: “Does not run on Tuesdays.” That doesn't affect you.",
+    "Follow the 8:44 am line left to Library. You get on at 8:30 am.",
+  ]
+}
+
+test "with a change, it finds the last bus first and counts back" {
+  expect steps(with_change(:monday, 900)) == [
+    "Find the Route 21 table headed “Every day” and “Southbound to Vet Center”. It has Union Depot to the left of Vet Center.",
+    "Go down the Vet Center column. The last time that isn't after 9:00 am is 8:57 am.",
+    "Follow the 8:57 am line left to Union Depot. You get on at 8:48 am.",
+    "Count back 5 minutes for the change. You need to reach Union Depot by 8:43 am.",
+    "Find the Route 4 table headed “Monday to Friday” and “Eastbound to Union Depot”. It has Library to the left of Union Depot.",
+    "Go down the Union Depot column. The last time that isn't after 8:43 am is 8:14 am.",
+    "Follow the 8:14 am line left to Library. You get on at 8:00 am.",
+  ]
+}
+
+test "it never passes over a bus without a footnote that rules it out" (lesson: Lesson, seed: Int) {
+  question = generator.question_for(lesson, false, seed)
+  (errand, answer) = (question.errand, question.latest)
+  var limits: List<(Ride, Int)> = [(answer.second else answer.first, errand.deadline)]
+  if (answer.second, errand.change) is (some(second), some(change)) {
+    limits.push((answer.first, second.on.time - change.minutes))
+  }
+
+  for (ride, limit) in limits {
+    for bus in question.tables[ride.off.place.table].buses[ride.off.place.row + 1..] {
+      if bus.times[ride.off.place.column] > limit { continue }
+      expect bus.footnote is some(note)
+        and note.exception.rules_out(errand.day, ride.on.stop, ride.off.stop)
+    }
+  }
+}
