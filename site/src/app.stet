@@ -2,24 +2,33 @@
 import icons { Icon }
 import ./appointment { AppointmentCard }
 import ./leaflet { Leaflets }
+import ./outcome { Outcome }
 import ./session
 import ./trip_slip { TripSlip }
 
 view Page() {
-  <header class="masthead">
+  <header id="top" class="masthead">
     <h1><Icon name={icons.bus_front}/>"Reading the Bus Timetable"</h1>
   </header>
   <main><Practice/></main>
 }
 
 view Practice() {
+  live is_choosing = session.stage is :choosing
+
   <div class="desk" key={session.setting}>
     <div class="pocket">
       <AppointmentCard errand={session.asked.errand}/>
     </div>
     <div class="papers">
-      <Leaflets question={session.asked} chosen={session.chosen} on.tap={session.tap(value)}/>
+      <Outcome/>
+      <Leaflets
+        question={session.asked}
+        chosen={session.chosen}
+        is_locked={not @is_choosing}
+        on.tap={session.tap(value)}
+      />
     </div>
   </div>
-  <TripSlip/>
+  if @is_choosing { <TripSlip/> }
 }

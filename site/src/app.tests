@@ -1,8 +1,8 @@
 // The first question is on Monday, from Union Depot to the VA Clinic by 11:15 am.
-import test_tabs { css, open_tab }
+import test_tabs { css, open_tab, wait }
 import ./clock
 import ./generator
-import ./learner { open_lesson, tap }
+import ./learner { answer, open_lesson, saved_drill, slips, tap }
 import ./lesson { Lesson }
 
 with test_tabs
@@ -83,4 +83,120 @@ test "a double click picks a time once" {
   tab = open_tab("/")
   tab.double_click("10:46 am at Union Depot, Route 4 Eastbound, Every day")
   expect tab.texts(css(".slip b")) == ["10:46 am"]
+}
+
+test "a trip can't be checked until it's whole" {
+  tab = open_tab("/")
+  tap(tab, ["10:46 am"])
+  expect tab.is_disabled("Check my trip")
+  tap(tab, ["10:54 am"])
+  expect not tab.is_disabled("Check my trip")
+}
+
+test "an early bus is accepted, played out and counted" {
+  tab = open_tab("/")
+  answer(tab, ["10:26 am", "10:34 am"])
+  expect tab.texts(css("#outcome, .timeline li, .tally")) == [
+    "You made it.",
+    "10:26 am You get on Route 4 at Union Depot, going eastbound.",
+    "10:34 am You get off at VA Clinic.",
+    "11:15 am Your appointment starts. You made it with 41 minutes to spare.",
+    "That's 1 of 3 for this lesson.",
+  ]
+  expect tab.is_focused(css("#outcome"))
+  expect tab.count(css("button.time:disabled")) == 12
+
+  tab.click("Next question")
+  expect tab.texts(css(".ask")) == ["Find the latest bus that gets you there on time."]
+  expect tab.count(css(".time[aria-pressed=true]")) == 0 and tab.is_focused(css("#question"))
+}
+
+test "a slipped line is shown beside the line that it should have been" {
+  tab = open_tab("/")
+  answer(tab, ["11:06 am", "10:54 am"])
+  expect tab.texts(css(".finding :is(h3, p)")) == [
+    "Two different lines",
+    "11:06 am and 10:54 am are on different lines, so they're two different buses. Follow one line straight across.",
+  ]
+  expect tab.texts(css(".clipping tbody tr"))
+    == ["10:38 am 10:46 am 10:54 am", "10:58 am 11:06 am 11:14 am"]
+  expect tab.texts(css(".ringed")) == ["10:54 am", "11:06 am"]
+  expect slips(tab) == [1, 0, 0, 0, 0]
+}
+
+test "the wrong direction and the wrong day in one trip are each named and counted" {
+  // Saturday, from the Job Center north to the Hospital.
+  tab = open_lesson(:day, :full, 5)
+  answer(tab, ["10:30 am at Job Center", "10:07 am at Hospital"])
+  expect tab.texts(css(".finding h3")) == ["Wrong direction", "Wrong day"]
+  expect tab.texts(css(".about-direction .heading, .about-day .days"))
+    == ["Southbound to City Pool", "Monday to Friday"]
+  expect slips(tab) == [0, 1, 1, 0, 0]
+}
+
+test "a skipped footnote is quoted, and a harmless one is accepted on the second try" {
+  // Friday, from Elm Street to Legion Hall by 2:30 pm.
+  tab = open_lesson(:footnote, :small, 5, right_answers: 1)
+  answer(tab, ["2:04 pm", "2:18 pm"])
+  expect tab.texts(css(".clipping .footnote")) == ["B Runs on Sundays only."]
+  tab.click("Try this one again")
+  answer(tab, ["1:39 pm", "1:53 pm"])
+  expect tab.texts(css("#outcome, .tally"))
+    == ["You made it.", "That one was for practice. The next one counts."]
+  expect slips(tab) == [0, 0, 0, 1, 0]
+}
+
+test "a tight change is counted once, however often it's tried" {
+  // Ten minutes are needed at Market Square.
+  tab = open_lesson(:transfer, :small, 5, right_answers: 1)
+  for _ in 0..2 {
+    answer(tab, ["4:06 pm", "4:14 pm", "4:18 pm", "4:27 pm"])
+    expect tab.texts(css(".finding h3, .ringed")) == ["Too tight a change", "4:14 pm", "4:18 pm"]
+    tab.click("Try this one again")
+  }
+
+  expect slips(tab) == [0, 0, 0, 0, 1]
+}
+
+test "an earlier trip isn't accepted when the latest is asked for, but it's no slip" {
+  tab = open_lesson(:transfer, :small, 5, right_answers: 1)
+  answer(tab, ["3:26 pm", "3:34 pm", "4:18 pm", "4:27 pm"])
+  expect tab.texts(css("#outcome")) == ["That works, but you could leave later."]
+  expect tab.has_text(css(".finding"), "below your 3:26 pm bus") and slips(tab) == [0, 0, 0, 0, 0]
+}
+
+test "a worked answer marks its trip, and doesn't count even after a reload" {
+  tab = open_tab("/")
+  tap(tab, ["10:18 am"])
+  tab.click("Show me how")
+  expect tab.texts(css(".time[aria-pressed=true]")) == ["11:06 am", "11:14 am"]
+  expect tab.texts(css(".working li")).last()
+    == "Follow the 11:14 am line left to Union Depot. You get on at 11:06 am."
+
+  tab.reload()
+  answer(tab, ["11:06 am", "11:14 am"])
+  expect tab.texts(css(".tally")) == ["That one was for practice. The next one counts."]
+}
+
+test "two tabs can't count one question twice, and they move on together" {
+  (one, other) = (open_tab("/"), open_tab("/"))
+  tap(other, ["10:26 am", "10:34 am"])
+  answer(one, ["10:26 am", "10:34 am"])
+  wait(1s)
+  answer(other, ["10:26 am", "10:34 am"])
+  expect other.texts(css(".tally")) == ["That one was for practice. The next one counts."]
+
+  one.click("Next question")
+  wait(1s)
+  expect other.texts(css(".appointment, .prompt")) == one.texts(css(".appointment, .prompt"))
+  expect saved_drill(one).progress.right_answers(lesson.first) == 1
+}
+
+test "practice goes on when nothing can be saved" {
+  tab = open_tab("/")
+  tab.set_storage_full(true)
+  answer(tab, ["10:26 am", "10:34 am"])
+  expect tab.texts(css(".tally")) == ["That's 1 of 3 for this lesson."]
+  tab.click("Next question")
+  expect tab.texts(css(".ask")) == ["Find the latest bus that gets you there on time."]
 }

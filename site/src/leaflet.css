@@ -100,6 +100,21 @@ th.letter { font-size: 0.8rem; font-weight: 400 }
 .footnote { margin-top: 0.3rem; padding-inline: 0.6rem; font-size: 1rem; line-height: 1.3 }
 .footnote b { margin-inline-end: 0.5rem }
 
+.time:disabled { opacity: 1; cursor: default }
+
+.clipping { padding: 0.5rem; border: 1px dashed #0006; background: var(--paper); color: var(--ink) }
+.clipping :is(.days, .heading) { padding-block: 0.1rem; font-size: 0.95rem }
+.clipping th { height: 2rem }
+.clipping .time { display: block; align-content: center; min-height: 2.3rem }
+
+.ringed, .about-direction .heading, .about-day .days, .about-footnote :is(.footnote, td.letter) {
+  position: relative;
+  border-radius: 6px;
+  outline: 3px solid #d9480f;
+  outline-offset: -1px;
+  font-weight: 700;
+}
+
 /* On a phone, a full table only has room for "am" and "pm" under the digits. */
 @container (width < 24rem) {
   tr:has(td:nth-child(5)) .time { line-height: 1 }

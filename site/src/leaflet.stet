@@ -1,27 +1,50 @@
 // Draws the timetables as printed leaflets, one for each route.
-import ./clock
+import ./clock { Time }
+import ./lesson { Skill }
 import ./picks { Picks }
 import ./question { Question }
 import ./timetable { Cell, Place, Table }
 import ./town { Route }
 
-pub view Leaflets(question: Question, chosen: Picks, on.tap: Cell) {
+pub view Leaflets(question: Question, chosen: Picks, is_locked: Bool, on.tap: Cell) {
   for route in Set.of(question.tables.map(table => table.line.route)) {
     <section class="leaflet light route-{route.name}" aria-label="{route.label()} timetable">
       <Banner route={route}/>
       <div class="tables">
         for index, table in question.tables key index {
-          if table.line.route == route {
-            <Timetable
-              tables={question.tables}
-              index={index}
-              chosen={chosen}
-              on.tap={on.tap(value)}
-            />
-          }
+          if table.line.route != route { continue }
+          <Timetable
+            tables={question.tables}
+            index={index}
+            rows={List.filled_by(table.buses.size, row => row)}
+          >
+            view time(cell) {
+              <TimeButton
+                cell={cell}
+                slot={chosen.slot_of(cell)}
+                disabled={is_locked}
+                on.tap={on.tap(cell)}
+              />
+            }
+          </Timetable>
         }
       </div>
     </section>
+  }
+}
+
+// Just the lines that some times are on, as if cut out of the leaflet. The style sheet rings the
+// times, and whichever heading or footnote `skill` is about.
+pub view Clippings(question: Question, ringed: List<Cell>, skill: Skill) {
+  for index in Set.of(ringed.map(cell => cell.place.table)) {
+    rows = ringed.filter(cell => cell.place.table == index).map(cell => cell.place.row).sorted()
+    <div class="clipping light route-{question.tables[index].line.route.name} about-{skill.name}">
+      <Timetable tables={question.tables} index={index} rows={Set.of(rows).keys()}>
+        view time(cell) {
+          <span class="time" class.ringed={ringed.has(cell)}><Digits time={cell.time}/></span>
+        }
+      </Timetable>
+    </div>
   }
 }
 
@@ -34,9 +57,9 @@ view Banner(route: Route) {
   </header>
 }
 
-view Timetable(tables: List<Table>, index: Size, chosen: Picks, on.tap: Cell) {
+view Timetable(tables: List<Table>, index: Size, rows: List<Int>, time: view(Cell)) {
   live table = tables[index]
-  live footnotes = @table.buses.filter_map(bus => bus.footnote)
+  live footnotes = rows.filter_map(row => @table.buses[row].footnote)
 
   <div class="timetable">
     <table>
@@ -51,12 +74,13 @@ view Timetable(tables: List<Table>, index: Size, chosen: Picks, on.tap: Cell) {
         </tr>
       </thead>
       <tbody>
-        for row, bus in @table.buses key row {
+        for row in rows {
           <tr>
-            if not @footnotes.is_empty() { <td class="letter">{bus.footnote?.letter else ""}</td> }
+            if not @footnotes.is_empty() {
+              <td class="letter">{@table.buses[row].footnote?.letter else ""}</td>
+            }
             for column in 0..@table.stops.size {
-              cell = timetable.cell_at(tables, Place { table: index, row, column })
-              <td><TimeButton cell={cell} slot={chosen.slot_of(cell)} on.tap={on.tap(cell)}/></td>
+              <td>time(timetable.cell_at(tables, Place { table: index, row, column }))</td>
             }
           </tr>
         }
@@ -69,14 +93,20 @@ view Timetable(tables: List<Table>, index: Size, chosen: Picks, on.tap: Cell) {
 }
 
 // A double click or an unsteady finger counts as one tap, or it would take the time straight back.
-view TimeButton(cell: Cell, slot: Size?, on.tap) {
+view TimeButton(cell: Cell, slot: Size?, on.tap, ...button) {
   <button
     class="plain time"
     aria-label={cell.label()}
     aria-pressed={slot is not none}
     data-step={slot.map(it => it + 1)}
     on.click={if event.click_count < 2 { on.tap() }}
+    ...
   >
-    {clock.digits(cell.time)}<small>" {clock.half_of_day(cell.time)}"</small>
+    <Digits time={cell.time}/>
   </button>
+}
+
+view Digits(time: Time) {
+  {clock.digits(time)}
+  <small>" {clock.half_of_day(time)}"</small>
 }

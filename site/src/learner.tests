@@ -24,3 +24,18 @@ pub fn open_lesson(skill: Skill, size: TableSize, seed: Int, right_answers: Int 
 pub fn tap(tab: BrowserTab, times: [Str]) {
   for time in times { tab.click(css("button[aria-label^='{time}']")) }
 }
+
+pub fn answer(tab: BrowserTab, times: [Str]) {
+  tap(tab, times)
+  tab.click("Check my trip")
+}
+
+pub fn saved_drill(tab: BrowserTab) -> Drill {
+  json.try_decode<Drill>(tab.stored(:local, "drill") else "") else panic("nothing is saved")
+}
+
+// The count of slips in each skill, in the order that they're taught.
+pub fn slips(tab: BrowserTab) -> List<Int> {
+  progress = saved_drill(tab).progress
+  Skill.all.map(skill => progress.track(skill).slips)
+}

@@ -37,3 +37,5 @@ pub fn all() -> List<Lesson> {
 pub fn Lesson.uses(self, skill: Skill) -> Bool {
   skill == :reading or skill == @skill or (@size == :full and Int(skill) < Int(@skill))
 }
+
+pub fn Lesson.title(self) -> Text { "{@skill.title}, {@size.name} table" }

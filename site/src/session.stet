@@ -4,15 +4,24 @@ import ./drill { Drill }
 import ./generator
 import ./picks { Picks }
 import ./timetable { Cell }
+import ./trip { Trip }
+import ./verdict { Verdict }
 
 // Everyone's first question is the same one, about a checkup at the VA Clinic.
 const first_seed = 43
 
-live saved = storage.slot("drill", Drill(first_seed))
+pub data Answer { trip: Trip, verdict: Verdict, is_counted: Bool }
+
+pub type Stage = choosing | checked(Answer) | shown
+
+// Another tab may have moved on to a new question, which the taps here wouldn't fit.
+live saved = storage.slot("drill", Drill(first_seed), on.outside_change: clear_answer())
 
 pub live progress = @saved.value.progress
 pub live setting = @saved.value.setting
 pub live asked = generator.question_for(@setting.lesson, @setting.wants_latest, @setting.seed)
+
+pub var stage = Stage.choosing
 
 var tapped: Picks? = none
 pub live chosen = @tapped else Picks(@asked.errand)
@@ -28,4 +37,40 @@ pub fn tap(cell: Cell) {
 
 pub fn take_back(slot: Size) {
   if @chosen.slots[slot] is some(cell) { tap(cell) }
+}
+
+pub fn check_trip() {
+  planned = @chosen.trip() else return
+  (judged, answered) = (verdict.judge(@asked, planned), @setting)
+  is_counted = @saved.change(it => it.setting == answered and it.record(judged))
+  if @setting != answered { return }
+  @stage = :checked(Answer { trip: planned, verdict: judged, is_counted })
+  go_to("outcome")
+}
+
+pub fn show_answer() {
+  @saved.change(it => it.give_away())
+  @tapped = Picks.of(@asked.latest)
+  @stage = :shown
+  go_to("outcome")
+}
+
+pub fn try_again() {
+  clear_answer()
+  go_to("question")
+}
+
+pub fn next_question() {
+  seed = new_seed()
+  @saved.change(it => it.advance(seed))
+  try_again()
+}
+
+fn clear_answer() { (@stage, @tapped, @is_overfull) = (:choosing, none, false) }
+
+fn new_seed() -> Int { Random.below(1_000_000_000) }
+
+fn go_to(id: Str) {
+  Window.focus(id)
+  Window.scroll_to(if id == "question" { "top" } else { id })
 }

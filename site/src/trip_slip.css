@@ -49,6 +49,9 @@ li.filled { border-style: solid; background: var(--muted) }
 .step-words { flex: 1; font-size: 1rem; white-space: nowrap }
 .step-words small { display: block; font-size: 0.8rem }
 
+.buttons { display: flex; grid-area: 1 / 2 / 3; align-self: end; gap: 0.5rem }
+.buttons button { min-height: 2.9rem; font-size: 1rem }
+
 @media (width < 72rem) {
   .filled .verb, li button { display: none }
 }
@@ -56,6 +59,8 @@ li.filled { border-style: solid; background: var(--muted) }
 @media (width < 56rem) {
   .slip { grid-template-columns: minmax(0, 1fr) }
   .prompt { font-size: 1rem }
+  .buttons { grid-area: auto }
+  .buttons button { flex: 1; min-height: 2.5rem }
   ol { gap: 0.25rem }
   li { flex: 1; gap: 0.2rem; min-height: 1.9rem; padding-inline-start: 0.15rem; border-width: 1px }
   .verb, .step-words small { display: none }

@@ -15,6 +15,16 @@ pub view TripSlip() {
         <StepRow slot={slot} step={step} cell={session.chosen.slots[slot]}/>
       }
     </ol>
+    <div class="buttons">
+      <button on.click={session.show_answer()}>"Show me how"</button>
+      <button
+        class="primary"
+        disabled={session.chosen.trip() is none}
+        on.click={session.check_trip()}
+      >
+        "Check my trip"
+      </button>
+    </div>
   </section>
 }
 

@@ -1,0 +1,74 @@
+.outcome {
+  --tone: var(--primary-text);
+  display: grid;
+  gap: 0.9rem;
+  padding: 1rem 1.25rem;
+  border-top: 5px solid var(--tone);
+  border-radius: var(--radius);
+  background: var(--sheet);
+  box-shadow: var(--lift);
+}
+
+.good { --tone: var(--good) }
+.amiss { --tone: var(--amiss) }
+
+h2 { display: flex; align-items: center; gap: 0.5rem; color: var(--tone); font-size: 1.4rem; scroll-margin-top: 40vh }
+h3 { color: var(--tone); font-size: 1.1rem }
+
+.account { display: grid; align-items: start; gap: 1rem 1.5rem }
+
+@media (width > 72rem) {
+  .account:has(.finding) { grid-template-columns: minmax(0, 2fr) minmax(0, 3fr) }
+}
+
+.findings { display: grid; gap: 1.1rem }
+.finding { display: grid; gap: 0.4rem; line-height: 1.4 }
+
+/* The story is drawn as a route, with a stop for each thing that happens. */
+.timeline { margin: 0; padding: 0 0 0 0.5rem; list-style: none }
+
+.timeline li {
+  position: relative;
+  margin: 0;
+  padding: 0 0 0.6rem 1.1rem;
+  border-inline-start: 3px solid var(--border);
+  line-height: 1.35;
+}
+
+.timeline li:last-child { padding-bottom: 0; border-color: transparent }
+
+.timeline li::before {
+  content: "";
+  position: absolute;
+  top: 0.1rem;
+  left: calc(-0.5rem - 1.5px);
+  width: 1rem;
+  height: 1rem;
+  border: 3px solid var(--muted-foreground);
+  border-radius: 50%;
+  background: var(--sheet);
+}
+
+.timeline li:last-child::before { border-color: var(--tone); background: var(--tone) }
+.timeline b { display: inline-block; min-width: 5rem; font-variant-numeric: tabular-nums }
+.account:has(.finding) .timeline b { display: block }
+
+@media (width < 72rem) {
+  .timeline b { display: block }
+}
+
+@media (prefers-reduced-motion: no-preference) {
+  .timeline li { animation: appear 400ms backwards }
+}
+
+@keyframes appear {
+  from { opacity: 0 }
+}
+
+.working { display: grid; gap: 0.45rem; margin: 0; padding-inline-start: 1.6rem; line-height: 1.4 }
+.working li { margin: 0 }
+.working li::marker { font-weight: 700 }
+
+footer { display: flex; flex-wrap: wrap; align-items: center; gap: 0.5rem }
+footer button { min-height: 2.75rem; font-size: 1rem }
+.tally { margin-inline-start: 0.4rem }
