@@ -4,6 +4,7 @@ import ./appointment { AppointmentCard }
 import ./leaflet { Leaflets }
 import ./outcome { Outcome }
 import ./session
+import ./town_map { TownMap }
 import ./trip_slip { TripSlip }
 
 view Page() {
@@ -19,6 +20,7 @@ view Practice() {
   <div class="desk" key={session.setting}>
     <div class="pocket">
       <AppointmentCard errand={session.asked.errand}/>
+      <TownMap question={session.asked} traveled={session.told?.path}/>
     </div>
     <div class="papers">
       <Outcome/>

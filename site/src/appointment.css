@@ -24,3 +24,7 @@ dd { margin: 0; font-size: 1.2rem; font-weight: 700; line-height: 1.3 }
 }
 
 .ask.latest { background: var(--navy); color: #fff }
+
+@media (width < 56rem) {
+  .appointment { order: -3 }
+}

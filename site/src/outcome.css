@@ -72,3 +72,8 @@ h3 { color: var(--tone); font-size: 1.1rem }
 footer { display: flex; flex-wrap: wrap; align-items: center; gap: 0.5rem }
 footer button { min-height: 2.75rem; font-size: 1rem }
 .tally { margin-inline-start: 0.4rem }
+
+/* On a phone, the map comes between the result and the timetable. */
+@media (width < 56rem) {
+  .outcome { order: -2 }
+}

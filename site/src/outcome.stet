@@ -5,8 +5,7 @@ import ./clock
 import ./leaflet { Clippings }
 import ./progress
 import ./session { Answer }
-import ./story
-import ./trip { Trip }
+import ./story { Beat }
 import ./walkthrough
 
 pub view Outcome() {
@@ -31,7 +30,7 @@ view Checked(answer: Answer) {
       {headline(answer)}
     </h2>
     <div class="account">
-      <Timeline trip={answer.trip}/>
+      if session.told is some(told) { <Timeline beats={told.beats}/> }
       if answer.verdict is :misread(faults) {
         <div class="findings">
           for index, fault in faults key index {
@@ -71,9 +70,9 @@ view WorkedAnswer() {
   </section>
 }
 
-view Timeline(trip: Trip) {
+view Timeline(beats: List<Beat>) {
   <ol class="timeline" aria-label="How the trip goes">
-    for index, beat in story.tell(session.asked, trip).beats key index {
+    for index, beat in beats key index {
       <li style.animation-delay="{index * 450}ms">
         <b>{clock.text(beat.time)}</b>" {beat.text}"
       </li>

@@ -3,6 +3,7 @@ import storage
 import ./drill { Drill }
 import ./generator
 import ./picks { Picks }
+import ./story
 import ./timetable { Cell }
 import ./trip { Trip }
 import ./verdict { Verdict }
@@ -22,6 +23,12 @@ pub live setting = @saved.value.setting
 pub live asked = generator.question_for(@setting.lesson, @setting.wants_latest, @setting.seed)
 
 pub var stage = Stage.choosing
+
+pub live told = match @stage {
+  :choosing => none
+  :checked(answer) => some(story.tell(@asked, answer.trip))
+  :shown => some(story.tell(@asked, @asked.latest))
+}
 
 var tapped: Picks? = none
 pub live chosen = @tapped else Picks(@asked.errand)
