@@ -1,7 +1,9 @@
 // A drill in reading bus timetables.
 import icons { Icon }
 import ./appointment { AppointmentCard }
+import ./course_line { CourseLine }
 import ./leaflet { Leaflets }
+import ./lesson_card { LessonCard }
 import ./outcome { Outcome }
 import ./session
 import ./town_map { TownMap }
@@ -10,6 +12,7 @@ import ./trip_slip { TripSlip }
 view Page() {
   <header id="top" class="masthead">
     <h1><Icon name={icons.bus_front}/>"Reading the Bus Timetable"</h1>
+    <CourseLine progress={session.progress} current={session.setting.lesson.skill}/>
   </header>
   <main><Practice/></main>
 }
@@ -23,6 +26,13 @@ view Practice() {
       <TownMap question={session.asked} traveled={session.told?.path}/>
     </div>
     <div class="papers">
+      if @is_choosing {
+        <LessonCard
+          lesson={session.setting.lesson}
+          progress={session.progress}
+          wants_latest={session.setting.wants_latest}
+        />
+      }
       <Outcome/>
       <Leaflets
         question={session.asked}

@@ -1,3 +1,8 @@
+.leaflets { display: grid; grid-template-columns: minmax(0, 1fr); gap: 1rem }
+
+/* Two small tables on different routes are easiest to compare side by side. */
+.pair { grid-template-columns: repeat(auto-fit, minmax(min(100%, 22rem), 1fr)) }
+
 /* A leaflet is ink on paper, even when the rest of the page is dark. */
 .leaflet {
   overflow: clip;
@@ -17,8 +22,8 @@ header {
   color: #fff;
 }
 
-h2 { display: flex; align-items: center; gap: 0.7rem; font-size: 1.3rem }
-header p { font-size: 0.8rem; letter-spacing: 0.08em; text-align: end; text-transform: uppercase }
+h2 { display: flex; align-items: center; gap: 0.7rem; font-size: 1.3rem; white-space: nowrap }
+header p { font-size: 0.7rem; letter-spacing: 0.08em; text-align: end; text-transform: uppercase }
 
 .route-number { padding: 0.1rem 0.6rem; border-radius: 6px; background: #fff; color: var(--route); white-space: nowrap }
 .route-number small { color: inherit; font-size: 0.9rem }
@@ -102,8 +107,9 @@ th.letter { font-size: 0.8rem; font-weight: 400 }
 
 .time:disabled { opacity: 1; cursor: default }
 
-.clipping { padding: 0.5rem; border: 1px dashed #0006; background: var(--paper); color: var(--ink) }
+.clipping { position: relative; padding: 0.5rem; border: 1px dashed #0006; background: var(--paper); color: var(--ink) }
 .clipping :is(.days, .heading) { padding-block: 0.1rem; font-size: 0.95rem }
+.clipped-from { position: absolute; z-index: 1; top: 0.6rem; right: 1rem; color: var(--paper); font-size: 0.9rem }
 .clipping th { height: 2rem }
 .clipping .time { display: block; align-content: center; min-height: 2.3rem }
 

@@ -7,30 +7,37 @@ import ./timetable { Cell, Place, Table }
 import ./town { Route }
 
 pub view Leaflets(question: Question, chosen: Picks, is_locked: Bool, on.tap: Cell) {
-  for route in Set.of(question.tables.map(table => table.line.route)) {
-    <section class="leaflet light route-{route.name}" aria-label="{route.label()} timetable">
-      <Banner route={route}/>
-      <div class="tables">
-        for index, table in question.tables key index {
-          if table.line.route != route { continue }
-          <Timetable
-            tables={question.tables}
-            index={index}
-            rows={List.filled_by(table.buses.size, row => row)}
-          >
-            view time(cell) {
-              <TimeButton
-                cell={cell}
-                slot={chosen.slot_of(cell)}
-                disabled={is_locked}
-                on.tap={on.tap(cell)}
-              />
-            }
-          </Timetable>
+  <div class="leaflets" class.pair={question.tables.size == 2}>
+    for route in Set.of(question.tables.map(table => table.line.route)) {
+      <Leaflet question={question} route={route}>
+        view time(cell) {
+          <TimeButton
+            cell={cell}
+            slot={chosen.slot_of(cell)}
+            disabled={is_locked}
+            on.tap={on.tap(cell)}
+          />
         }
-      </div>
-    </section>
-  }
+      </Leaflet>
+    }
+  </div>
+}
+
+view Leaflet(question: Question, route: Route, time: view(Cell)) {
+  <section class="leaflet light route-{route.name}" aria-label="{route.label()} timetable">
+    <Banner route={route}/>
+    <div class="tables">
+      for index, table in question.tables key index {
+        if table.line.route != route { continue }
+        <Timetable
+          tables={question.tables}
+          index={index}
+          rows={List.filled_by(table.buses.size, row => row)}
+          time={time}
+        />
+      }
+    </div>
+  </section>
 }
 
 // Just the lines that some times are on, as if cut out of the leaflet. The style sheet rings the
@@ -38,7 +45,9 @@ pub view Leaflets(question: Question, chosen: Picks, is_locked: Bool, on.tap: Ce
 pub view Clippings(question: Question, ringed: List<Cell>, skill: Skill) {
   for index in Set.of(ringed.map(cell => cell.place.table)) {
     rows = ringed.filter(cell => cell.place.table == index).map(cell => cell.place.row).sorted()
-    <div class="clipping light route-{question.tables[index].line.route.name} about-{skill.name}">
+    route = question.tables[index].line.route
+    <div class="clipping light route-{route.name} about-{skill.name}">
+      <b class="clipped-from">{route.label()}</b>
       <Timetable tables={question.tables} index={index} rows={Set.of(rows).keys()}>
         view time(cell) {
           <span class="time" class.ringed={ringed.has(cell)}><Digits time={cell.time}/></span>

@@ -2,7 +2,9 @@
 import json
 import test_tabs { BrowserTab, css, open_blank_tab }
 import ./drill { Drill }
+import ./generator
 import ./lesson { Lesson, Skill, TableSize }
+import ./picks { Picks }
 
 // Opens the page for someone who has finished every earlier lesson. The question asks for the
 // latest trip if they have some right answers in this one.
@@ -38,4 +40,12 @@ pub fn saved_drill(tab: BrowserTab) -> Drill {
 pub fn slips(tab: BrowserTab) -> List<Int> {
   progress = saved_drill(tab).progress
   Skill.all.map(skill => progress.track(skill).slips)
+}
+
+// Gives the latest trip, which suits any question.
+pub fn answer_rightly(tab: BrowserTab) {
+  setting = saved_drill(tab).setting
+  asked = generator.question_for(setting.lesson, setting.wants_latest, setting.seed)
+  for cell in Picks.of(asked.latest).slots.filter_map(slot => slot) { tab.click(cell.label()) }
+  tab.click("Check my trip")
 }

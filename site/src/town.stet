@@ -28,11 +28,11 @@ pub fn Stop.appointment(self, day: Day) -> Str {
   if day.is_weekend() { @on_weekend } else { @on_weekday }
 }
 
-pub table Route | number: Int | title: Str   | outward: Str | back: Str {
-  crosstown     | 4           | "Crosstown"  | "Eastbound"  | "Westbound"
-  riverside     | 12          | "Riverside"  | "Eastbound"  | "Westbound"
-  elm           | 7           | "Elm Street" | "Southbound" | "Northbound"
-  hillside      | 21          | "Hillside"   | "Southbound" | "Northbound"
+pub table Route | number: Int | title: Str  | outward: Str | back: Str {
+  crosstown     | 4           | "Crosstown" | "Eastbound"  | "Westbound"
+  riverside     | 12          | "Riverside" | "Eastbound"  | "Westbound"
+  elm           | 7           | "Old Town"  | "Southbound" | "Northbound"
+  hillside      | 21          | "Hillside"  | "Southbound" | "Northbound"
 }
 
 // The stops in the order that an outward bus reaches them.
