@@ -18,7 +18,22 @@ h1 {
   font-size: 1.35rem;
 }
 
-main { display: flex; flex: 1; flex-direction: column }
+.masthead :global([role=tablist]) { gap: 0.25rem; margin: 0; border: 0; box-shadow: none }
+
+.masthead :global([role=tab]) {
+  min-height: 2.4rem;
+  padding: 0 0.9rem;
+  border: 0;
+  border-radius: var(--radius);
+  box-shadow: none;
+  color: #fff;
+  font-size: 1rem;
+}
+
+.masthead :global([role=tab][aria-selected=true]) { background: #fff; color: var(--navy); font-weight: 700 }
+.masthead :global([role=tab]:focus-visible) { outline: 3px solid var(--highlighter); outline-offset: -3px }
+
+main, .screen { display: flex; flex: 1; flex-direction: column; margin: 0; padding: 0 }
 
 .desk {
   display: grid;
@@ -35,7 +50,10 @@ main { display: flex; flex: 1; flex-direction: column }
 .pocket { position: sticky; top: 0.75rem }
 
 @media (width < 56rem) {
-  h1 { font-size: 1.15rem }
+  .masthead { flex-wrap: nowrap; gap: 0.5rem }
+  .masthead :global([role=tablist]) { flex: none }
+  .masthead :global([role=tab]) { padding: 0 0.6rem }
+  h1 { padding-block: 0.5rem; font-size: 1rem; line-height: 1.1 }
   .desk { display: flex; flex-direction: column; align-items: stretch; gap: 1rem }
   .pocket, .papers { display: contents }
 }

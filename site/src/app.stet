@@ -1,20 +1,42 @@
 // A drill in reading bus timetables.
 import icons { Icon }
+import widgets/dialog
+import widgets/tabs
 import ./appointment { AppointmentCard }
 import ./course_line { CourseLine }
 import ./leaflet { Leaflets }
 import ./lesson_card { LessonCard }
 import ./outcome { Outcome }
-import ./session
+import ./record { Record }
+import ./session { Screen }
 import ./town_map { TownMap }
 import ./trip_slip { TripSlip }
+
+// Progress is only erased once the learner has said yes.
+claim before session.start_over() { dialog.confirm returned true }
 
 view Page() {
   <header id="top" class="masthead">
     <h1><Icon name={icons.bus_front}/>"Reading the Bus Timetable"</h1>
     <CourseLine progress={session.progress} current={session.setting.lesson.skill}/>
+    <tabs.Tabs
+      id="screens"
+      aria-label="Screens"
+      items={Screen.all}
+      selected={session.screen}
+      on.select={session.switch_to(value)}
+    >
+      view label(screen) { {screen.title} }
+    </tabs.Tabs>
   </header>
-  <main><Practice/></main>
+  <main>
+    <tabs.Panel id="screens" class="screen">
+      match session.screen {
+        :practice => <Practice/>
+        :record => <Record/>
+      }
+    </tabs.Panel>
+  </main>
 }
 
 view Practice() {

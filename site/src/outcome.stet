@@ -4,6 +4,7 @@ import ./advice { Advice }
 import ./clock
 import ./leaflet { Clippings }
 import ./progress
+import ./rider_pass { RiderPass }
 import ./session { Answer }
 import ./story { Beat }
 import ./walkthrough
@@ -18,7 +19,9 @@ pub view Outcome() {
 
 view Checked(answer: Answer) {
   live is_accepted = answer.verdict is :accepted
+  live lesson = session.setting.lesson
 
+  if ends_the_course(answer) { <RiderPass/> }
   <section
     class="outcome"
     class.good={@is_accepted}
@@ -45,10 +48,15 @@ view Checked(answer: Answer) {
     </div>
     <footer>
       if not @is_accepted {
-        <Way is_main on.choose={session.try_again()}>"Try this one again"</Way>
+        <Way is_main on.choose={session.face_question()}>"Try this one again"</Way>
         <Way on.choose={session.show_answer()}>"Show me how"</Way>
       }
       <Way is_main={@is_accepted} on.choose={session.next_question()}>"Next question"</Way>
+      if @is_accepted
+          and session.progress.has_finished(@lesson)
+          and session.progress.is_open(@lesson) {
+        <Way on.choose={session.practice(@lesson)}>"Another like this"</Way>
+      }
       if @is_accepted { <p class="tally">{tally(answer)}</p> }
     </footer>
   </section>
@@ -63,7 +71,7 @@ view WorkedAnswer() {
       for index, step in walkthrough.steps(session.asked) key index { <li>{step}</li> }
     </ol>
     <footer>
-      <Way is_main on.choose={session.try_again()}>"Try it myself"</Way>
+      <Way is_main on.choose={session.face_question()}>"Try it myself"</Way>
       <Way on.choose={session.next_question()}>"Next question"</Way>
       <p class="tally">"The trip is marked in yellow below."</p>
     </footer>
@@ -101,6 +109,13 @@ fn headline(answer: Answer) -> Str {
     :not_latest => "That works, but you could leave later."
     :misread(_) => "Not this time. Here's what happens."
   }
+}
+
+fn ends_the_course(answer: Answer) -> Bool {
+  answer.verdict is :accepted
+    and answer.is_counted
+    and session.progress.right_answers(session.setting.lesson) == progress.goal
+    and session.progress.has_finished_all()
 }
 
 fn tally(answer: Answer) -> Text {

@@ -2,6 +2,7 @@
 import storage
 import ./drill { Drill }
 import ./generator
+import ./lesson { Lesson }
 import ./picks { Picks }
 import ./story
 import ./timetable { Cell }
@@ -15,6 +16,11 @@ pub data Answer { trip: Trip, verdict: Verdict, is_counted: Bool }
 
 pub type Stage = choosing | checked(Answer) | shown
 
+pub table Screen | title: Str {
+  practice       | "Practice"
+  record         | "Progress"
+}
+
 // Another tab may have moved on to a new question, which the taps here wouldn't fit.
 live saved = storage.slot("drill", Drill(first_seed), on.outside_change: clear_answer())
 
@@ -22,6 +28,7 @@ pub live progress = @saved.value.progress
 pub live setting = @saved.value.setting
 pub live asked = generator.question_for(@setting.lesson, @setting.wants_latest, @setting.seed)
 
+pub var screen = Screen.practice
 pub var stage = Stage.choosing
 
 pub live told = match @stage {
@@ -35,6 +42,8 @@ pub live chosen = @tapped else Picks(@asked.errand)
 
 // Whether the last tap was turned away because the trip had all its times.
 pub var is_overfull = false
+
+pub fn switch_to(screen: Screen) { @screen = screen }
 
 pub fn tap(cell: Cell) {
   var changed = @chosen
@@ -62,15 +71,27 @@ pub fn show_answer() {
   go_to("outcome")
 }
 
-pub fn try_again() {
+pub fn face_question() {
   clear_answer()
+  @screen = :practice
   go_to("question")
 }
 
 pub fn next_question() {
   seed = new_seed()
   @saved.change(it => it.advance(seed))
-  try_again()
+  face_question()
+}
+
+pub fn practice(lesson: Lesson) {
+  seed = new_seed()
+  @saved.change(it => it.begin(lesson, seed))
+  face_question()
+}
+
+pub fn start_over() {
+  @saved.set(Drill(first_seed))
+  face_question()
 }
 
 fn clear_answer() { (@stage, @tapped, @is_overfull) = (:choosing, none, false) }
