@@ -7,8 +7,8 @@
   --font-sans: "Helvetica Neue", Helvetica, Arial, sans-serif;
   --radius: 10px;
   --margin: max(1.25rem, (100% - 80rem) / 2);
-  --desk: light-dark(#efe9dc, #1b1d20);
-  --sheet: light-dark(#fff, #2a2d32);
+  --desk: light-dark(#efe9dc, #1a1917);
+  --sheet: light-dark(#fff, #2b2925);
   --navy: #12324d;
   --paper: #fffdf6;
   --ink: #1d1c1a;
@@ -28,13 +28,14 @@
 }
 
 /* A time that's reached by the keyboard mustn't be hidden behind the trip slip. */
-html { scroll-padding-block: 1rem 11rem }
+html { scroll-padding-block: 1rem 12rem }
 
 body { display: flex; flex-direction: column; min-height: 100dvh; background: var(--desk) }
 
 h1, h2, h3, p { margin: 0 }
 
 button { touch-action: manipulation }
+button:not(.primary, .danger, .plain, .ghost, [role=tab]) { box-shadow: inset 0 0 0 1px var(--input) }
 
 /* These take the focus so that a screen reader starts there. They aren't controls. */
 h2[tabindex]:focus, section[tabindex]:focus { outline: none }

@@ -57,3 +57,9 @@ main, .screen { display: flex; flex: 1; flex-direction: column; margin: 0; paddi
   .desk { display: flex; flex-direction: column; align-items: stretch; gap: 1rem }
   .pocket, .papers { display: contents }
 }
+
+/* On paper, a question is a worksheet. */
+@media print {
+  .masthead { display: none }
+  .desk { print-color-adjust: exact }
+}

@@ -19,7 +19,7 @@ dd { margin: 0; font-size: 1.2rem; font-weight: 700; line-height: 1.3 }
 .ask {
   padding: 0.5rem 0.75rem;
   border-radius: 6px;
-  background: var(--muted);
+  background: var(--desk);
   font-weight: 700;
 }
 

@@ -51,7 +51,7 @@ th {
   height: 2.7rem;
   padding: 0.2rem 0.1rem;
   border-bottom: 2px solid var(--ink);
-  font-size: clamp(0.8rem, 3.6cqi, 1.1rem);
+  font-size: clamp(0.8rem, 3.3cqi, 1.1rem);
   font-weight: 700;
   line-height: 1.1;
   vertical-align: middle;
@@ -129,4 +129,5 @@ th.letter { font-size: 0.8rem; font-weight: 400 }
 
 @media (width < 56rem) {
   .tables { padding: 0.75rem 0.4rem }
+  .leaflet th { position: sticky; top: 0; z-index: 2; background: var(--paper) }
 }

@@ -1,4 +1,5 @@
 // Draws the timetables as printed leaflets, one for each route.
+import widgets/list_keys
 import ./clock { Time }
 import ./lesson { Skill }
 import ./picks { Picks }
@@ -9,36 +10,63 @@ import ./town { Route }
 pub view Leaflets(question: Question, chosen: Picks, is_locked: Bool, on.tap: Cell) {
   <div class="leaflets" class.pair={question.tables.size == 2}>
     for route in Set.of(question.tables.map(table => table.line.route)) {
-      <Leaflet question={question} route={route}>
-        view time(cell) {
-          <TimeButton
-            cell={cell}
-            slot={chosen.slot_of(cell)}
-            disabled={is_locked}
-            on.tap={on.tap(cell)}
-          />
-        }
-      </Leaflet>
+      <section class="leaflet light route-{route.name}" aria-label="{route.label()} timetable">
+        <Banner route={route}/>
+        <div class="tables">
+          for index, table in question.tables key index {
+            if table.line.route != route { continue }
+            <TappableTable
+              tables={question.tables}
+              index={index}
+              chosen={chosen}
+              is_locked={is_locked}
+              on.tap={on.tap(value)}
+            />
+          }
+        </div>
+      </section>
     }
   </div>
 }
 
-view Leaflet(question: Question, route: Route, time: view(Cell)) {
-  <section class="leaflet light route-{route.name}" aria-label="{route.label()} timetable">
-    <Banner route={route}/>
-    <div class="tables">
-      for index, table in question.tables key index {
-        if table.line.route != route { continue }
-        <Timetable
-          tables={question.tables}
-          index={index}
-          rows={List.filled_by(table.buses.size, row => row)}
-          time={time}
-        />
-      }
-    </div>
-  </section>
+// The Tab key stops once in each table, and the arrow keys move among its times.
+view TappableTable(tables: List<Table>, index: Size, chosen: Picks, is_locked: Bool, on.tap: Cell) {
+  var cursor = Place { table: index, row: 0, column: 0 }
+  live rows = List.filled_by(tables[index].buses.size, row => row)
+
+  <Timetable tables={tables} index={index} rows={@rows}>
+    view time(cell) {
+      <TimeButton
+        cell={cell}
+        slot={chosen.slot_of(cell)}
+        disabled={is_locked}
+        tabindex={if cell.place == @cursor { 0 } else { -1 }}
+        on.focus={@cursor = cell.place}
+        on.keydown={
+          next = place_after(event.key, cell.place, tables[index]) else return
+          event.prevent_default()
+          Window.focus(id_of(next))
+        }
+        on.tap={on.tap(cell)}
+      />
+    }
+  </Timetable>
 }
+
+fn place_after(key: Str, from: Place, table: Table) -> Place? {
+  if list_keys.move_for(key, :row) is some(move) {
+    column = try list_keys.item_after(move, from.column, table.stops.size, :stop, _ => true)
+    return Place { ..from, column }
+  }
+
+  move = try list_keys.move_for(key, :column)
+  Place {
+    ..from,
+    row: try list_keys.item_after(move, from.row, table.buses.size, :stop, _ => true),
+  }
+}
+
+fn id_of(place: Place) -> HtmlName { "time-{place.table}-{place.row}-{place.column}" }
 
 // Just the lines that some times are on, as if cut out of the leaflet. The style sheet rings the
 // times, and whichever heading or footnote `skill` is about.
@@ -104,6 +132,7 @@ view Timetable(tables: List<Table>, index: Size, rows: List<Int>, time: view(Cel
 // A double click or an unsteady finger counts as one tap, or it would take the time straight back.
 view TimeButton(cell: Cell, slot: Size?, on.tap, ...button) {
   <button
+    id={id_of(cell.place)}
     class="plain time"
     aria-label={cell.label()}
     aria-pressed={slot is not none}

@@ -1,6 +1,7 @@
 .record { display: grid; gap: 1.25rem; width: min(100%, 66rem); margin-inline: auto; padding: 1.25rem 0.75rem 2rem }
 
 section {
+  --background: var(--sheet);
   display: grid;
   grid-template-columns: minmax(0, 1fr);
   gap: 0.6rem;
@@ -15,7 +16,8 @@ section :global(table) { font-size: 1rem }
 section :global(th) { font-size: 0.95rem }
 
 .lesson-cell { display: flex; align-items: center; gap: 0.75rem; min-height: 2.75rem }
+.lesson-cell button { min-height: 2.5rem }
 .lesson-cell small { font-size: 0.9rem; white-space: nowrap }
 
 footer { display: flex; align-items: center; justify-content: space-between; gap: 1rem; font-size: 1rem }
-footer button { flex: none; min-height: 2.75rem; border: 1px solid var(--input) }
+footer button { flex: none; min-height: 2.75rem }

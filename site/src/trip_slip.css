@@ -2,7 +2,7 @@
 .slip {
   position: sticky;
   bottom: 0;
-  z-index: 2;
+  z-index: 3;
   display: grid;
   grid-template-columns: minmax(0, 1fr) auto;
   align-items: center;
@@ -12,6 +12,7 @@
   box-shadow: 0 -2px 14px #0003;
 }
 
+.reminder { display: none; font-size: 0.85rem; line-height: 1.2 }
 .prompt { font-weight: 700; line-height: 1.3 }
 
 ol { display: flex; grid-column: 1; gap: 0.5rem; margin: 0; padding: 0; list-style: none }
@@ -58,12 +59,22 @@ li.filled { border-style: solid; background: var(--muted) }
 
 @media (width < 56rem) {
   .slip { grid-template-columns: minmax(0, 1fr) }
+  .reminder { display: block }
   .prompt { font-size: 1rem }
   .buttons { grid-area: auto }
   .buttons button { flex: 1; min-height: 2.5rem }
-  ol { gap: 0.25rem }
-  li { flex: 1; gap: 0.2rem; min-height: 1.9rem; padding-inline-start: 0.15rem; border-width: 1px }
+  ol { flex-wrap: wrap; gap: 0.2rem }
+  li { flex: 1; gap: 0.15rem; min-height: 1.9rem; padding-inline-start: 0.15rem; border-width: 1px }
   .verb, .step-words small { display: none }
-  .step-number { width: 1.2rem; height: 1.2rem; border-width: 1px; font-size: 0.75rem }
-  .step-words { font-size: 0.85rem }
+  .step-number { width: 1.05rem; height: 1.05rem; border-width: 1px; font-size: 0.75rem }
+  .step-words { font-size: 0.78rem }
+}
+
+/* In a short window, the slip would cover most of the timetable. */
+@media (height < 28rem) {
+  .slip { position: static }
+}
+
+@media print {
+  .slip { display: none }
 }

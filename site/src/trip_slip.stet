@@ -4,11 +4,13 @@ import ./clock
 import ./picks { Step }
 import ./session
 import ./timetable { Cell }
+import ./trip { Errand }
 
 pub view TripSlip() {
   live steps = picks.steps(session.asked.errand)
 
   <section class="slip" aria-label="Your trip" tabindex="-1">
+    <p class="reminder" aria-hidden="true">{reminder(session.asked.errand)}</p>
     <p class="prompt" role="status">{prompt(@steps)}</p>
     <ol>
       for slot, step in @steps key slot {
@@ -58,5 +60,12 @@ fn prompt(steps: [Step]) -> Text {
     return "Your trip is full. To change a time, first tap it again."
   }
 
-  "That's the whole trip. Check it when you're ready."
+  "That's the whole trip. Ready to check?"
+}
+
+// On a phone the appointment card scrolls away, so the slip repeats what's easy to forget.
+fn reminder(errand: Errand) -> Text {
+  trip_wanted = if errand.wants_latest { "Latest trip" } else { "Any trip" }
+  change = errand.change.map(it => " Allow {it.minutes} minutes to change.") else ""
+  "{trip_wanted} to {errand.to.label} by {clock.text(errand.deadline)} on {errand.day.label}.{change}"
 }

@@ -1,0 +1,31 @@
+import test_tabs { css, open_tab }
+import ./learner { open_lesson, tap }
+
+with test_tabs
+
+test "a trip can be made with the keyboard alone" {
+  tab = open_tab("/")
+  tab.focus(css(".time[tabindex='0']"))
+  for key in ["left", "up", "down", "right", "enter", "right", "right", "enter"] { tab.press(key) }
+  expect tab.texts(css(".slip b")) == ["10:46 am", "10:54 am"]
+  expect tab.texts(css(".time[tabindex='0']")) == ["10:54 am"]
+}
+
+test "the largest question fits a phone, and its slip repeats the errand" {
+  set_time_limit(120s)
+  tab = open_lesson(:transfer, :full, 5, right_answers: 1)
+  tab.resize(360, 740)
+  expect tab.texts(css(".reminder"))
+    == ["Latest trip to Elm Street by 2:00 pm on Saturday. Allow 5 minutes to change."]
+  tap(tab, [
+    "12:26 pm at VA Clinic",
+    "12:48 pm at Library, Route 4",
+    "12:48 pm at Library, Route 7",
+    "12:56 pm at Elm Street",
+  ])
+  expect not tab.overflows_horizontally(css("html"))
+  tab.click("Check my trip")
+  expect tab.is_visible("Too tight a change") and not tab.overflows_horizontally(css("html"))
+  tab.click("Progress")
+  expect not tab.overflows_horizontally(css("html"))
+}
