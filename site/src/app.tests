@@ -68,7 +68,7 @@ test "a question with a change says where it is, and asks for four times" {
 
 test "a time can be taken back, and an extra tap changes nothing" {
   tab = open_tab("/")
-  tap(tab, ["10:26 am", "10:54 am", "10:46 am"])
+  tap(tab, ["10:26 am", "10:54 am", "10:38 am"])
   expect tab.is_visible("Your trip is full. To change a time, first tap it again.")
   expect tab.texts(css(".time[aria-pressed=true]")) == ["10:26 am", "10:54 am"]
 
@@ -77,6 +77,12 @@ test "a time can be taken back, and an extra tap changes nothing" {
   tab.click("Take back step 2")
   expect tab.texts(css(".time[aria-pressed=true]")) == ["10:46 am"]
   expect tab.texts(css(".prompt")) == ["Tap the time you get off at VA Clinic."]
+}
+
+test "a trip can be tapped backward, as the lessons teach" {
+  tab = open_lesson(:transfer, :small, 5, right_answers: 1)
+  answer(tab, ["4:27 pm", "4:18 pm", "3:54 pm", "3:46 pm"])
+  expect tab.texts(css("#outcome")) == ["You made it."]
 }
 
 test "a double click picks a time once" {

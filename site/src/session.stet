@@ -47,7 +47,7 @@ pub fn switch_to(screen: Screen) { @screen = screen }
 
 pub fn tap(cell: Cell) {
   var changed = @chosen
-  @is_overfull = not changed.tap(cell)
+  @is_overfull = not changed.tap(cell, @asked.errand)
   @tapped = changed
 }
 
