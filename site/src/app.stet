@@ -11,6 +11,9 @@ import ./record { Record }
 import ./session { Screen }
 import ./town_map { TownMap }
 import ./trip_slip { TripSlip }
+import ./voice { BrowserVoice, Voice }
+
+with Voice = BrowserVoice {}
 
 // Progress is only erased once the learner has said yes.
 claim before session.start_over() { dialog.confirm returned true }

@@ -168,7 +168,7 @@ test "an earlier trip isn't accepted when the latest is asked for, but it's no s
   tab = open_lesson(:transfer, :small, 5, right_answers: 1)
   answer(tab, ["3:26 pm", "3:34 pm", "4:18 pm", "4:27 pm"])
   expect tab.texts(css("#outcome")) == ["That works, but you could leave later."]
-  expect tab.has_text(css(".finding"), "below your 3:26 pm bus") and slips(tab) == [0, 0, 0, 0, 0]
+  expect tab.has_text(css(".finding"), "Nothing was misread.") and slips(tab) == [0, 0, 0, 0, 0]
 }
 
 test "a worked answer marks its trip, and doesn't count even after a reload" {
@@ -232,4 +232,11 @@ test "leaving a trip while it plays puts the rider back at the start" {
   wait(3s)
   from = tab.texts(css(".appointment dd"))[2]
   expect tab.attribute(css(".rider"), "data-stop") == from.lower_ascii().replace(" ", "_")
+}
+
+test "no run of clicks, keys and reloads breaks the page" {
+  set_time_limit(120s)
+  tab = open_lesson(:transfer, :small, 5)
+  tab.run_random_steps(150)
+  expect tab.is_visible("Reading the Bus Timetable")
 }

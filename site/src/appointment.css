@@ -7,6 +7,7 @@
   box-shadow: var(--lift);
 }
 
+header { display: flex; align-items: center; margin: -0.6rem -0.6rem -0.3rem 0 }
 h2 { margin-top: -0.5rem; font-size: 1.5rem; line-height: 1.2 }
 
 dl { display: grid; grid-template-columns: 1fr 1fr; gap: 0.35rem 0.75rem; margin: 0 }

@@ -1,10 +1,14 @@
 // The question, drawn as the reminder card that a clinic hands out.
 import ./clock
 import ./trip { Errand }
+import ./voice { ReadAloud }
 
 pub view AppointmentCard(errand: Errand) {
   <section class="appointment" aria-label="Your appointment">
-    <p class="eyebrow">"Your appointment"</p>
+    <header>
+      <p class="eyebrow">"Your appointment"</p>
+      <ReadAloud what="the question" text={spoken(errand)}/>
+    </header>
     <h2 id="question" tabindex="-1">{errand.to.appointment(errand.day)}</h2>
     <dl>
       <div><dt>"Day"</dt><dd>{errand.day.label}</dd></div>
@@ -22,6 +26,15 @@ pub view AppointmentCard(errand: Errand) {
     }
     <p class="ask" class.latest={errand.wants_latest}>{request(errand)}</p>
   </section>
+}
+
+fn spoken(errand: Errand) -> Text {
+  change = errand.change.map(
+    it => "Change buses at {it.stop.label}, and allow at least {clock.span(it.minutes)}. "
+  )
+  "It's {errand.day.label}, and you're at {errand.from.label}. "
+    + "You need to be at {errand.to.label} by {clock.text(errand.deadline)}. "
+    + "{change else ""}{request(errand)}"
 }
 
 fn request(errand: Errand) -> Str {

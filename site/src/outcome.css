@@ -12,6 +12,7 @@
 .good { --tone: var(--good) }
 .amiss { --tone: var(--amiss) }
 
+header { display: flex; align-items: center; gap: 0.5rem }
 h2 { display: flex; align-items: center; gap: 0.5rem; color: var(--tone); font-size: 1.4rem; scroll-margin-top: 40vh }
 h3 { color: var(--tone); font-size: 1.1rem }
 

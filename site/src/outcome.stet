@@ -7,7 +7,10 @@ import ./progress
 import ./rider_pass { RiderPass }
 import ./session { Answer }
 import ./story { Beat }
+import ./voice { ReadAloud }
 import ./walkthrough
+
+const leave_later = "Nothing was misread. This question asks for the latest trip, so look further down for a bus that still works."
 
 pub view Outcome() {
   match session.stage {
@@ -19,56 +22,48 @@ pub view Outcome() {
 
 view Checked(answer: Answer) {
   live is_accepted = answer.verdict is :accepted
-  live lesson = session.setting.lesson
+  live beats = session.told?.beats else []
+  live findings = match answer.verdict {
+    :misread(faults) => faults.map(fault => advice.about(fault, session.asked, answer.trip))
+    else => List<Advice>()
+  }
 
-  if ends_the_course(answer) { <RiderPass/> }
   <section
     class="outcome"
     class.good={@is_accepted}
-    class.amiss={answer.verdict is :misread(_)}
+    class.amiss={not @findings.is_empty()}
     aria-label="Result"
   >
-    <h2 id="outcome" tabindex="-1">
-      <Icon name={if @is_accepted { icons.circle_check } else { icons.signpost }}/>
-      {headline(answer)}
-    </h2>
+    <Heading
+      icon={if @is_accepted { icons.circle_check } else { icons.signpost }}
+      title={headline(answer)}
+      spoken={spoken(answer, @beats, @findings)}
+    />
     <div class="account">
-      if session.told is some(told) { <Timeline beats={told.beats}/> }
-      if answer.verdict is :misread(faults) {
+      <Timeline beats={@beats}/>
+      if answer.verdict is :not_latest { <p class="finding">{leave_later}</p> }
+      if not @findings.is_empty() {
         <div class="findings">
-          for index, fault in faults key index {
-            <Finding given={advice.about(fault, session.asked, answer.trip)}/>
-          }
+          for index, given in @findings key index { <Finding given={given}/> }
         </div>
-      } else if answer.verdict is :not_latest {
-        <p class="finding">
-          "Nothing was misread. This question asks for the latest trip, so look below your {clock.text(answer.trip.leaves())} bus for one that still works."
-        </p>
       }
     </div>
-    <footer>
-      if not @is_accepted {
-        <Way is_main on.choose={session.face_question()}>"Try this one again"</Way>
-        <Way on.choose={session.show_answer()}>"Show me how"</Way>
-      }
-      <Way is_main={@is_accepted} on.choose={session.next_question()}>"Next question"</Way>
-      if @is_accepted
-          and session.progress.has_finished(@lesson)
-          and session.progress.is_open(@lesson) {
-        <Way on.choose={session.practice(@lesson)}>"Another like this"</Way>
-      }
-      if @is_accepted { <p class="tally">{tally(answer)}</p> }
-    </footer>
+    if ends_the_course(answer) { <RiderPass/> }
+    if @is_accepted { <WaysOn answer={answer}/> } else { <WaysToRetry/> }
   </section>
 }
 
 view WorkedAnswer() {
+  live steps = walkthrough.steps(session.asked)
+
   <section class="outcome" aria-label="Worked answer">
-    <h2 id="outcome" tabindex="-1">
-      <Icon name={icons.lightbulb}/>"Work back from the appointment"
-    </h2>
+    <Heading
+      icon={icons.lightbulb}
+      title="Work back from the appointment"
+      spoken={@steps.join(" ")}
+    />
     <ol class="working">
-      for index, step in walkthrough.steps(session.asked) key index { <li>{step}</li> }
+      for index, step in @steps key index { <li>{step}</li> }
     </ol>
     <footer>
       <Way is_main on.choose={session.face_question()}>"Try it myself"</Way>
@@ -76,6 +71,33 @@ view WorkedAnswer() {
       <p class="tally">"The trip is marked in yellow below."</p>
     </footer>
   </section>
+}
+
+view Heading(icon: icons.Drawing, title: Str, spoken: Text) {
+  <header>
+    <h2 id="outcome" tabindex="-1"><Icon name={icon}/>{title}</h2>
+    <ReadAloud what="the explanation" text={spoken}/>
+  </header>
+}
+
+view WaysOn(answer: Answer) {
+  live lesson = session.setting.lesson
+
+  <footer>
+    <Way is_main on.choose={session.next_question()}>"Next question"</Way>
+    if session.progress.has_finished(@lesson) and session.progress.is_open(@lesson) {
+      <Way on.choose={session.practice(@lesson)}>"Another like this"</Way>
+    }
+    <p class="tally">{tally(answer)}</p>
+  </footer>
+}
+
+view WaysToRetry() {
+  <footer>
+    <Way is_main on.choose={session.face_question()}>"Try this one again"</Way>
+    <Way on.choose={session.show_answer()}>"Show me how"</Way>
+    <Way on.choose={session.next_question()}>"Next question"</Way>
+  </footer>
 }
 
 view Timeline(beats: List<Beat>) {
@@ -109,6 +131,14 @@ fn headline(answer: Answer) -> Str {
     :not_latest => "That works, but you could leave later."
     :misread(_) => "Not this time. Here's what happens."
   }
+}
+
+fn spoken(answer: Answer, beats: [Beat], findings: [Advice]) -> Text {
+  var parts: List<Text> = [headline(answer)]
+  parts.append(beats.map(beat => "{clock.text(beat.time)}. {beat.text}"))
+  parts.append(findings.map(given => "{given.title}. {given.text}"))
+  if answer.verdict is :not_latest { parts.push(leave_later) }
+  parts.join(" ")
 }
 
 fn ends_the_course(answer: Answer) -> Bool {

@@ -18,6 +18,5 @@ ul { display: flex; flex-wrap: wrap; gap: 0.2rem 1rem; margin: 0.5rem 0 0; paddi
 li { display: flex; align-items: center; gap: 0.25rem; margin: 0; font-size: 0.95rem; font-weight: 700 }
 
 @media (width < 56rem) {
-  .pass { order: -2 }
   .emblem { display: none }
 }
