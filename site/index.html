@@ -5,6 +5,7 @@
   <meta name="viewport" content="width=device-width, initial-scale=1">
   <title>Reading the Bus Timetable</title>
   <meta name="description" content="Patient practice at reading bus timetables: directions, days, footnotes and transfers.">
+  <link rel="icon" href="icon.svg">
   %SCRIPTS%
   %STYLES%
 </head>

@@ -54,7 +54,7 @@ main, .screen { display: flex; flex: 1; flex-direction: column; margin: 0; paddi
   .masthead :global([role=tablist]) { flex: none }
   .masthead :global([role=tab]) { padding: 0 0.6rem }
   h1 { padding-block: 0.5rem; font-size: 1rem; line-height: 1.1 }
-  .desk { display: flex; flex-direction: column; align-items: stretch; gap: 1rem }
+  .desk { display: flex; flex-direction: column; align-items: stretch; gap: 0.75rem; padding-top: 0.6rem }
   .pocket, .papers { display: contents }
 }
 

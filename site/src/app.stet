@@ -1,5 +1,6 @@
 // A drill in reading bus timetables.
 import icons { Icon }
+import site
 import widgets/dialog
 import widgets/tabs
 import ./appointment { AppointmentCard }
@@ -14,6 +15,9 @@ import ./trip_slip { TripSlip }
 import ./voice { BrowserVoice, Voice }
 
 with Voice = BrowserVoice {}
+
+// The built site works from any folder.
+const config = site.Config { base: "./" }
 
 // Progress is only erased once the learner has said yes.
 claim before session.start_over() { dialog.confirm returned true }

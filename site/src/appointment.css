@@ -27,5 +27,9 @@ dd { margin: 0; font-size: 1.2rem; font-weight: 700; line-height: 1.3 }
 .ask.latest { background: var(--navy); color: #fff }
 
 @media (width < 56rem) {
-  .appointment { order: -3 }
+  .appointment { order: -3; gap: 0.45rem; padding: 0.8rem 0.9rem }
+  h2 { font-size: 1.3rem }
+  dd { font-size: 1.05rem }
+  .change, .ask { font-size: 0.95rem }
+  .ask { padding: 0.4rem 0.6rem }
 }

@@ -49,9 +49,9 @@ th + th, td + td { border-inline-start: 1px solid #0002 }
 
 th {
   height: 2.7rem;
-  padding: 0.2rem 0.1rem;
+  padding: 0.2rem 0.8cqi;
   border-bottom: 2px solid var(--ink);
-  font-size: clamp(0.8rem, 3.3cqi, 1.1rem);
+  font-size: clamp(0.8rem, 3.1cqi, 1.05rem);
   font-weight: 700;
   line-height: 1.1;
   vertical-align: middle;

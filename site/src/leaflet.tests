@@ -23,7 +23,12 @@ test "the largest question fits a phone, and its slip repeats the errand" {
     "12:48 pm at Library, Route 7",
     "12:56 pm at Elm Street",
   ])
-  expect not tab.overflows_horizontally(css("html"))
+  for width in [1160, 900, 320, 360] {
+    tab.resize(width, 740)
+    expect not tab.overflows_horizontally(css("html"))
+      and not tab.overflows_horizontally(css(".slip ol"))
+  }
+
   tab.click("Check my trip")
   expect tab.is_visible("Too tight a change") and not tab.overflows_horizontally(css("html"))
   tab.click("Progress")

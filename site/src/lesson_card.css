@@ -23,4 +23,14 @@ i {
   border-radius: 50%;
 }
 
+i:last-of-type { margin-inline-end: 0.45rem }
 i.punched { border-color: var(--good); background: var(--good) }
+
+@media (width < 56rem) {
+  header { gap: 0.5rem }
+  h2 { font-size: 1rem }
+  p { font-size: 1rem; line-height: 1.3 }
+  .occasion { padding-inline: 0.35rem; font-size: 0.8rem }
+  header .punches { font-size: 0.85rem }
+  header i { width: 0.7rem; height: 0.7rem; margin-inline-end: 0.15rem }
+}

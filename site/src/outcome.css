@@ -77,5 +77,6 @@ footer button { min-height: 2.75rem; font-size: 1rem }
 /* On a phone, the map comes between the result and the timetable. */
 @media (width < 56rem) {
   .outcome { order: -2 }
-  h2 { scroll-margin-top: 1rem }
+  h2 { font-size: 1.2rem; scroll-margin-top: 1rem }
+  footer button { flex: 1 1 auto }
 }

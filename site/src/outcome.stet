@@ -129,7 +129,7 @@ fn headline(answer: Answer) -> Str {
   match answer.verdict {
     :accepted => "You made it."
     :not_latest => "That works, but you could leave later."
-    :misread(_) => "Not this time. Here's what happens."
+    :misread(_) => "Not this time."
   }
 }
 

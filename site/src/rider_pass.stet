@@ -10,7 +10,7 @@ pub view RiderPass() {
       <p class="issuer">"{town.name} Transit"</p>
       <h2>"Ready to ride"</h2>
       <p>
-        "You've finished every lesson. Your own town's timetable is read the same way, and you can keep practicing here for as long as you like."
+        "You've finished every lesson. Next, try a real timetable for your own town. You can keep practicing here for as long as you like."
       </p>
       <ul>
         for skill in Skill.all { <li><Icon name={icons.check}/>{skill.title}</li> }

@@ -53,8 +53,12 @@ li.filled { border-style: solid; background: var(--muted) }
 .buttons { display: flex; grid-area: 1 / 2 / 3; align-self: end; gap: 0.5rem }
 .buttons button { min-height: 2.9rem; font-size: 1rem }
 
+@media (width < 78rem) {
+  .filled .verb { display: none }
+}
+
 @media (width < 72rem) {
-  .filled .verb, li button { display: none }
+  li button { display: none }
 }
 
 @media (width < 56rem) {
@@ -65,7 +69,7 @@ li.filled { border-style: solid; background: var(--muted) }
   .buttons button { flex: 1; min-height: 2.5rem }
   ol { flex-wrap: wrap; gap: 0.2rem }
   li { flex: 1; gap: 0.15rem; min-height: 1.9rem; padding-inline-start: 0.15rem; border-width: 1px }
-  .verb, .step-words small { display: none }
+  .step-words small { display: none }
   .step-number { width: 1.05rem; height: 1.05rem; border-width: 1px; font-size: 0.75rem }
   .step-words { font-size: 0.78rem }
 }
