@@ -1,4 +1,10 @@
-import ./samples { cell, direct, east, east_weekend, one_bus, south, two_buses, west, with_change }
+import random
+import ./generator
+import ./lesson { Lesson }
+import ./picks { Picks }
+import ./samples {
+  muddled_trip, cell, direct, east, east_weekend, one_bus, south, two_buses, west, with_change,
+}
 
 fn advice_on(question: Question, trip: Trip) -> Advice {
   [fault] = verdict.faults(question.errand, trip) else panic("expected just one mistake")
@@ -42,4 +48,20 @@ test "advice on a misread time points at that time" {
     == [cell((east, 800)), cell((east, 844))]
   expect advice_on(question, one_bus(east, 930, 944)).text
     == "This bus reaches Union Depot at 9:44 am, and you need to be there by 9:40 am. Look higher up the column."
+}
+
+test "every mistake gets advice that points at a time which was tapped" (
+  lesson: Lesson,
+  seed: Int,
+) {
+  question = generator.question_for(lesson, false, seed)
+  var rng = random.new(seed)
+  for _ in 0..30 {
+    planned = muddled_trip(question, edit rng)
+    tapped = Picks.of(planned).slots
+    for fault in verdict.faults(question.errand, planned) {
+      evidence = about(fault, question, planned).evidence
+      expect not evidence.is_empty() and evidence.all(it => tapped.has(it))
+    }
+  }
 }

@@ -73,6 +73,14 @@ pub fn faults(errand: Errand, trip: Trip) -> List<Fault> {
     }
   }
 
+  // And each is found whenever it was made, whatever else went wrong.
+  claim finds_misreadings(result, trip.first, errand.first_leg(), errand.day)
+  claim if (trip.second, errand.second_leg()) is (some(second), some(leg)) {
+    finds_misreadings(result, second, leg, errand.day)
+  }
+
+  claim if is_change_too_tight(errand, trip) { result.any(fault => fault.mistake == :tight_change) }
+
   var found = ride_faults(trip.first, errand.first_leg(), errand.day)
   last_ride = trip.second else trip.first
   last_leg = errand.second_leg() else errand.first_leg()
@@ -86,6 +94,15 @@ pub fn faults(errand: Errand, trip: Trip) -> List<Fault> {
   }
 
   found
+}
+
+spec fn finds_misreadings(found: [Fault], ride: Ride, leg: Leg, day: Day) -> Bool {
+  is_backward = ride.on.line.leads(leg.to, leg.from) and not ride.follows(leg)
+  is_running = ride.on.service.covers(day)
+  is_footnote_skipped = is_running and ride.is_ruled_out_by_footnote(day)
+  (not is_backward or found.has(Fault { mistake: :wrong_direction, ride, leg }))
+    and (is_running or found.has(Fault { mistake: :wrong_day, ride, leg }))
+    and (not is_footnote_skipped or found.has(Fault { mistake: :skipped_footnote, ride, leg }))
 }
 
 // Two times only make a change if both were read from the stop where the routes meet.
