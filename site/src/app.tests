@@ -82,6 +82,8 @@ test "a time can be taken back, and an extra tap changes nothing" {
 test "a trip can be tapped backward, as the lessons teach" {
   tab = open_lesson(:transfer, :small, 5, right_answers: 1)
   answer(tab, ["4:27 pm", "4:18 pm", "3:54 pm", "3:46 pm"])
+  expect ["1", "2", "3", "4"].flat_map(step => tab.texts(css(".time[data-step='{step}']")))
+    == ["3:46 pm", "3:54 pm", "4:18 pm", "4:27 pm"]
   expect tab.texts(css("#outcome")) == ["You made it."]
 }
 
@@ -158,6 +160,7 @@ test "a tight change is counted once, however often it's tried" {
   for _ in 0..2 {
     answer(tab, ["4:06 pm", "4:14 pm", "4:18 pm", "4:27 pm"])
     expect tab.texts(css(".finding h3, .ringed")) == ["Too tight a change", "4:14 pm", "4:18 pm"]
+    expect tab.texts(css(".clipped-from")) == ["Route 7", "Route 12"]
     tab.click("Try this one again")
   }
 
@@ -212,6 +215,7 @@ test "the map follows the rider as far as they really get" {
   expect tab.texts(css(".stop.key")) == ["River Park", "Market Square", "Food Bank"]
   expect tab.texts(css(".shield:not(.unused)")) == ["12", "7"]
   expect tab.attribute(css(".rider"), "data-stop") == "food_bank"
+  expect tab.is_visible(css(".goal[cx='50'][cy='226']"))
 
   answer(tab, ["4:06 pm", "4:14 pm", "4:18 pm", "4:27 pm"])
   wait(3s)

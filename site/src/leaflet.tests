@@ -34,3 +34,9 @@ test "the largest question fits a phone, and its slip repeats the errand" {
   tab.click("Progress")
   expect not tab.overflows_horizontally(css("html"))
 }
+
+test "a screen reader hears each time with its stop, its headings and its letter" {
+  tab = open_lesson(:footnote, :small, 5)
+  expect tab.is_visible("2:04 pm at Elm Street, Route 7 Northbound, Every day, note B")
+  expect tab.is_visible("1:22 pm at Library, Route 7 Northbound, Every day")
+}

@@ -70,6 +70,8 @@ test "thirty right answers earn the pass, and practice goes on after it" {
   expect tab.is_visible("Ready to ride")
   tab.click("Next question")
   expect tab.texts(css(".lesson h2")) == ["Direction, full table"]
+  answer_rightly(tab)
+  expect tab.is_visible("You made it.") and not tab.is_visible("Ready to ride")
   tab.click("Progress")
   expect tab.is_visible("Ready to ride") and tab.count(css(".punched")) == 30
 }
