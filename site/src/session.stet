@@ -58,23 +58,26 @@ pub fn take_back(slot: Size) {
 pub fn check_trip() {
   planned = @chosen.trip() else return
   (judged, answered) = (verdict.judge(@asked, planned), @setting)
+
+  // Another tab may have moved on a moment ago, and this answer mustn't count for its question.
   is_counted = @saved.change(it => it.setting == answered and it.record(judged))
   if @setting != answered { return }
   @stage = :checked(Answer { trip: planned, verdict: judged, is_counted })
-  go_to("outcome")
+  face_outcome()
 }
 
 pub fn show_answer() {
   @saved.change(it => it.give_away())
   @tapped = Picks.of(@asked.latest)
   @stage = :shown
-  go_to("outcome")
+  face_outcome()
 }
 
 pub fn face_question() {
   clear_answer()
   @screen = :practice
-  go_to("question")
+  Window.focus("question")
+  Window.scroll_to("top")
 }
 
 pub fn next_question() {
@@ -98,7 +101,7 @@ fn clear_answer() { (@stage, @tapped, @is_overfull) = (:choosing, none, false) }
 
 fn new_seed() -> Int { Random.below(1_000_000_000) }
 
-fn go_to(id: Str) {
-  Window.focus(id)
-  Window.scroll_to(if id == "question" { "top" } else { id })
+fn face_outcome() {
+  Window.focus("outcome")
+  Window.scroll_to("outcome")
 }

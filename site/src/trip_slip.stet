@@ -18,7 +18,10 @@ pub view TripSlip() {
       }
     </ol>
     <div class="buttons">
-      <button on.click={session.show_answer()}>"Show me how"</button>
+      // This may appear where "Next question" was, and a double click there mustn't give it away.
+      <button on.click={if event.click_count < 2 { session.show_answer() }}>
+        "Show me how"
+      </button>
       <button
         class="primary"
         disabled={session.chosen.trip() is none}
