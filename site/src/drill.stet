@@ -2,7 +2,7 @@
 import json { Json }
 import ./lesson { Lesson, Skill, skill_behind }
 import ./progress { Progress }
-import ./verdict { Verdict }
+import ./verdict { Mistake, Verdict }
 
 // This is all that it takes to print a question again.
 pub data Setting { lesson: Lesson, wants_latest: Bool, seed: Int }
@@ -17,6 +17,9 @@ pub type Drill { pub readonly progress: Progress, pub readonly setting: Setting,
 pub Drill is Json
 
 pub fn Drill.new(seed: Int) -> Drill {
+  claim every skill: Skill { result.progress.track(skill) == progress.Track {} }
+  claim not result.is_counted
+
   Drill {
     progress: Progress(),
     setting: Setting { lesson: lesson.first, wants_latest: false, seed },
@@ -27,6 +30,14 @@ pub fn Drill.new(seed: Int) -> Drill {
 // Does nothing if the lesson isn't open.
 pub fn Drill.begin(edit self, lesson: Lesson, seed: Int) {
   claim @setting.lesson == if old @progress.is_open(lesson) { lesson } else { old @setting.lesson }
+  claim identical(@progress, old @progress)
+
+  // An answer can only count again once there's a new question.
+  claim if old @progress.is_open(lesson) {
+    @setting.seed == seed and not @is_counted
+  } else {
+    identical(self, old self)
+  }
 
   if not @progress.is_open(lesson) { return }
 
@@ -37,13 +48,35 @@ pub fn Drill.begin(edit self, lesson: Lesson, seed: Int) {
   @is_counted = false
 }
 
-pub fn Drill.advance(edit self, seed: Int) { @begin(@progress.next_lesson(@setting.lesson), seed) }
+pub fn Drill.advance(edit self, seed: Int) {
+  claim identical(@progress, old @progress)
+
+  // There's always a next question, and its answer will count.
+  claim @setting.seed == seed and not @is_counted
+
+  @begin(@progress.next_lesson(@setting.lesson), seed)
+}
 
 // Returns whether the answer counted.
 pub fn Drill.record(edit self, verdict: Verdict) -> Bool {
   // Only the first answer to a question counts, whether it's right or wrong.
   claim @is_counted and result == not old @is_counted
   claim if not result { @progress == old @progress }
+  claim @setting == old @setting
+
+  // Only an accepted trip adds a right answer, and it adds one, to the lesson in hand.
+  claim every lesson: Lesson {
+    is_earned = result and verdict is :accepted and lesson == @setting.lesson
+    @progress.right_answers(lesson)
+      == (old @progress).right_answers(lesson) + if is_earned { 1 } else { 0 }
+  }
+
+  // Each kind of mistake adds one to its own count, however often it was made, and to no other.
+  claim every skill: Skill {
+    has_slipped = result and shows_mix_up(verdict, skill)
+    @progress.track(skill).slips
+      == (old @progress).track(skill).slips + if has_slipped { 1 } else { 0 }
+  }
 
   if @is_counted { return false }
   @is_counted = true
@@ -63,4 +96,29 @@ pub fn Drill.record(edit self, verdict: Verdict) -> Bool {
 }
 
 // Asking for the answer is neither a right answer nor a slip.
-pub fn Drill.give_away(edit self) { @is_counted = true }
+pub fn Drill.give_away(edit self) {
+  claim @is_counted and identical(@progress, old @progress) and @setting == old @setting
+
+  @is_counted = true
+}
+
+// This is spelled out apart from `skill_behind`, so that a wrong row there breaks a claim.
+spec fn shows_mix_up(verdict: Verdict, skill: Skill) -> Bool {
+  match skill {
+    :direction => reports(verdict, :wrong_direction)
+    :day => reports(verdict, :wrong_day)
+    :footnote => reports(verdict, :skipped_footnote)
+    :transfer => reports(verdict, :tight_change)
+    :reading => {
+      reports(verdict, :wrong_route)
+        or reports(verdict, :wrong_start)
+        or reports(verdict, :wrong_end)
+        or reports(verdict, :slipped_line)
+        or reports(verdict, :late)
+    }
+  }
+}
+
+spec fn reports(verdict: Verdict, mistake: Mistake) -> Bool {
+  verdict is :misread(faults) and faults.any(fault => fault.mistake == mistake)
+}

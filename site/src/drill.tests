@@ -24,6 +24,13 @@ test "an answer that was shown doesn't count" {
   expect not drill.record(:accepted) and drill.progress == Progress()
 }
 
+test "asking for a lesson that isn't open doesn't let the question in hand count again" {
+  var drill = Drill(1)
+  expect drill.record(:accepted)
+  drill.begin(Lesson { skill: :reading, size: :full }, 2)
+  expect drill.setting == Drill(1).setting and not drill.record(:accepted)
+}
+
 test "a lesson starts with any trip, and goes on to the latest" {
   var drill = Drill(0), asked = List<Bool>()
   for seed in 1..=6 {
