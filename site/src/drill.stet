@@ -13,6 +13,12 @@ pub Setting is Json
 pub type Drill { pub readonly progress: Progress, pub readonly setting: Setting, is_counted: Bool }
   // The question in hand is always from a lesson that the learner is ready for.
   claim @progress.has_reached(@setting.lesson)
+  // An answer is the only thing that changes progress, so a review can't be skipped.
+  claim every method except [record] { @progress == old @progress }
+  // No answer counts on a full table while a skill that it uses is waiting for its review.
+  claim every method {
+    if not skips_a_review(old self) { not skips_a_review(self) }
+  }
 
 pub Drill is Json
 
@@ -54,6 +60,15 @@ pub fn Drill.advance(edit self, seed: Int) {
   // There's always a next question, and its answer will count.
   claim @setting.seed == seed and not @is_counted
 
+  // A mix-up brings back its small table, once any earlier skills have had their reviews.
+  claim every skill: Skill {
+    if @progress.is_due(skill) {
+      @setting.lesson.size == :small
+        and @progress.track(@setting.lesson.skill).needs_review
+        and Int(@setting.lesson.skill) <= Int(skill)
+    }
+  }
+
   @begin(@progress.next_lesson(@setting.lesson), seed)
 }
 
@@ -78,6 +93,23 @@ pub fn Drill.record(edit self, verdict: Verdict) -> Bool {
       == (old @progress).track(skill).slips + if has_slipped { 1 } else { 0 }
   }
 
+  // A mix-up calls for a review, which lasts until a right answer on that skill's small table.
+  claim every skill: Skill {
+    was_waiting = (old @progress).track(skill).needs_review
+    is_reviewed = result
+      and verdict is :accepted
+      and @setting.lesson == Lesson { skill, size: :small }
+    @progress.track(skill).needs_review
+      == ((result and shows_mix_up(verdict, skill)) or (was_waiting and not is_reviewed))
+  }
+
+  // For any feature of the lesson in hand, that review is due at once.
+  claim every skill: Skill {
+    if result and shows_mix_up(verdict, skill) and @setting.lesson.uses(skill) {
+      @progress.is_due(skill)
+    }
+  }
+
   if @is_counted { return false }
   @is_counted = true
   match verdict {
@@ -100,6 +132,12 @@ pub fn Drill.give_away(edit self) {
   claim @is_counted and identical(@progress, old @progress) and @setting == old @setting
 
   @is_counted = true
+}
+
+spec fn skips_a_review(drill: Drill) -> Bool {
+  not drill.is_counted and drill.setting.lesson.size == :full and any skill: Skill {
+    drill.setting.lesson.uses(skill) and drill.progress.track(skill).needs_review
+  }
 }
 
 // This is spelled out apart from `skill_behind`, so that a wrong row there breaks a claim.

@@ -31,6 +31,32 @@ test "asking for a lesson that isn't open doesn't let the question in hand count
   expect drill.setting == Drill(1).setting and not drill.record(:accepted)
 }
 
+test "a review can't be got past by skipping it, being shown it, or an early bus" {
+  var drill = Drill(0)
+  for seed in 1..=3 {
+    expect drill.record(:accepted)
+    drill.advance(seed)
+  }
+
+  full = Lesson { skill: :reading, size: :full }
+  expect drill.setting.lesson == full
+  expect drill.record(verdict.judge(direct(:monday, 900), one_bus(east, 930, 944)))
+
+  drill.advance(4)
+  drill.advance(5)
+  drill.give_away()
+  expect not drill.record(:accepted)
+  drill.advance(6)
+  expect drill.record(:not_latest)
+  drill.advance(7)
+  drill.begin(full, 8)
+  expect drill.setting.lesson == lesson.first
+
+  expect drill.record(:accepted)
+  drill.advance(9)
+  expect drill.setting.lesson == full
+}
+
 test "a lesson starts with any trip, and goes on to the latest" {
   var drill = Drill(0), asked = List<Bool>()
   for seed in 1..=6 {

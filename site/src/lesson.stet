@@ -35,6 +35,18 @@ pub fn all() -> List<Lesson> {
 
 // A small table has its lesson's feature and no other. A full one has the earlier features too.
 pub fn Lesson.uses(self, skill: Skill) -> Bool {
+  // The other claims about lessons rest on this function, so here's each lesson written out.
+  claim result == match (@skill, @size) {
+    (:reading, _) => skill is :reading
+    (:direction, _) => skill is :reading | :direction
+    (:day, :small) => skill is :reading | :day
+    (:day, :full) => skill is :reading | :direction | :day
+    (:footnote, :small) => skill is :reading | :footnote
+    (:footnote, :full) => skill is not :transfer
+    (:transfer, :small) => skill is :reading | :transfer
+    (:transfer, :full) => true
+  }
+
   skill == :reading or skill == @skill or (@size == :full and Int(skill) < Int(@skill))
 }
 

@@ -61,6 +61,10 @@ pub fn Progress.has_reached(self, lesson: Lesson) -> Bool {
 
 // After a slip, the full tables that use that skill wait until its small table has been done again.
 pub fn Progress.is_open(self, lesson: Lesson) -> Bool {
+  spec is_waiting = lesson.size == :full
+    and any skill: Skill { lesson.uses(skill) and @track(skill).needs_review }
+  claim result == (@has_reached(lesson) and not is_waiting)
+
   @has_reached(lesson)
     and (lesson.size == :small
       or not Skill.all.any(it => lesson.uses(it) and @track(it).needs_review))
@@ -70,6 +74,13 @@ pub fn Progress.is_open(self, lesson: Lesson) -> Bool {
 pub fn Progress.next_lesson(self, current: Lesson) -> Lesson {
   claim @is_open(result)
 
+  // While any review is due, the next lesson is the small table of the earliest such skill.
+  claim every skill: Skill {
+    if @is_due(skill) {
+      result.size == :small and @is_due(result.skill) and Int(result.skill) <= Int(skill)
+    }
+  }
+
   for skill in Skill.all {
     review = Lesson { skill, size: :small }
     if @track(skill).needs_review and @is_open(review) { return review }
@@ -78,6 +89,10 @@ pub fn Progress.next_lesson(self, current: Lesson) -> Lesson {
   if @is_open(current) and not @has_finished(current) { return current }
   open = lesson.all().filter(it => @is_open(it))
   open.first_where(it => not @has_finished(it)) else @least_secure(open)
+}
+
+pub spec fn Progress.is_due(self, skill: Skill) -> Bool {
+  @track(skill).needs_review and @has_reached(Lesson { skill, size: :small })
 }
 
 // Once the course is over, practice goes to the feature with the fewest right answers to show for
@@ -97,6 +112,12 @@ pub fn Progress.record_right(edit self, lesson: Lesson) {
   }
 
   claim every skill: Skill { @track(skill).slips == (old self).track(skill).slips }
+
+  // Only a skill's own small table clears its review.
+  claim every skill: Skill {
+    @track(skill).needs_review
+      == ((old self).track(skill).needs_review and lesson != Lesson { skill, size: :small })
+  }
 
   edit track = @tracks[Int(lesson.skill)]
   if lesson.size == :small {
