@@ -36,11 +36,20 @@ pub fn Progress.right_answers(self, lesson: Lesson) -> Int {
   if lesson.size == :small { track.right_on_small } else { track.right_on_full }
 }
 
-pub fn Progress.has_finished(self, lesson: Lesson) -> Bool { @right_answers(lesson) >= goal }
+pub fn Progress.has_finished(self, lesson: Lesson) -> Bool {
+  // The README's number is written out, so that the rules about lessons don't rest on `goal`.
+  claim result == (@right_answers(lesson) >= 3)
+
+  @right_answers(lesson) >= goal
+}
 
 pub fn Progress.has_finished_all(self) -> Bool { lesson.all().all(it => @has_finished(it)) }
 
-pub fn Progress.is_familiar(self, skill: Skill) -> Bool { @track(skill).right_on_small >= goal }
+pub fn Progress.is_familiar(self, skill: Skill) -> Bool {
+  claim result == @has_finished(Lesson { skill, size: :small })
+
+  @track(skill).right_on_small >= goal
+}
 
 pub fn Progress.has_reached(self, lesson: Lesson) -> Bool {
   // Only one unfamiliar feature is introduced at a time.
@@ -53,6 +62,12 @@ pub fn Progress.has_reached(self, lesson: Lesson) -> Bool {
     every skill: Skill {
       if lesson.uses(skill) { @has_finished(Lesson { skill, size: :small }) }
     }
+  }
+
+  // Finishing a small lesson is enough to reach every lesson up to the next small one.
+  claim every skill: Skill {
+    is_next_small = lesson.size == :small and Int(lesson.skill) == Int(skill) + 1
+    if @is_familiar(skill) and (Int(lesson.skill) <= Int(skill) or is_next_small) { result }
   }
 
   Skill.all.all(skill => Int(skill) >= Int(lesson.skill) or @is_familiar(skill))
@@ -80,6 +95,11 @@ pub fn Progress.next_lesson(self, current: Lesson) -> Lesson {
       result.size == :small and @is_due(result.skill) and Int(result.skill) <= Int(skill)
     }
   }
+
+  // Nobody is kept going over finished lessons while there's more to learn.
+  spec has_no_review = every skill: Skill { not @track(skill).needs_review }
+  spec has_more_to_learn = any other: Lesson { not @has_finished(other) }
+  claim if has_no_review and has_more_to_learn { not @has_finished(result) }
 
   for skill in Skill.all {
     review = Lesson { skill, size: :small }
