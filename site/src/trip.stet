@@ -1,5 +1,6 @@
 // What it takes for a trip to get someone to their appointment.
 import ./clock { Day, Time }
+import ./rulebook
 import ./timetable { Cell }
 import ./town { Stop }
 
@@ -48,6 +49,8 @@ pub fn Ride.works(self, leg: Leg, day: Day) -> Bool {
 }
 
 pub fn Trip.works(self, errand: Errand) -> Bool {
+  claim result == rulebook.gets_there(self, errand)
+
   if not @first.works(errand.first_leg(), errand.day) { return false }
   if @arrives() > errand.deadline { return false }
   match (errand.change, @second) {
@@ -62,6 +65,8 @@ pub fn Trip.works(self, errand: Errand) -> Bool {
 
 // Whether all of the trip's times are among those that are printed.
 pub fn Trip.is_among(self, cells: [Cell]) -> Bool {
+  claim result == rulebook.is_printed(self, cells)
+
   @first.is_among(cells) and (@second is not some(second) or second.is_among(cells))
 }
 

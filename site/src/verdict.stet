@@ -1,6 +1,7 @@
 // Judges a trip, and works out what was misread.
 import ./clock { Day }
 import ./question { Question }
+import ./rulebook
 import ./trip { Errand, Leg, Ride, Trip }
 
 pub type Mistake =
@@ -32,6 +33,11 @@ pub fn judge(question: Question, trip: Trip) -> Verdict {
   claim (result is :accepted) == (trip.works(errand) and (is_latest or not errand.wants_latest))
   claim (result is :misread(_)) == not trip.works(errand)
   claim if result is :misread(found) { found == faults(errand, trip) }
+
+  // The same, in the rulebook's terms, which share no code with `works`.
+  spec is_late_enough = not errand.wants_latest or rulebook.is_latest(trip, errand, question.cells)
+  claim (result is :accepted) == (rulebook.gets_there(trip, errand) and is_late_enough)
+  claim (result is :misread(_)) == not rulebook.gets_there(trip, errand)
 
   // Nobody is told to rely on a trip that would make them late or leave them at a stop.
   claim if result is :accepted {

@@ -1,0 +1,72 @@
+// The rules of the road, for the claims on `judge` and `faults` to be stated in. Nothing here is
+// run. It reads the fields of a trip and the town's lists of stops, and calls none of the code that
+// judges a trip, so that a slip there can't be repeated here. Keep it that way.
+import ./clock { Day }
+import ./timetable { Cell }
+import ./town { Line, Stop }
+import ./trip { Errand, Ride, Trip }
+
+// Whether a rider who follows the trip gets to the appointment.
+pub spec fn gets_there(trip: Trip, errand: Errand) -> Bool {
+  (first, day) = (trip.first, errand.day)
+  match (errand.change, trip.second) {
+    (none, none) =>
+      carries(first, errand.from, errand.to, day) and first.off.time <= errand.deadline
+    (some(change), some(second)) => {
+      carries(first, errand.from, change.stop, day)
+        and first.off.time + change.minutes <= second.on.time
+        and carries(second, change.stop, errand.to, day)
+        and second.off.time <= errand.deadline
+    }
+    else => false
+  }
+}
+
+// Whether no trip that's printed in `cells` gets there and leaves later.
+pub spec fn is_latest(trip: Trip, errand: Errand, cells: [Cell]) -> Bool {
+  every other: Trip {
+    if is_printed(other, cells) and gets_there(other, errand) {
+      other.first.on.time <= trip.first.on.time
+    }
+  }
+}
+
+pub spec fn is_printed(trip: Trip, cells: [Cell]) -> Bool {
+  last = trip.second else trip.first
+  cells.has(trip.first.on)
+    and cells.has(trip.first.off)
+    and cells.has(last.on)
+    and cells.has(last.off)
+}
+
+spec fn carries(ride: Ride, from: Stop, to: Stop, day: Day) -> Bool {
+  is_read_across(ride, from, to) and heading_allows(ride.on, day) and footnote_allows(ride, day)
+}
+
+// Whether the two times are on one line of one table, left to right, and under these stops.
+spec fn is_read_across(ride: Ride, from: Stop, to: Stop) -> Bool {
+  (left, right) = (ride.on.place, ride.off.place)
+  (ride.on.stop, ride.off.stop) == (from, to)
+    and (left.table, left.row) == (right.table, right.row)
+    and left.column < right.column
+}
+
+spec fn heading_allows(cell: Cell, day: Day) -> Bool {
+  match cell.service {
+    :every_day => true
+    :weekdays => day is :monday | :tuesday | :wednesday | :thursday | :friday
+    :weekends => day is :saturday | :sunday
+    :except_sundays => day is not :sunday
+    :sundays => day is :sunday
+  }
+}
+
+spec fn footnote_allows(ride: Ride, day: Day) -> Bool {
+  note = ride.on.footnote else return true
+  match note.exception {
+    :only_on(running) => day == running
+    :not_on(resting) => day != resting
+    :no_pickup(stop) => ride.on.stop != stop
+    :no_dropoff(stop) => ride.off.stop != stop
+  }
+}
