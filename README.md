@@ -20,6 +20,7 @@ There are five skills: lines and times, direction, days, footnotes and transfers
 - A question says where to change, and a trip has one bus or two, as the question says.
 - Only the first answer to a question counts, and none does once the answer has been shown.
 - A mix-up brings back that skill's small table. Full tables that use the skill wait for one right answer there.
+- A ride's direction, day and footnote are read from the time where the rider gets on. So on a Thursday, getting on in the "Monday to Saturday" table and off in the "Sunday only" one is "Two different lines", and isn't counted as a wrong day.
 - A wrong stop, route or line, and a late arrival, are counted together as a fifth kind of mix-up.
 
 ## The rules that it keeps

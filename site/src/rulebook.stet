@@ -4,7 +4,8 @@
 import ./clock { Day }
 import ./timetable { Cell }
 import ./town { Line, Stop }
-import ./trip { Errand, Ride, Trip }
+import ./trip { Errand, Leg, Ride, Trip }
+import ./verdict { Fault }
 
 // Whether a rider who follows the trip gets to the appointment.
 pub spec fn gets_there(trip: Trip, errand: Errand) -> Bool {
@@ -37,6 +38,56 @@ pub spec fn is_printed(trip: Trip, cells: [Cell]) -> Bool {
     and cells.has(trip.first.off)
     and cells.has(last.on)
     and cells.has(last.off)
+}
+
+// Whether the trip has this mistake, on this ride and this leg.
+pub spec fn was_made(fault: Fault, trip: Trip, errand: Errand) -> Bool {
+  (ride, from, to) = (fault.ride, fault.leg.from, fault.leg.to)
+  is_first =
+    ride == trip.first and from == errand.from and to == (errand.change?.stop else errand.to)
+  is_last = ride == (trip.second else trip.first)
+    and from == (errand.change?.stop else errand.from)
+    and to == errand.to
+
+  match fault.mistake {
+    :tight_change => is_last and is_rushed(trip, errand)
+    :late => is_last and ride.off.stop == errand.to and ride.off.time > errand.deadline
+    else => (is_first or is_last) and is_misread(fault, errand.day)
+  }
+}
+
+// A ride is on the bus that the rider gets on, so only that time's headings and footnote are read.
+// If the other time is in a table for the wrong day or direction, that's just a slipped line.
+spec fn is_misread(fault: Fault, day: Day) -> Bool {
+  (ride, from, to) = (fault.ride, fault.leg.from, fault.leg.to)
+  strays = not is_read_across(ride, from, to)
+  (goes_there, goes_back) = (goes(ride.on.line, from, to), goes(ride.on.line, to, from))
+
+  match fault.mistake {
+    :wrong_direction => strays and goes_back
+    :wrong_route => strays and not goes_there and not goes_back
+    :wrong_start => goes_there and ride.on.stop != from
+    :wrong_end => goes_there and ride.on.stop == from and ride.off.stop != to
+    :slipped_line => strays and goes_there and ride.on.stop == from and ride.off.stop == to
+    :wrong_day => not heading_allows(ride.on, day)
+    :skipped_footnote => heading_allows(ride.on, day) and not footnote_allows(ride, day)
+    :tight_change | :late => false
+  }
+}
+
+spec fn is_rushed(trip: Trip, errand: Errand) -> Bool {
+  (some(change), some(second)) = (errand.change, trip.second) else return false
+  (trip.first.off.stop, second.on.stop) == (change.stop, change.stop)
+    and second.on.time < trip.first.off.time + change.minutes
+}
+
+// Whether the line's buses reach `from` and later `to`.
+pub spec fn goes(line: Line, from: Stop, to: Stop) -> Bool {
+  stops = line.route.stops()
+  (nearer, farther) = if line.is_outward { (from, to) } else { (to, from) }
+  any later in 0..stops.size {
+    any earlier in 0..later { stops[earlier] == nearer and stops[later] == farther }
+  }
 }
 
 spec fn carries(ride: Ride, from: Stop, to: Stop, day: Day) -> Bool {

@@ -1,6 +1,7 @@
 // Alder Falls, a made-up town. Two routes run across it and two run down it, so a route across and
 // a route down share exactly one stop.
 import ./clock { Day }
+import ./rulebook
 
 pub const name = "Alder Falls"
 
@@ -74,6 +75,8 @@ pub fn Line.stops(self) -> List<Stop> {
 
 // Whether a bus on this line stops at `from`, and later at `to`.
 pub fn Line.leads(self, from: Stop, to: Stop) -> Bool {
+  claim result == rulebook.goes(self, from, to)
+
   start = @stops().find(from) else return false
   end = @stops().find(to) else return false
   start < end

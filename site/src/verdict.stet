@@ -68,6 +68,9 @@ pub fn faults(errand: Errand, trip: Trip) -> List<Fault> {
 
   claim result.is_empty() == trip.works(errand)
 
+  // It has each mistake that was made, and no other.
+  claim every fault: Fault { result.has(fault) == rulebook.was_made(fault, trip, errand) }
+
   // Each of the four tracked mistakes is blamed only when it was made.
   claim every fault in result {
     (fault.ride == trip.first or fault.ride == trip.second) and match fault.mistake {
@@ -79,7 +82,8 @@ pub fn faults(errand: Errand, trip: Trip) -> List<Fault> {
     }
   }
 
-  // And each is found whenever it was made, whatever else went wrong.
+  // And each is found whenever it was made, whatever else went wrong. A ride's direction, day and
+  // footnote are those of the time where the rider gets on.
   claim finds_misreadings(result, trip.first, errand.first_leg(), errand.day)
   claim if (trip.second, errand.second_leg()) is (some(second), some(leg)) {
     finds_misreadings(result, second, leg, errand.day)

@@ -39,6 +39,20 @@ test "a table for other days is the wrong day, and its footnotes don't matter" {
   expect mistakes(direct(:saturday, 1000), one_bus(east, 900, 914)) == [:wrong_day]
 }
 
+test "only the time where the rider gets on decides a ride's day, direction and footnote" {
+  question = direct(:thursday, 1100)
+  expect mistakes(question, Trip { first: ride((east, 800), (east_weekend, 826)) })
+    == [:slipped_line]
+  expect mistakes(question, Trip { first: ride((east_weekend, 812), (east, 844)) })
+    == [:slipped_line, :wrong_day]
+
+  expect mistakes(question, Trip { first: ride((east, 800), (west, 810)) }) == [:slipped_line]
+  expect mistakes(question, Trip { first: ride((west, 824), (east, 844)) }) == [:wrong_direction]
+
+  expect mistakes(question, one_bus(east, 800, 914)) == [:slipped_line]
+  expect mistakes(question, one_bus(east, 900, 944)) == [:slipped_line, :skipped_footnote]
+}
+
 test "a footnote is only a mistake when it rules the ride out" {
   expect mistakes(direct(:tuesday, 1100), one_bus(east, 830, 844)) == [:skipped_footnote]
   expect mistakes(direct(:monday, 1100), one_bus(east, 830, 844)) == []
