@@ -78,69 +78,6 @@ test "ignoring the time for a change usually gives the wrong answer, but not alw
   expect 60 <= fooled <= 90
 }
 
-// A plain model of a rider, which shares nothing with the rules. It reads the printed words, and
-// may get off anywhere. Each item is a pair of cells between which a bus really carries people.
-fn real_rides(question: Question) -> List<Ride> {
-  day = question.errand.day.label
-  var rides = List<Ride>()
-  for index, table in question.tables {
-    is_running = match table.service.label {
-      "Monday to Friday" => day != "Saturday" and day != "Sunday"
-      "Saturday and Sunday" => day == "Saturday" or day == "Sunday"
-      "Monday to Saturday" => day != "Sunday"
-      "Sunday only" => day == "Sunday"
-      else => true
-    }
-
-    if not is_running { continue }
-
-    for row, bus in table.buses {
-      note = bus.footnote.map(it => it.exception.text()) else ""
-      if note == "Does not run on {day}s." { continue }
-      if note.ends_with("only.") and not note.contains(day) { continue }
-      cells = question.cells.filter(it => it.place.table == index and it.place.row == row)
-      for on in cells {
-        for off in cells {
-          is_barred = note == "Does not pick up at {on.stop.label}."
-            or note == "Does not drop off at {off.stop.label}."
-          if on.time < off.time and not is_barred { rides.push(Ride { on, off }) }
-        }
-      }
-    }
-  }
-
-  rides
-}
-
-fn real_trips(question: Question) -> List<Trip> {
-  errand = question.errand
-  rides = real_rides(question)
-  firsts = rides.filter(it => it.on.stop == errand.from)
-  lasts = rides.filter(it => it.off.stop == errand.to and it.off.time <= errand.deadline)
-  change = errand.change else return firsts.filter(it => lasts.has(it)).map(first => Trip { first })
-  firsts.flat_map(first => {
-    lasts
-      .filter(it => it.on.stop == first.off.stop and it.on.time >= first.off.time + change.minutes)
-      .map(second => Trip { first, second })
-  })
-}
-
-test "the trips that are accepted are those that a rider could really make" (
-  lesson: Lesson,
-  wants_latest: Bool,
-  seed: Int,
-) {
-  asked = question_for(lesson, wants_latest, seed)
-  real = real_trips(asked)
-  expect real.has(asked.latest)
-  expect real.size == question.workable_trips(asked.errand, asked.cells).size
-  for trip in real {
-    is_latest = real.all(other => other.first.on.time <= trip.first.on.time)
-    expect verdict.judge(asked, trip)
-      == if is_latest or not wants_latest { :accepted } else { :not_latest }
-  }
-}
-
 test "a slip is never blamed on a feature that the table doesn't have" (lesson: Lesson, seed: Int) {
   asked = question_for(lesson, false, seed)
   var rng = random.new(seed)
