@@ -4,6 +4,8 @@ import ./clock
 import ./generator
 import ./learner { answer, open_lesson, saved_drill, slips, tap }
 import ./lesson { Lesson }
+import ./picks { Picks }
+import ./question
 
 with test_tabs
 
@@ -85,6 +87,22 @@ test "a trip can be tapped backward, as the lessons teach" {
   expect ["1", "2", "3", "4"].flat_map(step => tab.texts(css(".time[data-step='{step}']")))
     == ["3:46 pm", "3:54 pm", "4:18 pm", "4:27 pm"]
   expect tab.texts(css("#outcome")) == ["You made it."]
+}
+
+test "the page accepts every trip that works, and not just the latest" {
+  asked = generator.question_for(Lesson { skill: :transfer, size: :small }, false, 5)
+  trips = question.workable_trips(asked.errand, asked.cells)
+  expect trips.size > 1
+  tab = open_lesson(:transfer, :small, 5)
+  for planned in trips {
+    for cell in Picks.of(planned).slots.filter_map(slot => slot).reversed() {
+      tab.click(cell.label())
+    }
+
+    tab.click("Check my trip")
+    expect tab.texts(css("#outcome")) == ["You made it."]
+    tab.reload()
+  }
 }
 
 test "a double click picks a time once" {

@@ -40,6 +40,23 @@ pub fn Picks.slot_of(self, cell: Cell) -> Size? { @slots.find_where(slot => slot
 // A time goes to the step that it suits, in place of any that's there, or else to the first empty
 // one. A second tap takes it back. Returns false if there's no room for it.
 pub fn Picks.tap(edit self, cell: Cell, errand: Errand) -> Bool {
+  // A tap never puts in a time that wasn't tapped, and only empties a slot that had this time.
+  claim @slots.size == old @slots.size
+  claim every slot in 0..@slots.size {
+    (was, now) = ((old @slots)[slot], @slots[slot])
+    now == was or now == if was == cell { none } else { some(cell) }
+  }
+
+  claim result == (@slots != old @slots)
+
+  // A new time goes to the first step that it suits, and leaves the others as they were.
+  claim if not old @slots.has(cell)
+      and steps(errand).find_where(step => step.suits(cell)) is some(own) {
+    every slot in 0..@slots.size {
+      @slots[slot] == if slot == own { some(cell) } else { (old @slots)[slot] }
+    }
+  }
+
   if @slot_of(cell) is some(slot) {
     @slots[slot] = none
     return true
@@ -53,7 +70,89 @@ pub fn Picks.tap(edit self, cell: Cell, errand: Errand) -> Bool {
 
 // Returns none until every time has been tapped.
 pub fn Picks.trip(self) -> Trip? {
+  claim (result is none) == @slots.has(none)
+  claim if result is some(made) {
+    @slots.size == time_count(made)
+      and every slot in 0..@slots.size { @slots[slot] == time_of(made, slot) }
+  }
+
   first = Ride { on: try @slots[0], off: try @slots[1] }
   if @slots.size == 2 { return Trip { first } }
   Trip { first, second: Ride { on: try @slots[2], off: try @slots[3] } }
+}
+
+// Tapping each time of any trip that works, in any order, gives that very trip.
+pub proof fn taps_give_the_trip(errand: Errand, planned: Trip, order: [Size]) {
+  require planned.works(errand) and is_on_its_own_routes(planned)
+  require has_no_repeats(order) and order.all(slot => slot < time_count(planned))
+  require every slot in 0..time_count(planned) { order.has(slot) }
+
+  claim after_tapping(errand, planned, order).trip() == planned
+
+  taps_fill_their_slots(errand, planned, order)
+}
+
+proof fn taps_fill_their_slots(errand: Errand, planned: Trip, order: [Size]) {
+  require planned.works(errand) and is_on_its_own_routes(planned)
+  require has_no_repeats(order) and order.all(slot => slot < time_count(planned))
+
+  spec slots = after_tapping(errand, planned, order).slots
+  claim slots.size == time_count(planned)
+  claim every slot in 0..slots.size {
+    slots[slot] == if order.has(slot) { some(time_of(planned, slot)) } else { none }
+  }
+
+  if order.last() is some(last) {
+    taps_fill_their_slots(errand, planned, order[..order.size - 1])
+    finds_its_step(errand, planned, last)
+  }
+}
+
+proof fn finds_its_step(errand: Errand, planned: Trip, slot: Size) {
+  require planned.works(errand) and is_on_its_own_routes(planned) and slot < time_count(planned)
+
+  claim steps(errand).find_where(step => step.suits(time_of(planned, slot))) == slot
+  claim every other in 0..time_count(planned) {
+    other == slot or time_of(planned, other) != time_of(planned, slot)
+  }
+}
+
+// Each bus goes between two stops of its route, and the second route misses the trip's start. That
+// depends on the tables, so it's tested of those that the generator prints.
+fn is_on_its_own_routes(planned: Trip) -> Bool {
+  is_on_its_route(planned.first)
+    and (planned.second is not some(second)
+      or (is_on_its_route(second) and not second.on.line.stops().has(planned.first.on.stop)))
+}
+
+fn is_on_its_route(ride: Ride) -> Bool {
+  stops = ride.on.line.stops()
+  ride.on.line == ride.off.line
+    and ride.on.stop != ride.off.stop
+    and stops.has(ride.on.stop)
+    and stops.has(ride.off.stop)
+}
+
+spec fn after_tapping(errand: Errand, planned: Trip, order: [Size]) -> Picks {
+  last = order.last() else return Picks(errand)
+  with_tap(after_tapping(errand, planned, order[..order.size - 1]), time_of(planned, last), errand)
+}
+
+// `tap` may panic on another errand's slots, and a proof can only call what's sure to return.
+fn with_tap(take picks: Picks, cell: Cell, errand: Errand) -> Picks {
+  if picks.slots.size == steps(errand).size { _ = picks.tap(cell, errand) }
+  picks
+}
+
+spec fn time_count(planned: Trip) -> Int {
+  if planned.second is none { 2 } else { 4 }
+}
+
+spec fn time_of(planned: Trip, slot: Int) -> Cell {
+  ride = if slot < 2 { planned.first } else { planned.second else planned.first }
+  if slot % 2 == 0 { ride.on } else { ride.off }
+}
+
+spec fn has_no_repeats(order: [Size]) -> Bool {
+  every later in 0..order.size { not order[..later].has(order[later]) }
 }

@@ -1,7 +1,9 @@
 import random
 import ./generator
 import ./lesson { Lesson }
+import ./question { workable_trips }
 import ./samples { cell, direct, east, one_bus }
+import ./verdict
 
 test "a time that's taken back leaves a gap, which the next tap fills" {
   errand = direct(:monday, 1000).errand
@@ -30,4 +32,47 @@ test "a trip needs all of its times, which can be tapped in any order" (lesson: 
   }
 
   expect picks.trip() == question.latest
+}
+
+fn times_of(planned: Trip) -> List<Cell> { Picks.of(planned).slots.filter_map(slot => slot) }
+
+fn every_order(times: [Cell]) -> List<List<Cell>> {
+  if times.is_empty() { return [[]] }
+  times.flat_map(last => every_order(times.filter(it => it != last)).map(rest => rest + [last]))
+}
+
+test "every trip that works is accepted, in every order that it can be tapped" (
+  lesson: Lesson,
+  seed: Int,
+) {
+  asked = generator.question_for(lesson, false, seed)
+  for planned in workable_trips(asked.errand, asked.cells) {
+    // This is what `taps_give_the_trip` takes for granted.
+    expect is_on_its_own_routes(planned)
+
+    orders = every_order(times_of(planned))
+    expect orders.size == if planned.second is none { 2 } else { 24 }
+    for order in orders {
+      var picks = Picks(asked.errand)
+      for tapped in order { expect picks.tap(tapped, asked.errand) }
+      expect picks.trip() == planned
+    }
+
+    expect verdict.judge(asked, planned) == :accepted
+  }
+}
+
+test "a trip can be changed to any other that works by tapping the times that differ" (
+  lesson: Lesson,
+  seed: Int,
+) {
+  asked = generator.question_for(lesson, false, seed)
+  for planned in workable_trips(asked.errand, asked.cells) {
+    var picks = Picks.of(asked.latest)
+    for tapped in times_of(planned) {
+      if not times_of(asked.latest).has(tapped) { expect picks.tap(tapped, asked.errand) }
+    }
+
+    expect picks.trip() == planned
+  }
 }
