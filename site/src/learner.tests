@@ -36,6 +36,15 @@ pub fn saved_drill(tab: BrowserTab) -> Drill {
   json.try_decode<Drill>(tab.stored(:local, "drill") else "") else panic("nothing is saved")
 }
 
+// Another tab begins a question in the first lesson, and this one doesn't hear of it, as happens
+// while a tab is frozen. Returns what the other tab saved.
+pub fn move_on_unheard(tab: BrowserTab) -> Drill {
+  var drill = saved_drill(tab)
+  drill.begin(lesson.first, 77)
+  tab.store(:local, "drill", json.encode(drill), is_heard: false)
+  drill
+}
+
 // The count of slips in each skill, in the order that they're taught.
 pub fn slips(tab: BrowserTab) -> List<Int> {
   progress = saved_drill(tab).progress

@@ -67,7 +67,11 @@ pub fn check_trip() {
 }
 
 pub fn show_answer() {
-  @saved.change(it => it.give_away())
+  wanted = @setting
+
+  // If another tab has moved on, its question mustn't be given away before it's been seen.
+  @saved.change(it => if it.setting == wanted { it.give_away() })
+  if @setting != wanted { return }
   @tapped = Picks.of(@asked.latest)
   @stage = :shown
   face_outcome()

@@ -1,0 +1,35 @@
+import json
+import test_tabs { css, open_tab }
+import ./learner { move_on_unheard, open_lesson, saved_drill }
+
+with test_tabs
+
+test "an answer to a question that another tab has left isn't counted for the new one" {
+  tab = open_lesson(:transfer, :small, 5, right_answers: 1)
+  learner.tap(tab, ["4:06 pm", "4:14 pm", "4:18 pm", "4:27 pm"])
+  moved_on = move_on_unheard(tab)
+  tab.click("Check my trip")
+  expect saved_drill(tab) == moved_on
+  expect tab.texts(css(".lesson h2")) == ["Lines and times, small table"]
+  expect tab.count(css(".slip li")) == 2 and tab.count(css(".slip .filled")) == 0
+}
+
+test "asking to be shown a question that another tab has left doesn't give the new one away" {
+  tab = open_lesson(:transfer, :small, 5)
+  moved_on = move_on_unheard(tab)
+  tab.click("Show me how")
+  expect saved_drill(tab) == moved_on
+  expect tab.texts(css(".lesson h2")) == ["Lines and times, small table"]
+  expect tab.count(css(".slip li")) == 2 and tab.count(css(".slip .filled")) == 0
+}
+
+test "a tab that didn't hear another's answer can't count the question again" {
+  tab = open_tab("/")
+  learner.tap(tab, ["11:06 am", "11:14 am"])
+  var answered = Drill(first_seed)
+  expect answered.record(:accepted)
+  tab.store(:local, "drill", json.encode(answered), is_heard: false)
+  tab.click("Check my trip")
+  expect saved_drill(tab) == answered
+  expect tab.texts(css(".tally")) == ["That one was for practice. The next one counts."]
+}
