@@ -42,6 +42,29 @@ test "a table is the size that its lesson says, and its times run in order" (
   }
 }
 
+// The judge reads a ride's direction from its line, and the learner reads it from the columns.
+test "a table's columns are a stretch of its line, and each stop takes time to reach" (
+  lesson: Lesson,
+  seed: Int,
+) {
+  for table in question_for(lesson, false, seed).tables {
+    along = table.line.stops()
+    start = along.find(table.stops[0]) else panic("the first column isn't on the line")
+    expect table.stops == along[start..start + table.stops.size]
+    for bus in table.buses {
+      for column in 1..bus.times.size { expect bus.times[column - 1] < bus.times[column] }
+    }
+  }
+}
+
+test "a question asks for the latest trip just when it's told to" (
+  lesson: Lesson,
+  wants_latest: Bool,
+  seed: Int,
+) {
+  expect question_for(lesson, wants_latest, seed).errand.wants_latest == wants_latest
+}
+
 test "a bus from another day's table never turns up by chance" (seed: Int) {
   cells = question_for(Lesson { skill: :day, size: :full }, false, seed).cells
   for a in cells {

@@ -82,6 +82,8 @@ pub fn Cell.label(self) -> Text {
 }
 
 pub fn cell_at(tables: [Table], place: Place) -> Cell {
+  claim result.place == place and is_printed_in(result, tables)
+
   table = tables[place.table]
   bus = table.buses[place.row]
   Cell {
@@ -96,16 +98,45 @@ pub fn cell_at(tables: [Table], place: Place) -> Cell {
 
 // Every time that's printed in the tables.
 pub fn cells(tables: [Table]) -> List<Cell> {
+  claim every cell: Cell { result.has(cell) == is_printed_in(cell, tables) }
+
   var found = List<Cell>()
   for index, table in tables {
+    invariant has_all_before(found, tables, index, 0, 0)
+
     for row in 0..table.buses.size {
+      invariant has_all_before(found, tables, index, row, 0)
+
       for column in 0..table.stops.size {
+        invariant has_all_before(found, tables, index, row, column)
+
         found.push(cell_at(tables, Place { table: index, row, column }))
       }
     }
   }
 
   found
+}
+
+// Whether the tables have this time at this place, under these headings and with this footnote.
+spec fn is_printed_in(cell: Cell, tables: [Table]) -> Bool {
+  table = tables.get(cell.place.table) else return false
+  bus = table.buses.get(cell.place.row) else return false
+  cell.line == table.line
+    and cell.service == table.service
+    and cell.footnote == bus.footnote
+    and table.stops.get(cell.place.column) == cell.stop
+    and bus.times.get(cell.place.column) == cell.time
+}
+
+// Whether `found` has just the printed times that come before this place.
+spec fn has_all_before(found: [Cell], tables: [Table], index: Int, row: Int, column: Int) -> Bool {
+  every cell: Cell {
+    at = cell.place
+    is_before = at.table < index
+      or (at.table == index and (at.row < row or (at.row == row and at.column < column)))
+    found.has(cell) == (is_before and is_printed_in(cell, tables))
+  }
 }
 
 test "each heading covers the days that it names" {
