@@ -5,6 +5,7 @@ import widgets/dialog
 import widgets/tabs
 import ./appointment { AppointmentCard }
 import ./course_line { CourseLine }
+import ./drill
 import ./leaflet { Leaflets }
 import ./lesson_card { LessonCard }
 import ./outcome { Outcome }
@@ -12,6 +13,7 @@ import ./record { Record }
 import ./session { Screen }
 import ./town_map { TownMap }
 import ./trip_slip { TripSlip }
+import ./verdict
 import ./voice { BrowserVoice, Voice }
 
 with Voice = BrowserVoice {}
@@ -21,6 +23,9 @@ const config = site.Config { base: "./" }
 
 // Progress is only erased once the learner has said yes.
 claim before session.start_over() { dialog.confirm returned true }
+
+// The only verdicts that are counted are the judge's.
+claim before drill.Drill.record(_, counted) { verdict.judge returned counted }
 
 view Page() {
   <header id="top" class="masthead">
