@@ -102,11 +102,7 @@ pub fn cells(tables: [Table]) -> List<Cell> {
 
   var found = List<Cell>()
   for index, table in tables {
-    invariant has_all_before(found, tables, index, 0, 0)
-
     for row in 0..table.buses.size {
-      invariant has_all_before(found, tables, index, row, 0)
-
       for column in 0..table.stops.size {
         invariant has_all_before(found, tables, index, row, column)
 
