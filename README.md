@@ -19,6 +19,7 @@ There are five skills: lines and times, direction, days, footnotes and transfers
 - "The latest" is the trip that leaves last. Any connection that works from that bus is accepted. An earlier trip that works is neither a right answer nor a mix-up.
 - A question says where to change, and a trip has one bus or two, as the question says.
 - Only the first answer to a question counts, and none does once the answer has been shown.
+- If another tab has moved on unnoticed, **Check my trip** and **Show me how** just bring up its question.
 - A mix-up brings back that skill's small table. Full tables that use the skill wait for one right answer there.
 - A ride's direction, day and footnote are read from the time where the rider gets on. So on a Thursday, getting on in the "Monday to Saturday" table and off in the "Sunday only" one is "Two different lines", and isn't counted as a wrong day.
 - A wrong stop, route or line, and a late arrival, are counted together as a fifth kind of mix-up.
@@ -27,15 +28,32 @@ There are five skills: lines and times, direction, days, footnotes and transfers
 
 | Rule | Proved | Only tested |
 |-|-|-|
-| Any trip that meets the deadline and the transfer time is accepted, unless the question asks for the latest. | A trip is accepted just when it works and, if that's asked, no workable trip leaves later. An accepted trip starts and ends at the right stops, is on time, uses tables for that day and leaves enough time to change. (verdict.stet) | That "works" agrees with the printed headings and footnotes. It's compared with a separate model of a rider. Also turning taps into a trip. |
-| Every question has a workable trip. | A question can't exist without one, and a draft is only refused if it has none. (question.stet) | That the generator always comes up with a question, and that the times which are searched are the ones that are drawn. |
-| Wrong direction, wrong day, a skipped footnote and too tight a change are tracked separately. | Each is reported only if it was made, and another mistake doesn't hide it, except that footnotes are ignored in a table for the wrong day. Counting one kind changes no other kind, and takes away no right answer. A second answer to a question changes nothing. (verdict.stet, progress.stet, drill.stet) | Which count each reported mistake goes to, and the checks for each mistake, which the claims share with the code. |
-| Each is practiced on a small table before a full one. | The lesson in hand is never a full one until the small lessons of all the features that it uses are finished. (progress.stet, drill.stet) | That a lesson's tables are the size that it says. |
-| Only one unfamiliar feature is introduced at a time. | The lesson in hand has at most one feature whose small lesson isn't finished, and nobody begins a skill before finishing the earlier small lessons. (progress.stet, drill.stet) | That a lesson's tables show its features and no others. |
+| Any trip that meets the deadline and the transfer time is accepted, unless the question asks for the latest. | A trip is accepted just when it works and, if that's asked, no workable trip leaves later. An accepted trip starts and ends at the right stops, is on time, uses tables for that day and leaves enough time to change. Tapping each time of a workable trip once, in any order, gives that trip, if each ride is between two stops of its route and the second route misses the trip's start. (verdict.stet, trip.stet, picks.stet) | That the printed words of headings and footnotes mean what the rulebook says, by comparing with a separate model of a rider. That the generated tables meet that condition on routes, and that their stops and times run in order. Changing one tapped trip into another. |
+| Every question has a workable trip. | A question can't exist without one, and a draft is only refused if it has none. The times that are searched are exactly those in its tables. (question.stet, timetable.stet) | That the generator always comes up with a question, and that the page draws those tables. |
+| Wrong direction, wrong day, a skipped footnote and too tight a change are tracked separately. | A failed trip is given each mistake that the rulebook finds in it, and no other, within the limits below. In a counted answer, each kind of mistake adds one to its own count and to no other, even if it was made on both buses. (verdict.stet, drill.stet) | That the model of a rider names the same mistakes, in the same order. |
+| Only the first answer to a question counts. | Only an accepted trip adds a right answer, and it adds one, to the lesson in hand. No answer takes one away. A second answer, or one given after the answer was shown, changes nothing. Showing an answer, moving on and choosing a lesson leave progress alone. The page only counts verdicts that the judge gave. (drill.stet, app.stet) | That the page judges the tapped trip against the question on the screen, and that **Show me how** stops that question from counting. That a tab which has fallen behind can't answer, or give away, another tab's new question. |
+| Each is practiced on a small table before a full one. | The lesson in hand is never a full one until the small lessons of all the features that it uses are finished. (lesson.stet, progress.stet, drill.stet) | That a lesson's tables are the size that it says. |
+| A mix-up brings back its small table. | A counted mix-up in a feature of the lesson in hand calls for a review, which only a counted right answer on that skill's small table clears. Until then, moving on gives the small table of the earliest skill that's due, and no full table that uses the skill can be begun or counted. (progress.stet, drill.stet) | That a mistake is never blamed on a feature that the lesson doesn't have. |
+| Only one unfamiliar feature is introduced at a time. | The lesson in hand has at most one feature whose small lesson isn't finished, and nobody begins a skill before finishing the earlier small lessons. Nor is anyone held back: with no review waiting, the next lesson is an unfinished one for as long as there is one. (lesson.stet, progress.stet, drill.stet) | That a lesson's tables show its features and no others. Which unfinished lesson comes next, and what's practiced after the course. |
 
-It's also proved that the page only calls "start over" after the learner has confirmed it.
+### Where the proofs stop
 
-The story, the advice, the worked answers, the map, saving, and all that the page draws are only tested. Reading aloud is tested with a fake voice, and hasn't been heard through a real one.
+- **The rulebook is taken on trust.** rulebook.stet says what makes a trip work and what each mistake is. It calls none of the judge's code, and shares only the types and the town's lists of stops.
+- **One mistake can hide another, in four ways.** The trip is refused in each of them.
+  - Direction, day and footnote are only read where the rider gets on. Getting off in a table for the wrong day or direction, or on another line with a footnote, is reported as two different lines or a wrong stop.
+  - Footnotes are ignored in a table for the wrong day.
+  - A change is only too tight if both of its times are under the stop for the change, and a trip is only late if it ends at the right stop.
+  - A ride is given only the first of these that applies: wrong direction, wrong route, wrong starting stop, wrong ending stop, two different lines.
+- **Starting over.** It's proved that the page only calls "start over" after the learner has confirmed it. No claim stops other code in session.stet from replacing what's saved.
+- **Panics.** A claim about a function covers the calls that return, and it isn't proved that the page never panics. The two claims in app.stet also rely on Stet's experimental model of a page.
+
+### Checked as it runs
+
+A save that can't be read, or that skips ahead in the course, is refused as it's loaded, and the course starts afresh. A save that was edited by hand to skip a review isn't noticed. The judge checks that a trip has as many buses as its question.
+
+### Only tested
+
+The story, the advice, the worked answers, the map, saving, and all that the page draws are only tested. So is ignoring the second half of a double click on a time, on the result's buttons and on **Show me how**. Reading aloud is tested with a fake voice, and hasn't been heard through a real one.
 
 ## The code
 
@@ -44,6 +62,7 @@ It's in site/src. Each view has its style sheet beside it.
 | Part | Files |
 |-|-|
 | The rules | clock, town, timetable, trip, question, verdict, lesson, progress, drill, picks |
+| What the claims on the judge are stated in | rulebook |
 | Making up questions | generator, printer |
 | The words | story, advice, walkthrough |
 | The state | session |
