@@ -172,6 +172,14 @@ test "a skipped footnote is quoted, and a harmless one is accepted on the second
   expect slips(tab) == [0, 0, 0, 1, 0]
 }
 
+test "the wrong column of the right bus isn't blamed on a harmless footnote" {
+  // The 1:39 pm is the answer. It doesn't drop off at the Library, which it reaches at 1:47 pm.
+  tab = open_lesson(:footnote, :small, 5, right_answers: 1)
+  answer(tab, ["1:39 pm", "1:47 pm"])
+  expect tab.texts(css(".finding h3")) == ["Wrong stop"]
+  expect slips(tab) == [1, 0, 0, 0, 0]
+}
+
 test "a tight change is counted once, however often it's tried" {
   // Ten minutes are needed at Market Square.
   tab = open_lesson(:transfer, :small, 5, right_answers: 1)

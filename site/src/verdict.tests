@@ -62,6 +62,12 @@ test "a footnote is only a mistake when it rules the ride out" {
   expect mistakes(direct(:monday, 1100), one_bus(east, 1030, 1044)) == [:skipped_footnote]
 }
 
+test "the wrong column doesn't hide a footnote about the stop that's needed" {
+  question = direct(:monday, 1100)
+  expect mistakes(question, one_bus(east, 1006, 1014)) == [:wrong_start, :skipped_footnote]
+  expect mistakes(question, one_bus(east, 1030, 1036)) == [:wrong_end, :skipped_footnote]
+}
+
 test "a change is too tight if it's a minute short, or if the second bus has gone" {
   question = with_change(:monday, 1000)
   expect mistakes(question, two_buses(800, 814, 819, 828)) == []
