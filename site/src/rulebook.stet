@@ -75,6 +75,19 @@ spec fn is_misread(fault: Fault, day: Day) -> Bool {
   }
 }
 
+// Whether the ride's day or footnote is blamed just when its bus would still be no use to someone
+// who read the right two columns.
+pub spec fn is_fair_to_the_bus(found: [Fault], ride: Ride, leg: Leg, day: Day) -> Bool {
+  is_blamed = found.has(Fault { mistake: :wrong_day, ride, leg })
+    or found.has(Fault { mistake: :skipped_footnote, ride, leg })
+  every mended: Ride {
+    is_same_bus = mended.on.service == ride.on.service and mended.on.footnote == ride.on.footnote
+    if is_same_bus and is_read_across(mended, leg.from, leg.to) {
+      is_blamed == not carries(mended, leg.from, leg.to, day)
+    }
+  }
+}
+
 spec fn is_rushed(trip: Trip, errand: Errand) -> Bool {
   (some(change), some(second)) = (errand.change, trip.second) else return false
   (trip.first.off.stop, second.on.stop) == (change.stop, change.stop)

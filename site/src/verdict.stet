@@ -91,6 +91,13 @@ pub fn faults(errand: Errand, trip: Trip) -> List<Fault> {
 
   claim if is_change_too_tight(errand, trip) { result.any(fault => fault.mistake == :tight_change) }
 
+  // Nobody is sent away from a bus that they could take, or left to try again on one that they
+  // can't, whichever columns they tapped.
+  claim rulebook.is_fair_to_the_bus(result, trip.first, errand.first_leg(), errand.day)
+  claim if (trip.second, errand.second_leg()) is (some(second), some(leg)) {
+    rulebook.is_fair_to_the_bus(result, second, leg, errand.day)
+  }
+
   var found = ride_faults(trip.first, errand.first_leg(), errand.day)
   last_ride = trip.second else trip.first
   last_leg = errand.second_leg() else errand.first_leg()
