@@ -22,6 +22,7 @@ There are five skills: lines and times, direction, days, footnotes and transfers
 - If another tab has moved on unnoticed, **Check my trip** and **Show me how** just bring up its question.
 - A mix-up brings back that skill's small table. Full tables that use the skill wait for one right answer there.
 - A ride's direction, day and footnote are read from the time where the rider gets on. So on a Thursday, getting on in the "Monday to Saturday" table and off in the "Sunday only" one is "Two different lines", and isn't counted as a wrong day.
+- A footnote is read against the stops that the question needs, even if another column was tapped.
 - A wrong stop, route or line, and a late arrival, are counted together as a fifth kind of mix-up.
 
 ## The rules that it keeps
@@ -30,7 +31,7 @@ There are five skills: lines and times, direction, days, footnotes and transfers
 |-|-|-|
 | Any trip that meets the deadline and the transfer time is accepted, unless the question asks for the latest. | A trip is accepted just when it works and, if that's asked, no workable trip leaves later. An accepted trip starts and ends at the right stops, is on time, uses tables for that day and leaves enough time to change. Tapping each time of a workable trip once, in any order, gives that trip, if each ride is between two stops of its route and the second route misses the trip's start. (verdict.stet, trip.stet, picks.stet) | That the printed words of headings and footnotes mean what the rulebook says, by comparing with a separate model of a rider. That the generated tables meet that condition on routes, and that their stops and times run in order. Changing one tapped trip into another. |
 | Every question has a workable trip. | A question can't exist without one, and a draft is only refused if it has none. The times that are searched are exactly those in its tables. (question.stet, timetable.stet) | That the generator always comes up with a question, and that the page draws those tables. |
-| Wrong direction, wrong day, a skipped footnote and too tight a change are tracked separately. | A failed trip is given each mistake that the rulebook finds in it, and no other, within the limits below. In a counted answer, each kind of mistake adds one to its own count and to no other, even if it was made on both buses. (verdict.stet, drill.stet) | That the model of a rider names the same mistakes, in the same order. |
+| Wrong direction, wrong day, a skipped footnote and too tight a change are tracked separately. | A failed trip is given each mistake that the rulebook finds in it, and no other, within the limits below. A bus's day or footnote is blamed just when that bus would be no use even with the right columns. In a counted answer, each kind of mistake adds one to its own count and to no other, even if it was made on both buses. (verdict.stet, drill.stet) | That the model of a rider names the same mistakes, in the same order. |
 | Only the first answer to a question counts. | Only an accepted trip adds a right answer, and it adds one, to the lesson in hand. No answer takes one away. A second answer, or one given after the answer was shown, changes nothing. Showing an answer, moving on and choosing a lesson leave progress alone. The page only counts verdicts that the judge gave. (drill.stet, app.stet) | That the page judges the tapped trip against the question on the screen, and that **Show me how** stops that question from counting. That a tab which has fallen behind can't answer, or give away, another tab's new question. |
 | Each is practiced on a small table before a full one. | The lesson in hand is never a full one until the small lessons of all the features that it uses are finished. (lesson.stet, progress.stet, drill.stet) | That a lesson's tables are the size that it says. |
 | A mix-up brings back its small table. | A counted mix-up in a feature of the lesson in hand calls for a review, which only a counted right answer on that skill's small table clears. Until then, moving on gives the small table of the earliest skill that's due, and no full table that uses the skill can be begun or counted. (progress.stet, drill.stet) | That a mistake is never blamed on a feature that the lesson doesn't have. |

@@ -98,7 +98,7 @@ fn real_slips(question: Question, ride: Ride, from: Stop, to: Stop) -> List<Mist
 
   if not is_running(table, day) {
     slips.push(:wrong_day)
-  } else if is_barred(table.buses[on.place.row], day, on.stop, off.stop) {
+  } else if is_barred(table.buses[on.place.row], day, from, to) {
     slips.push(:skipped_footnote)
   }
 

@@ -70,7 +70,8 @@ spec fn is_misread(fault: Fault, day: Day) -> Bool {
     :wrong_end => goes_there and ride.on.stop == from and ride.off.stop != to
     :slipped_line => strays and goes_there and ride.on.stop == from and ride.off.stop == to
     :wrong_day => not heading_allows(ride.on, day)
-    :skipped_footnote => heading_allows(ride.on, day) and not footnote_allows(ride, day)
+    :skipped_footnote =>
+      heading_allows(ride.on, day) and not footnote_allows(ride.on, from, to, day)
     :tight_change | :late => false
   }
 }
@@ -104,7 +105,9 @@ pub spec fn goes(line: Line, from: Stop, to: Stop) -> Bool {
 }
 
 spec fn carries(ride: Ride, from: Stop, to: Stop, day: Day) -> Bool {
-  is_read_across(ride, from, to) and heading_allows(ride.on, day) and footnote_allows(ride, day)
+  is_read_across(ride, from, to)
+    and heading_allows(ride.on, day)
+    and footnote_allows(ride.on, from, to, day)
 }
 
 // Whether the two times are on one line of one table, left to right, and under these stops.
@@ -125,12 +128,12 @@ spec fn heading_allows(cell: Cell, day: Day) -> Bool {
   }
 }
 
-spec fn footnote_allows(ride: Ride, day: Day) -> Bool {
-  note = ride.on.footnote else return true
+spec fn footnote_allows(cell: Cell, from: Stop, to: Stop, day: Day) -> Bool {
+  note = cell.footnote else return true
   match note.exception {
     :only_on(running) => day == running
     :not_on(resting) => day != resting
-    :no_pickup(stop) => ride.on.stop != stop
-    :no_dropoff(stop) => ride.off.stop != stop
+    :no_pickup(stop) => from != stop
+    :no_dropoff(stop) => to != stop
   }
 }

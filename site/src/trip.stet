@@ -40,12 +40,13 @@ pub fn Ride.follows(self, leg: Leg) -> Bool {
     and @on.place.column < @off.place.column
 }
 
-pub fn Ride.is_ruled_out_by_footnote(self, day: Day) -> Bool {
-  @on.footnote is some(note) and note.exception.rules_out(day, @on.stop, @off.stop)
+// A footnote is read against the stops that are needed, since the tapped ones may be a slip.
+pub fn Ride.is_ruled_out_by_footnote(self, leg: Leg, day: Day) -> Bool {
+  @on.footnote is some(note) and note.exception.rules_out(day, leg.from, leg.to)
 }
 
 pub fn Ride.works(self, leg: Leg, day: Day) -> Bool {
-  @follows(leg) and @on.service.covers(day) and not @is_ruled_out_by_footnote(day)
+  @follows(leg) and @on.service.covers(day) and not @is_ruled_out_by_footnote(leg, day)
 }
 
 pub fn Trip.works(self, errand: Errand) -> Bool {

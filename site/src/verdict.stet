@@ -76,7 +76,7 @@ pub fn faults(errand: Errand, trip: Trip) -> List<Fault> {
     (fault.ride == trip.first or fault.ride == trip.second) and match fault.mistake {
       :wrong_direction => fault.ride.on.line.leads(fault.leg.to, fault.leg.from)
       :wrong_day => not fault.ride.on.service.covers(errand.day)
-      :skipped_footnote => fault.ride.is_ruled_out_by_footnote(errand.day)
+      :skipped_footnote => fault.ride.is_ruled_out_by_footnote(fault.leg, errand.day)
       :tight_change => is_change_too_tight(errand, trip)
       else => true
     }
@@ -116,7 +116,7 @@ pub fn faults(errand: Errand, trip: Trip) -> List<Fault> {
 spec fn finds_misreadings(found: [Fault], ride: Ride, leg: Leg, day: Day) -> Bool {
   is_backward = ride.on.line.leads(leg.to, leg.from) and not ride.follows(leg)
   is_running = ride.on.service.covers(day)
-  is_footnote_skipped = is_running and ride.is_ruled_out_by_footnote(day)
+  is_footnote_skipped = is_running and ride.is_ruled_out_by_footnote(leg, day)
   (not is_backward or found.has(Fault { mistake: :wrong_direction, ride, leg }))
     and (is_running or found.has(Fault { mistake: :wrong_day, ride, leg }))
     and (not is_footnote_skipped or found.has(Fault { mistake: :skipped_footnote, ride, leg }))
@@ -140,7 +140,7 @@ fn ride_faults(ride: Ride, leg: Leg, day: Day) -> List<Fault> {
   // A footnote makes no difference in a table that's for another day.
   if not ride.on.service.covers(day) {
     found.push(Fault { mistake: :wrong_day, ride, leg })
-  } else if ride.is_ruled_out_by_footnote(day) {
+  } else if ride.is_ruled_out_by_footnote(leg, day) {
     found.push(Fault { mistake: :skipped_footnote, ride, leg })
   }
 
