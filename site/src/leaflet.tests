@@ -1,4 +1,4 @@
-import test_tabs { css, open_tab }
+import test_tabs { BrowserTab, css, open_tab }
 import ./learner { open_lesson, tap }
 
 with test_tabs
@@ -9,6 +9,23 @@ test "a trip can be made with the keyboard alone" {
   for key in ["left", "up", "down", "right", "enter", "right", "right", "enter"] { tab.press(key) }
   expect tab.texts(css(".slip b")) == ["10:46 am", "10:54 am"]
   expect tab.texts(css(".time[tabindex='0']")) == ["10:54 am"]
+}
+
+// In a narrow window, the stops' names stick to the top.
+fn is_focus_under_the_stops(tab: BrowserTab) -> Bool {
+  stops = tab.bounding_box(css("table:has(.time:focus) th:last-child"))
+  tab.bounding_box(css(".time:focus")).y < stops.y + stops.height
+}
+
+test "going up a column in a zoomed window keeps the time out from under the stops' names" {
+  set_time_limit(120s)
+  tab = open_lesson(:transfer, :full, 5)
+  tab.resize(640, 460)
+  tab.focus(css("#time-0-7-0"))
+  for _ in 0..7 {
+    tab.press("up")
+    expect not is_focus_under_the_stops(tab)
+  }
 }
 
 test "the largest question fits a phone, and its slip repeats the errand" {
