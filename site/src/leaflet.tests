@@ -28,6 +28,24 @@ test "going up a column in a zoomed window keeps the time out from under the sto
   }
 }
 
+// The windows are a laptop's, the same zoomed to 150%, and a small phone's.
+test "wherever the keys go, the time is in the window and nothing covers it" {
+  set_time_limit(120s)
+  (width, height) = each((1280, 720), (853, 480), (320, 568))
+  tab = open_lesson(:transfer, :full, 5)
+  tab.resize(width, height)
+  tab.focus(css("#time-0-0-0"))
+  (down, up) = (List.filled(7, "down"), List.filled(7, "up"))
+  there = down + ["tab"] + down + ["tab", "tab"]
+  back = ["shift+tab", "shift+tab"] + up + ["shift+tab"] + up
+  for key in there + back {
+    tab.press(key)
+    time = tab.bounding_box(css(".time:focus"))
+    expect time.y >= 0.0 and not is_focus_under_the_stops(tab)
+    expect time.y + time.height <= min(tab.bounding_box(css(".slip")).y, F64(height))
+  }
+}
+
 test "the largest question fits a phone, and its slip repeats the errand" {
   set_time_limit(120s)
   tab = open_lesson(:transfer, :full, 5, right_answers: 1)
