@@ -130,4 +130,7 @@ th.letter { font-size: 0.8rem; font-weight: 400 }
 @media (width < 56rem) {
   .tables { padding: 0.75rem 0.4rem }
   .leaflet th { position: sticky; top: 0; z-index: 2; background: var(--paper) }
+
+  /* A time that's reached by the keyboard mustn't be hidden behind those names. */
+  .time { scroll-margin-top: 3rem }
 }
