@@ -23,6 +23,16 @@ const config = site.Config { base: "./" }
 
 // Progress is only erased once the learner has said yes.
 claim before session.start_over() { dialog.confirm returned true }
+claim never uses drill.Drill.new except [session.start_over, session.saved]
+
+// Nothing else writes over what's saved.
+claim never uses Storage.set except [
+  session.check_trip,
+  session.show_answer,
+  session.next_question,
+  session.practice,
+  session.start_over,
+]
 
 // The only verdicts that are counted are the judge's.
 claim before drill.Drill.record(_, counted) { verdict.judge returned counted }

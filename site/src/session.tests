@@ -33,3 +33,17 @@ test "a tab that didn't hear another's answer can't count the question again" {
   expect saved_drill(tab) == answered
   expect tab.texts(css(".tally")) == ["That one was for practice. The next one counts."]
 }
+
+test "a tab that didn't hear another's answer keeps it on the way to a new question" {
+  tab = open_tab("/")
+  tab.click("Show me how")
+  var answered = saved_drill(tab)
+  answered.advance(9)
+  expect answered.record(:accepted)
+  tab.store(:local, "drill", json.encode(answered), is_heard: false)
+  buttons: List<Text> =
+    each(["Next question"], ["Progress", "Practice Lines and times, small table"])
+  for button in buttons { tab.click(button) }
+  expect saved_drill(tab).setting != answered.setting
+  expect saved_drill(tab).progress == answered.progress
+}
