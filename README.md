@@ -6,6 +6,13 @@ A patient drill in reading printed bus timetables, for residents of a veterans' 
     stet test           # runs its tests, some of them in Chromium
     stet release        # writes the site to site/dist
 
+## Open questions for the owner
+
+1. **Should a review always ask for the latest trip?** A skill's first review takes any trip. In a small transfer table the first bus of the day works every time, and in a small footnote table it does about half the time, with no letter to read. So a review can be cleared without using the skill. Asking for the latest would bring the trap back, but would make a review harder.
+2. **Should the time where the rider gets off count too?** Getting on in the right day's table and off in the wrong one is "Two different lines", and brings a review of lines and not of days. The same goes for direction and footnotes. The lessons teach finding the arrival first, so that may be the real mistake. Reading both times would catch it, but would also blame a day for a stray tap.
+3. **Where should a time from the wrong column go?** It fills the first empty step. For someone working backward that's "Get on", and their next tap replaces it without a word, so the slip is never explained or counted. It could go to the last empty step when it's to the right of the starting stop.
+4. **Should one Listen button interrupt the other?** The second reading waits for the first, and **Stop** on either ends both.
+
 ## Using it
 
 Read the appointment card, and tap the times where you get on and off, in any order. A second tap takes a time back, and the arrow keys move around a table. **Check my trip** plays the trip out in plain words and on the town's map. If it goes wrong, the page cuts out the line that was misread and rings the heading, time or footnote. **Show me how** works the question through, and **Listen** reads aloud with the browser's voice. Nothing is timed.
@@ -54,7 +61,7 @@ A save that can't be read, or that skips ahead in the course, is refused as it's
 
 ### Only tested
 
-The story, the advice, the worked answers, the map, saving, and all that the page draws are only tested. So is ignoring the second half of a double click on a time, on the result's buttons and on **Show me how**. Reading aloud is tested with a fake voice, and hasn't been heard through a real one.
+The story, the advice, the worked answers, the map, saving, and all that the page draws are only tested. So is ignoring the second half of a double click on a time, on the result's buttons and on **Show me how**, and keeping a time in sight when the keys move to it. Reading aloud is tested with a fake voice, and hasn't been heard through a real one.
 
 ## The code
 
