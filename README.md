@@ -8,9 +8,9 @@ A patient drill in reading printed bus timetables, for residents of a veterans' 
 
 ## Open questions for the owner
 
-1. **Should a review always ask for the latest trip?** A skill's first review takes any trip. In a small transfer table the first bus of the day works every time, and in a small footnote table it does about half the time, with no letter to read. So a review can be cleared without using the skill. Asking for the latest would bring the trap back, but would make a review harder.
+1. **Should a review always ask for the latest trip?** A skill's first review takes any trip. In a small transfer table the top bus works every time, and in a small footnote table it does about half the time, with no letter to read. So a review can be cleared without using the skill. Asking for the latest would bring the trap back, but would make a review harder.
 2. **Should the time where the rider gets off count too?** Getting on in the right day's table and off in the wrong one is "Two different lines", and brings a review of lines and not of days. The same goes for direction and footnotes. The lessons teach finding the arrival first, so that may be the real mistake. Reading both times would catch it, but would also blame a day for a stray tap.
-3. **Where should a time from the wrong column go?** It fills the first empty step. For someone working backward that's "Get on", and their next tap replaces it without a word, so the slip is never explained or counted. It could go to the last empty step when it's to the right of the starting stop.
+3. **Where should a time from the wrong column go?** It fills the first empty step. For someone working backward that's "Get on", and their next tap replaces it without a word, so the slip is never explained or counted. The page could say which time was replaced, or keep it until it's taken back.
 4. **Should one Listen button interrupt the other?** The second reading waits for the first, and **Stop** on either ends both.
 
 ## Using it
