@@ -52,7 +52,7 @@ There are five skills: lines and times, direction, days, footnotes and transfers
   - Footnotes are ignored in a table for the wrong day.
   - A change is only too tight if both of its times are under the stop for the change, and a trip is only late if it ends at the right stop.
   - A ride is given only the first of these that applies: wrong direction, wrong route, wrong starting stop, wrong ending stop, two different lines.
-- **Starting over.** It's proved that the page only starts over after the learner has confirmed it, and that nothing else makes a fresh course in place of a saved one. The only other things that can save are checking a trip, showing an answer, moving on and choosing a lesson. That those four build on the newest save, and don't put back an older copy, is only tested.
+- **Starting over.** It's proved that the page only starts over after the learner has confirmed it, and that nothing else makes a fresh course in place of a save that can be read. The only other things that can save are checking a trip, showing an answer, moving on and choosing a lesson. That those four build on the newest save, and don't put back an older copy, is only tested.
 - **Panics.** A claim about a function covers the calls that return, and it isn't proved that the page never panics. The claims in app.stet also rely on Stet's experimental model of a page.
 
 ### Checked as it runs
