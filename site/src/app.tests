@@ -160,6 +160,46 @@ test "the wrong direction and the wrong day in one trip are each named and count
   expect slips(tab) == [0, 1, 1, 0, 0]
 }
 
+test "either time in another day's table is the wrong day, and nothing else" {
+  // Saturday, from Market Square to River Park by 12:00 pm. The weekend's bus leaves at 11:43 am.
+  tab = open_lesson(:day, :small, 1209246)
+  (on, off, ringed) = each(
+    ("11:43 am", "11:55 am", "11:55 am"),
+    ("11:46 am", "11:52 am", "11:46 am"),
+    ("11:46 am", "11:55 am", "11:46 am"),
+  )
+  answer(tab, ["{on} at Market Square", "{off} at River Park"])
+  expect tab.texts(css(".finding h3, .about-day .days, .ringed"))
+    == ["Wrong day", "Monday to Friday", ringed]
+  expect tab.has_text(css(".finding > p"), "This table is headed “Monday to Friday”")
+  expect tab.has_text(css(".timeline"), "your bus doesn't come") == (on == "11:46 am")
+  expect slips(tab) == [0, 0, 1, 0, 0]
+  tab.click("Next question")
+  expect tab.texts(css(".lesson h2")) == ["New Days, small table"]
+}
+
+test "getting off in the table for the way back is the wrong direction, on a good bus" {
+  // From Union Depot to the VA Clinic by 2:00 pm.
+  tab = open_lesson(:direction, :small, 197516)
+  answer(tab, ["1:51 pm at Union Depot, Route 4 East", "1:48 pm at VA Clinic, Route 4 West"])
+  expect tab.texts(css(".finding h3, .about-direction .heading, .ringed"))
+    == ["Wrong direction", "Westbound to City Hall", "1:48 pm"]
+  expect tab.has_text(css(".finding > p"), "Use the Eastbound table")
+  expect tab.texts(css(".timeline li")) == [
+    "1:51 pm You get on Route 4 at Union Depot, going eastbound.",
+    "1:59 pm You reach VA Clinic. Your plan said 1:48 pm, but that time is another bus's.",
+  ]
+  wait(3s)
+  expect tab.attribute(css(".rider"), "data-stop") == "va_clinic"
+  expect slips(tab) == [0, 1, 0, 0, 0]
+}
+
+test "two lines of the right table are still two different lines" {
+  tab = open_tab("/")
+  answer(tab, ["10:46 am", "11:14 am"])
+  expect tab.texts(css(".finding h3")) == ["Two different lines"]
+}
+
 test "a skipped footnote is quoted, and a harmless one is accepted on the second try" {
   // Friday, from Elm Street to Legion Hall by 2:30 pm.
   tab = open_lesson(:footnote, :small, 5, right_answers: 1)
