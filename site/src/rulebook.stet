@@ -89,6 +89,26 @@ pub spec fn is_fair_to_the_bus(found: [Fault], ride: Ride, leg: Leg, day: Day) -
   }
 }
 
+// Whether the ride's day and direction are each blamed just when one of its times is under such a
+// heading, and are never passed off as two different lines.
+pub spec fn is_fair_to_the_headings(found: [Fault], ride: Ride, leg: Leg, day: Day) -> Bool {
+  is_wrong_day = not heading_allows(ride.on, day) or not heading_allows(ride.off, day)
+  is_way_back = goes(ride.on.line, leg.to, leg.from) or goes(ride.off.line, leg.to, leg.from)
+  is_slipped_line = found.has(Fault { mistake: :slipped_line, ride, leg })
+  not could_be_printed(ride)
+    or (found.has(Fault { mistake: :wrong_day, ride, leg }) == is_wrong_day
+      and found.has(Fault { mistake: :wrong_direction, ride, leg }) == is_way_back
+      and not (is_slipped_line and (is_wrong_day or is_way_back)))
+}
+
+// Two times in one table have the same headings, and its buses go from left to right.
+spec fn could_be_printed(ride: Ride) -> Bool {
+  (on, off) = (ride.on, ride.off)
+  on.place.table != off.place.table
+    or ((on.line, on.service) == (off.line, off.service)
+      and (on.place.column >= off.place.column or goes(on.line, on.stop, off.stop)))
+}
+
 spec fn is_rushed(trip: Trip, errand: Errand) -> Bool {
   (some(change), some(second)) = (errand.change, trip.second) else return false
   (trip.first.off.stop, second.on.stop) == (change.stop, change.stop)

@@ -98,6 +98,12 @@ pub fn faults(errand: Errand, trip: Trip) -> List<Fault> {
     rulebook.is_fair_to_the_bus(result, second, leg, errand.day)
   }
 
+  // Nobody who misread a heading is sent to review something else, whichever time it was over.
+  claim rulebook.is_fair_to_the_headings(result, trip.first, errand.first_leg(), errand.day)
+  claim if (trip.second, errand.second_leg()) is (some(second), some(leg)) {
+    rulebook.is_fair_to_the_headings(result, second, leg, errand.day)
+  }
+
   var found = ride_faults(trip.first, errand.first_leg(), errand.day)
   last_ride = trip.second else trip.first
   last_leg = errand.second_leg() else errand.first_leg()
