@@ -17,9 +17,19 @@ pub fn about(fault: Fault, question: Question, trip: Trip) -> Advice {
     evidence: match fault.mistake {
       :tight_change => [trip.first.off, fault.ride.on]
       :slipped_line => [fault.ride.on, fault.ride.off]
-      :wrong_end | :late => [fault.ride.off]
-      else => [fault.ride.on]
+      else => [time_at_fault(fault, question.errand.day)]
     },
+  }
+}
+
+fn time_at_fault(fault: Fault, day: Day) -> Cell {
+  ride = fault.ride
+  match fault.mistake {
+    :wrong_direction =>
+      ride.time_in_wrong_direction(fault.leg) else panic("neither table goes the other way")
+    :wrong_day => ride.time_on_wrong_day(day) else panic("neither table is for another day")
+    :wrong_end | :late => ride.off
+    else => ride.on
   }
 }
 
@@ -37,13 +47,14 @@ table title(mistake: Mistake) -> Str {
 fn explain(fault: Fault, question: Question, trip: Trip) -> Text {
   (on, off, errand) = (fault.ride.on, fault.ride.off, question.errand)
   (from, to) = (fault.leg.from.label, fault.leg.to.label)
+  blamed = time_at_fault(fault, errand.day)
   match fault.mistake {
-    :wrong_direction => "In this table {to} comes before {from}, so its buses go the other way. Use the {on.line.opposite().heading()} table, where {from} is to the left of {to}."
+    :wrong_direction => "In this table {to} comes before {from}, so its buses go the other way. Use the {blamed.line.opposite().heading()} table, where {from} is to the left of {to}."
     :wrong_route => "{on.line.route.label()} doesn't go from {from} to {to}. Use the route that lists both of those stops."
     :wrong_start => "{clock.text(on.time)} is under {on.stop.label}. You get on at {from}, so use the {from} column."
     :wrong_end => "{clock.text(off.time)} is under {off.stop.label}. You get off at {to}, so use the {to} column."
     :slipped_line => "{clock.text(on.time)} and {clock.text(off.time)} are on different lines, so they're two different buses. Follow one line straight across."
-    :wrong_day => "This table is headed “{on.service.label}”, and your appointment is on {errand.day.label}. Read the black heading first."
+    :wrong_day => "This table is headed “{blamed.service.label}”, and your appointment is on {errand.day.label}. Read the black heading first."
     :skipped_footnote => explain_footnote(on, errand.day)
     :tight_change => explain_change(trip.first.off, on, errand)
     :late => "This bus reaches {to} at {clock.text(off.time)}, and you need to be there by {clock.text(errand.deadline)}. Look higher up the column."

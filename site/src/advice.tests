@@ -65,3 +65,26 @@ test "every mistake gets advice that points at a time which was tapped" (
     }
   }
 }
+
+test "advice on a heading rings the one at fault, or the getting-on one if both are" (seed: Int) {
+  question = generator.question_for(Lesson { skill: :transfer, size: :full }, false, seed)
+  var rng = random.new(seed)
+  for _ in 0..50 {
+    planned = muddled_trip(question, edit rng)
+    for fault in verdict.faults(question.errand, planned) {
+      if fault.mistake is not :wrong_day | :wrong_direction { continue }
+      at_fault = [fault.ride.on, fault.ride.off].filter(it => {
+        if fault.mistake == :wrong_day {
+          not it.service.covers(question.errand.day)
+        } else {
+          it.line.opposite().leads(fault.leg.from, fault.leg.to)
+        }
+      })[0]
+
+      given = about(fault, question, planned)
+      expect given.evidence == [at_fault]
+      expect given.text.contains(at_fault.service.label)
+        or given.text.contains("Use the {at_fault.line.opposite().heading()} table")
+    }
+  }
+}

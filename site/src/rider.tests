@@ -81,24 +81,32 @@ test "the trips that are accepted are those that a rider could really make" (
   }
 }
 
+fn is_left_of(table: Table, left: Stop, right: Stop) -> Bool {
+  (table.stops.find(left), table.stops.find(right)) is (some(a), some(b)) and a < b
+}
+
 // What went wrong on one bus, as someone looking over the rider's shoulder would put it.
 fn real_slips(question: Question, ride: Ride, from: Stop, to: Stop) -> List<Mistake> {
   (on, off, day) = (ride.on, ride.off, question.errand.day)
   table = question.tables[on.place.table]
+  both = [table, question.tables[off.place.table]]
+  is_wrong_day = both.any(it => not is_running(it, day))
+  is_one_line = on.place.table == off.place.table and on.place.row == off.place.row
   var slips = List<Mistake>()
-  match (table.stops.find(from), table.stops.find(to)) {
-    (none, _) | (_, none) => slips.push(:wrong_route)
-    (some(start), some(end)) if end < start => slips.push(:wrong_direction)
-    _ if on.stop != from => slips.push(:wrong_start)
-    _ if off.stop != to => slips.push(:wrong_end)
-    _ if on.place.table != off.place.table or on.place.row != off.place.row =>
-      slips.push(:slipped_line)
-    else => {}
+  if both.any(it => is_left_of(it, to, from)) {
+    slips.push(:wrong_direction)
+  } else if not is_left_of(table, from, to) {
+    slips.push(:wrong_route)
+  } else if on.stop != from {
+    slips.push(:wrong_start)
+  } else if off.stop != to {
+    slips.push(:wrong_end)
+  } else if not is_one_line and not is_wrong_day {
+    slips.push(:slipped_line)
   }
 
-  if not is_running(table, day) {
-    slips.push(:wrong_day)
-  } else if is_barred(table.buses[on.place.row], day, from, to) {
+  if is_wrong_day { slips.push(:wrong_day) }
+  if is_running(table, day) and is_barred(table.buses[on.place.row], day, from, to) {
     slips.push(:skipped_footnote)
   }
 

@@ -56,30 +56,34 @@ pub spec fn was_made(fault: Fault, trip: Trip, errand: Errand) -> Bool {
   }
 }
 
-// A ride is on the bus that the rider gets on, so only that time's headings and footnote are read.
-// If the other time is in a table for the wrong day or direction, that's just a slipped line.
+// Both times are read against their headings, but only the one for getting on against a footnote.
 spec fn is_misread(fault: Fault, day: Day) -> Bool {
   (ride, from, to) = (fault.ride, fault.leg.from, fault.leg.to)
   strays = not is_read_across(ride, from, to)
-  (goes_there, goes_back) = (goes(ride.on.line, from, to), goes(ride.on.line, to, from))
+  goes_back = goes(ride.on.line, to, from) or goes(ride.off.line, to, from)
+  goes_there = goes(ride.on.line, from, to) and not goes_back
+  is_right_day = heading_allows(ride.on, day) and heading_allows(ride.off, day)
 
   match fault.mistake {
     :wrong_direction => strays and goes_back
     :wrong_route => strays and not goes_there and not goes_back
     :wrong_start => goes_there and ride.on.stop != from
     :wrong_end => goes_there and ride.on.stop == from and ride.off.stop != to
-    :slipped_line => strays and goes_there and ride.on.stop == from and ride.off.stop == to
-    :wrong_day => not heading_allows(ride.on, day)
+    :slipped_line =>
+      strays and goes_there and is_right_day and ride.on.stop == from and ride.off.stop == to
+    :wrong_day => not is_right_day and not carries(ride, from, to, day)
     :skipped_footnote =>
       heading_allows(ride.on, day) and not footnote_allows(ride.on, from, to, day)
     :tight_change | :late => false
   }
 }
 
-// Whether the ride's day or footnote is blamed just when its bus would still be no use to someone
-// who read the right two columns.
+// Whether the day or footnote of the bus that the rider gets on is blamed just when that bus would
+// still be no use to someone who read the right two columns.
 pub spec fn is_fair_to_the_bus(found: [Fault], ride: Ride, leg: Leg, day: Day) -> Bool {
-  is_blamed = found.has(Fault { mistake: :wrong_day, ride, leg })
+  // A wrong day is about the other time if only that one is in another day's table.
+  is_about_other_time = heading_allows(ride.on, day) and not heading_allows(ride.off, day)
+  is_blamed = (found.has(Fault { mistake: :wrong_day, ride, leg }) and not is_about_other_time)
     or found.has(Fault { mistake: :skipped_footnote, ride, leg })
   every mended: Ride {
     is_same_bus = mended.on.service == ride.on.service and mended.on.footnote == ride.on.footnote

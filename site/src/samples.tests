@@ -103,6 +103,7 @@ fn muddled_ride(asked: Question, right: Ride, edit rng: Rng) -> Ride {
   starts = asked.cells.filter(it => it.stop == right.on.stop or rng.chance(0.1))
   on = if rng.chance(0.4) { right.on } else { starts[rng.below(starts.size)] }
   across = asked.cells.first_where(it => it.is_in_row_of(on) and it.stop == right.off.stop)
-  anywhere = asked.cells[rng.below(asked.cells.size)]
-  Ride { on, off: if rng.chance(0.8) { across else anywhere } else { anywhere } }
+  ends = asked.cells.filter(it => it.stop == right.off.stop or rng.chance(0.2))
+  stray = ends[rng.below(ends.size)]
+  Ride { on, off: if rng.chance(0.7) { across else stray } else { stray } }
 }

@@ -40,6 +40,15 @@ pub fn Ride.follows(self, leg: Leg) -> Bool {
     and @on.place.column < @off.place.column
 }
 
+// These two give the time that's under the wrong heading, or the getting-on one if both are.
+pub fn Ride.time_on_wrong_day(self, day: Day) -> Cell? {
+  [@on, @off].first_where(cell => not cell.service.covers(day))
+}
+
+pub fn Ride.time_in_wrong_direction(self, leg: Leg) -> Cell? {
+  [@on, @off].first_where(cell => cell.line.leads(leg.to, leg.from))
+}
+
 // A footnote is read against the stops that are needed, since the tapped ones may be a slip.
 pub fn Ride.is_ruled_out_by_footnote(self, leg: Leg, day: Day) -> Bool {
   @on.footnote is some(note) and note.exception.rules_out(day, leg.from, leg.to)

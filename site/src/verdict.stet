@@ -74,16 +74,15 @@ pub fn faults(errand: Errand, trip: Trip) -> List<Fault> {
   // Each of the four tracked mistakes is blamed only when it was made.
   claim every fault in result {
     (fault.ride == trip.first or fault.ride == trip.second) and match fault.mistake {
-      :wrong_direction => fault.ride.on.line.leads(fault.leg.to, fault.leg.from)
-      :wrong_day => not fault.ride.on.service.covers(errand.day)
+      :wrong_direction => fault.ride.time_in_wrong_direction(fault.leg) is not none
+      :wrong_day => fault.ride.time_on_wrong_day(errand.day) is not none
       :skipped_footnote => fault.ride.is_ruled_out_by_footnote(fault.leg, errand.day)
       :tight_change => is_change_too_tight(errand, trip)
       else => true
     }
   }
 
-  // And each is found whenever it was made, whatever else went wrong. A ride's direction, day and
-  // footnote are those of the time where the rider gets on.
+  // And each is found whenever it was made where the rider gets on, whatever else went wrong.
   claim finds_misreadings(result, trip.first, errand.first_leg(), errand.day)
   claim if (trip.second, errand.second_leg()) is (some(second), some(leg)) {
     finds_misreadings(result, second, leg, errand.day)
@@ -139,23 +138,29 @@ pub fn is_change_too_tight(errand: Errand, trip: Trip) -> Bool {
 
 fn ride_faults(ride: Ride, leg: Leg, day: Day) -> List<Fault> {
   var found = List<Fault>()
+  if ride.works(leg, day) { return found }
+
+  is_wrong_day = ride.time_on_wrong_day(day) is not none
   if not ride.follows(leg) {
-    found.push(Fault { mistake: how_it_strays(ride, leg), ride, leg })
+    mistake = how_it_strays(ride, leg)
+
+    // No line of another day's table would have done, so the day is the thing to mend.
+    if mistake != :slipped_line or not is_wrong_day { found.push(Fault { mistake, ride, leg }) }
   }
 
+  if is_wrong_day { found.push(Fault { mistake: :wrong_day, ride, leg }) }
+
   // A footnote makes no difference in a table that's for another day.
-  if not ride.on.service.covers(day) {
-    found.push(Fault { mistake: :wrong_day, ride, leg })
-  } else if ride.is_ruled_out_by_footnote(leg, day) {
+  if ride.on.service.covers(day) and ride.is_ruled_out_by_footnote(leg, day) {
     found.push(Fault { mistake: :skipped_footnote, ride, leg })
   }
 
   found
 }
 
-// Starting in the wrong table explains whatever was tapped next, so that's looked for first.
+// Reading the wrong table explains whatever else was tapped, so that's looked for first.
 fn how_it_strays(ride: Ride, leg: Leg) -> Mistake {
-  if ride.on.line.leads(leg.to, leg.from) { return :wrong_direction }
+  if ride.time_in_wrong_direction(leg) is not none { return :wrong_direction }
   if not ride.on.line.leads(leg.from, leg.to) { return :wrong_route }
   if ride.on.stop != leg.from { return :wrong_start }
   if ride.off.stop != leg.to { return :wrong_end }

@@ -29,8 +29,7 @@ test "a slip in the right table isn't blamed on the direction" {
   expect mistakes(question, one_bus(east, 814, 800)) == [:wrong_start]
   expect mistakes(question, one_bus(east, 800, 806)) == [:wrong_end]
   expect mistakes(question, one_bus(east, 930, 844)) == [:slipped_line]
-  expect mistakes(question, Trip { first: ride((east, 800), (east_weekend, 826)) })
-    == [:slipped_line]
+  expect mistakes(question, Trip { first: ride((east, 800), (east_weekend, 826)) }) == [:wrong_day]
   expect mistakes(question, one_bus(south, 811, 819)) == [:wrong_route]
 }
 
@@ -39,18 +38,32 @@ test "a table for other days is the wrong day, and its footnotes don't matter" {
   expect mistakes(direct(:saturday, 1000), one_bus(east, 900, 914)) == [:wrong_day]
 }
 
-test "only the time where the rider gets on decides a ride's day, direction and footnote" {
+test "either time's heading is blamed, once, and not as two different lines" {
   question = direct(:thursday, 1100)
-  expect mistakes(question, Trip { first: ride((east, 800), (east_weekend, 826)) })
-    == [:slipped_line]
-  expect mistakes(question, Trip { first: ride((east_weekend, 812), (east, 844)) })
-    == [:slipped_line, :wrong_day]
+  expect mistakes(question, Trip { first: ride((east, 800), (east_weekend, 826)) }) == [:wrong_day]
+  expect mistakes(question, Trip { first: ride((east_weekend, 812), (east, 844)) }) == [:wrong_day]
+  expect mistakes(question, one_bus(east_weekend, 812, 926)) == [:wrong_day]
 
-  expect mistakes(question, Trip { first: ride((east, 800), (west, 810)) }) == [:slipped_line]
+  expect mistakes(question, Trip { first: ride((east, 800), (west, 810)) }) == [:wrong_direction]
   expect mistakes(question, Trip { first: ride((west, 824), (east, 844)) }) == [:wrong_direction]
 
+  expect mistakes(question, Trip { first: ride((east_weekend, 812), (west, 810)) })
+    == [:wrong_direction, :wrong_day]
+  expect mistakes(question, Trip { first: ride((east, 800), (east_weekend, 818)) })
+    == [:wrong_end, :wrong_day]
+}
+
+test "another route's table isn't the wrong direction" {
+  expect mistakes(direct(:monday, 1100), Trip { first: ride((east, 800), (south, 819)) })
+    == [:slipped_line]
+}
+
+test "a footnote is only read on the line where the rider gets on" {
+  question = direct(:thursday, 1100)
   expect mistakes(question, one_bus(east, 800, 914)) == [:slipped_line]
   expect mistakes(question, one_bus(east, 900, 944)) == [:slipped_line, :skipped_footnote]
+  expect mistakes(question, Trip { first: ride((east, 900), (east_weekend, 926)) })
+    == [:wrong_day, :skipped_footnote]
 }
 
 test "a footnote is only a mistake when it rules the ride out" {
