@@ -81,6 +81,38 @@ test "a time can be taken back, and an extra tap changes nothing" {
   expect tab.texts(css(".prompt")) == ["Tap the time you get off at VA Clinic."]
 }
 
+test "an arrival from the wrong column moves over, and is explained as a wrong stop" {
+  tab = open_tab("/")
+  tap(tab, ["10:58 am", "11:06 am"])
+  expect tab.texts(css(".step-words"))
+    == ["Get on 11:06 am at Union Depot", "Get off 10:58 am at VA Clinic"]
+  expect tab.texts(css(".slip [role=status]"))
+    == ["10:58 am moved to step 2, “Get off”. That's the whole trip. Ready to check?"]
+  tab.click("Check my trip")
+  expect tab.texts(css(".finding h3")) == ["Wrong stop"]
+  tab.click("Try this one again")
+  expect tab.texts(css(".prompt")) == ["Tap the time you get on at Union Depot."]
+}
+
+test "a time with nowhere to move is dropped, and the page says so" {
+  tab = open_tab("/")
+  tap(tab, ["10:58 am", "11:06 am", "11:14 am"])
+  expect tab.texts(css(".slip [role=status]"))
+    == ["10:58 am was dropped to make room. That's the whole trip. Ready to check?"]
+  tab.click("Check my trip")
+  expect tab.texts(css("#outcome")) == ["You made it."]
+}
+
+test "a time that belonged to its step is replaced, and the page says so until the next tap" {
+  tab = open_tab("/")
+  tap(tab, ["10:46 am", "11:06 am"])
+  expect tab.texts(css(".step-words")) == ["Get on 11:06 am at Union Depot", "Get off at VA Clinic"]
+  expect tab.texts(css(".slip [role=status]"))
+    == ["10:46 am was replaced by 11:06 am. Tap the time you get off at VA Clinic."]
+  tap(tab, ["11:14 am"])
+  expect tab.texts(css(".slip [role=status]")) == ["That's the whole trip. Ready to check?"]
+}
+
 test "a trip can be tapped backward, as the lessons teach" {
   tab = open_lesson(:transfer, :small, 5, right_answers: 1)
   answer(tab, ["4:27 pm", "4:18 pm", "3:54 pm", "3:46 pm"])
