@@ -57,6 +57,12 @@ pub fn Picks.tap(edit self, cell: Cell, errand: Errand) -> Bool {
     }
   }
 
+  // While there's room, a time that fits no step is kept until the learner takes it back.
+  claim every held: Cell {
+    is_stray = old @slots.has(held) and not steps(errand).any(step => step.suits(held))
+    if is_stray and held != cell and old @slots.has(none) { @slots.has(held) }
+  }
+
   if @slot_of(cell) is some(slot) {
     @slots[slot] = none
     return true
