@@ -9,8 +9,7 @@ A patient drill in reading printed bus timetables, for residents of a veterans' 
 ## Open questions for the owner
 
 1. **Should a review always ask for the latest trip?** A skill's first review takes any trip. In a small transfer table the top bus works every time, and in a small footnote table it does about half the time, with no letter to read. So a review can be cleared without using the skill. Asking for the latest would bring the trap back, but would make a review harder.
-2. **Where should a time from the wrong column go?** It fills the first empty step. For someone working backward that's "Get on", and their next tap replaces it without a word, so the slip is never explained or counted. The page could say which time was replaced, or keep it until it's taken back.
-3. **Should one Listen button interrupt the other?** The second reading waits for the first, and **Stop** on either ends both.
+2. **Should one Listen button interrupt the other?** The second reading waits for the first, and **Stop** on either ends both.
 
 ## Using it
 
@@ -24,6 +23,7 @@ There are five skills: lines and times, direction, days, footnotes and transfers
 - Arriving at the deadline is on time, and a change of exactly the stated minutes is enough.
 - "The latest" is the trip that leaves last. Any connection that works from that bus is accepted. An earlier trip that works is neither a right answer nor a mix-up.
 - A question says where to change, and a trip has one bus or two, as the question says.
+- A tapped time goes to the step for its stop, or else to the first empty step. If that step holds a time from another stop, the held time moves to the first empty step, or is dropped if there's none. A time that did belong there is replaced. The page says which time and what became of it, on screen and to a screen reader.
 - Only the first answer to a question counts, and none does once the answer has been shown.
 - If another tab has moved on unnoticed, **Check my trip** and **Show me how** just bring up its question.
 - A mix-up brings back that skill's small table. Full tables that use the skill wait for one right answer there.
@@ -38,6 +38,7 @@ There are five skills: lines and times, direction, days, footnotes and transfers
 | Any trip that meets the deadline and the transfer time is accepted, unless the question asks for the latest. | A trip is accepted just when it works and, if that's asked, no workable trip leaves later. An accepted trip starts and ends at the right stops, is on time, uses tables for that day and leaves enough time to change. Tapping each time of a workable trip once, in any order, gives that trip, if each ride is between two stops of its route and the second route misses the trip's start. (verdict.stet, trip.stet, picks.stet) | That the printed words of headings and footnotes mean what the rulebook says, by comparing with a separate model of a rider. That the generated tables meet that condition on routes, and that their stops and times run in order. Changing one tapped trip into another. |
 | Every question has a workable trip. | A question can't exist without one, and a draft is only refused if it has none. The times that are searched are exactly those in its tables. (question.stet, timetable.stet) | That the generator always comes up with a question, and that the page draws those tables. |
 | Wrong direction, wrong day, a skipped footnote and too tight a change are tracked separately. | A failed trip is given each mistake that the rulebook finds in it, and no other, within the limits below. A wrong day or direction is blamed just when one of the ride's times is under such a heading, and never along with two different lines, given that a table has one pair of headings and lists its stops in its buses' order. The day or footnote of the bus that the rider gets on is blamed just when that bus would be no use even with the right columns. In a counted answer, each kind of mistake adds one to its own count and to no other, even if it was made on both buses. (verdict.stet, drill.stet) | That the model of a rider names the same mistakes, once each and in the same order. That the generated tables list their stops in that order. Which heading is ringed. |
+| No tap vanishes without a word. | A time that fits no step is kept while any step is empty, unless it's taken back. A tap reports any other time that leaves its step as moved, dropped or replaced, by the rule above. (picks.stet) | Which step a time belongs to, and that the page shows that report in its status line. It hasn't been heard through a real screen reader. |
 | Only the first answer to a question counts. | Only an accepted trip adds a right answer, and it adds one, to the lesson in hand. No answer takes one away. A second answer, or one given after the answer was shown, changes nothing. Showing an answer, moving on and choosing a lesson leave progress alone. The page only counts verdicts that the judge gave. (drill.stet, app.stet) | That the page judges the tapped trip against the question on the screen, and that **Show me how** stops that question from counting. That a tab which has fallen behind can't answer, or give away, another tab's new question. |
 | Each is practiced on a small table before a full one. | The lesson in hand is never a full one until the small lessons of all the features that it uses are finished. (lesson.stet, progress.stet, drill.stet) | That a lesson's tables are the size that it says. |
 | A mix-up brings back its small table. | A counted mix-up in a feature of the lesson in hand calls for a review, which only a counted right answer on that skill's small table clears. Until then, moving on gives the small table of the earliest skill that's due, and no full table that uses the skill can be begun or counted. (progress.stet, drill.stet) | That a mistake is never blamed on a feature that the lesson doesn't have. |

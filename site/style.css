@@ -30,6 +30,11 @@
 /* A time that's reached by the keyboard mustn't be hidden behind the trip slip. */
 html { scroll-padding-block: 1rem 12rem }
 
+/* On a phone, the slip's steps wrap, and so does its news of a time that was moved. */
+@media (width < 36rem) and (height >= 28rem) {
+  html { scroll-padding-bottom: 17rem }
+}
+
 body { display: flex; flex-direction: column; min-height: 100dvh; background: var(--desk) }
 
 h1, h2, h3, p { margin: 0 }

@@ -46,6 +46,21 @@ test "wherever the keys go, the time is in the window and nothing covers it" {
   }
 }
 
+test "a time that the keys reach stays clear of the slip while it says what a tap moved" {
+  set_time_limit(120s)
+  (width, height) = each((1280, 720), (900, 480), (580, 480), (400, 700), (320, 568))
+  tab = open_lesson(:transfer, :full, 5, right_answers: 1)
+  tab.resize(width, height)
+  tap(tab, ["12:07 pm at Union Depot", "12:56 pm at Elm Street", "12:26 pm at VA Clinic"])
+  expect tab.has_text(css(".prompt"), "12:07 pm moved to step 2")
+  tab.focus(css("#time-0-0-0"))
+  for _ in 0..7 {
+    tab.press("down")
+    time = tab.bounding_box(css(".time:focus"))
+    expect time.y >= 0.0 and time.y + time.height <= tab.bounding_box(css(".slip")).y
+  }
+}
+
 test "the largest question fits a phone, and its slip repeats the errand" {
   set_time_limit(120s)
   tab = open_lesson(:transfer, :full, 5, right_answers: 1)

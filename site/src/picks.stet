@@ -37,23 +37,35 @@ pub fn Picks.next_empty(self) -> Size? { @slots.find_where(slot => slot is none)
 
 pub fn Picks.slot_of(self, cell: Cell) -> Size? { @slots.find_where(slot => slot == cell) }
 
-// A time goes to the step that it suits, in place of any that's there, or else to the first empty
-// one. A second tap takes it back. Returns false if there's no room for it.
-pub fn Picks.tap(edit self, cell: Cell, errand: Errand) -> Bool {
+// What a tap did. The last three say what became of the time that its step held.
+pub type Effect =
+  | placed
+  | taken_back
+  | no_room
+  | moved(held: Cell, to: Size)
+  | dropped(held: Cell)
+  | replaced(held: Cell, successor: Cell)
+
+// A time goes to the step that it suits, or else to the first empty one, and a second tap takes it
+// back. A time that's in its way, and doesn't suit that step, moves to the first empty one.
+pub fn Picks.tap(edit self, cell: Cell, errand: Errand) -> Effect {
   // A tap never puts in a time that wasn't tapped, and only empties a slot that had this time.
   claim @slots.size == old @slots.size
   claim every slot in 0..@slots.size {
     (was, now) = ((old @slots)[slot], @slots[slot])
-    now == was or now == if was == cell { none } else { some(cell) }
+    now == was
+      or now == if was == cell { none } else { some(cell) }
+      or (result is :moved(held, to) and to == slot and now == held and old @slots.has(held))
   }
 
-  claim result == (@slots != old @slots)
+  claim (result is :no_room) == (@slots == old @slots)
 
-  // A new time goes to the first step that it suits, and leaves the others as they were.
+  // A new time goes to the first step that it suits, and only a move changes another.
   claim if not old @slots.has(cell)
       and steps(errand).find_where(step => step.suits(cell)) is some(own) {
     every slot in 0..@slots.size {
       @slots[slot] == if slot == own { some(cell) } else { (old @slots)[slot] }
+        or (result is :moved(_, to) and to == slot and slot != own)
     }
   }
 
@@ -63,15 +75,34 @@ pub fn Picks.tap(edit self, cell: Cell, errand: Errand) -> Bool {
     if is_stray and held != cell and old @slots.has(none) { @slots.has(held) }
   }
 
-  if @slot_of(cell) is some(slot) {
-    @slots[slot] = none
-    return true
+  // Any other time that leaves its step is named, with what became of it.
+  claim every slot in 0..@slots.size {
+    if (old @slots)[slot] is some(held) and held != cell and @slots[slot] != held {
+      if steps(errand)[slot].suits(held) {
+        result == :replaced(held, cell)
+      } else if (old self).next_empty() is some(empty) {
+        result == :moved(held, empty) and @slots[empty] == held
+      } else {
+        result == :dropped(held)
+      }
+    }
   }
 
-  suited = steps(errand).find_where(step => step.suits(cell))
-  slot = suited else (@next_empty() else return false)
-  @slots[slot] = cell
-  true
+  // Nothing is moved into a step that's taken.
+  claim if result is :moved(_, to) { (old self).next_empty() == to }
+
+  if @slot_of(cell) is some(slot) {
+    @slots[slot] = none
+    return :taken_back
+  }
+
+  needed = steps(errand)
+  slot = needed.find_where(step => step.suits(cell)) else (@next_empty() else return :no_room)
+  held = replace(edit @slots[slot], cell) else return :placed
+  if needed[slot].suits(held) { return :replaced(held, cell) }
+  empty = @next_empty() else return :dropped(held)
+  @slots[empty] = held
+  :moved(held, empty)
 }
 
 // Returns none until every time has been tapped.

@@ -2,23 +2,42 @@ import random
 import ./generator
 import ./lesson { Lesson }
 import ./question { workable_trips }
-import ./samples { cell, direct, east, one_bus }
+import ./samples { cell, direct, east, one_bus, south, two_buses, with_change }
 import ./verdict
 
 test "a time that's taken back leaves a gap, which the next tap fills" {
   errand = direct(:monday, 1000).errand
   var picks = Picks(errand)
-  expect picks.tap(cell((east, 800)), errand) and picks.tap(cell((east, 944)), errand)
-  expect not picks.tap(cell((east, 936)), errand)
-  expect picks.tap(cell((east, 800)), errand) and picks.trip() is none
-  expect picks.tap(cell((east, 936)), errand) and picks.trip() == one_bus(east, 936, 944)
+  for time in [800, 944] { expect picks.tap(cell((east, time)), errand) == :placed }
+  expect picks.tap(cell((east, 936)), errand) == :no_room
+  expect picks.tap(cell((east, 800)), errand) == :taken_back and picks.trip() is none
+  expect picks.tap(cell((east, 936)), errand) == :placed
+  expect picks.trip() == one_bus(east, 936, 944)
 }
 
 test "another time at the same stop takes the place of the first" {
   errand = direct(:monday, 1000).errand
   var picks = Picks(errand)
-  for time in [800, 930, 814, 944] { expect picks.tap(cell((east, time)), errand) }
+  for (first, second) in [(800, 930), (814, 944)] {
+    (held, tapped) = (cell((east, first)), cell((east, second)))
+    expect picks.tap(held, errand) == :placed
+    expect picks.tap(tapped, errand) == :replaced(held, tapped)
+  }
+
   expect picks.trip() == one_bus(east, 930, 944)
+}
+
+test "a stray time moves to the first empty step, even an earlier one, until there's none" {
+  errand = with_change(:monday, 1000).errand
+  stray = cell((east, 806))
+  var picks = Picks(errand)
+  expect picks.tap(cell((east, 814)), errand) == :placed and picks.tap(stray, errand) == :placed
+  expect picks.tap(cell((east, 800)), errand) == :moved(stray, 2)
+  expect picks.tap(cell((east, 814)), errand) == :taken_back
+  expect picks.tap(cell((south, 819)), errand) == :moved(stray, 1)
+  expect picks.tap(cell((east, 814)), errand) == :moved(stray, 3)
+  expect picks.tap(cell((south, 828)), errand) == :dropped(stray)
+  expect picks.trip() == two_buses(800, 814, 819, 828)
 }
 
 test "a trip needs all of its times, which can be tapped in any order" (lesson: Lesson, seed: Int) {
@@ -28,7 +47,7 @@ test "a trip needs all of its times, which can be tapped in any order" (lesson: 
 
   var picks = Picks(question.errand)
   for tapped in taps {
-    expect picks.trip() is none and picks.tap(tapped, question.errand)
+    expect picks.trip() is none and picks.tap(tapped, question.errand) == :placed
   }
 
   expect picks.trip() == question.latest
@@ -54,7 +73,7 @@ test "every trip that works is accepted, in every order that it can be tapped" (
     expect orders.size == if planned.second is none { 2 } else { 24 }
     for order in orders {
       var picks = Picks(asked.errand)
-      for tapped in order { expect picks.tap(tapped, asked.errand) }
+      for tapped in order { expect picks.tap(tapped, asked.errand) == :placed }
       expect picks.trip() == planned
     }
 
@@ -70,7 +89,9 @@ test "a trip can be changed to any other that works by tapping the times that di
   for planned in workable_trips(asked.errand, asked.cells) {
     var picks = Picks.of(asked.latest)
     for tapped in times_of(planned) {
-      if not times_of(asked.latest).has(tapped) { expect picks.tap(tapped, asked.errand) }
+      if not times_of(asked.latest).has(tapped) {
+        expect picks.tap(tapped, asked.errand) is :replaced(_, _)
+      }
     }
 
     expect picks.trip() == planned

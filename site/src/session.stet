@@ -3,7 +3,7 @@ import storage
 import ./drill { Drill }
 import ./generator
 import ./lesson { Lesson }
-import ./picks { Picks }
+import ./picks { Effect, Picks }
 import ./story
 import ./timetable { Cell }
 import ./trip { Trip }
@@ -40,14 +40,13 @@ pub live told = match @stage {
 var tapped: Picks? = none
 pub live chosen = @tapped else Picks(@asked.errand)
 
-// Whether the last tap was turned away because the trip had all its times.
-pub var is_overfull = false
+pub var last_tap: Effect? = none
 
 pub fn switch_to(screen: Screen) { @screen = screen }
 
 pub fn tap(cell: Cell) {
   var changed = @chosen
-  @is_overfull = not changed.tap(cell, @asked.errand)
+  @last_tap = changed.tap(cell, @asked.errand)
   @tapped = changed
 }
 
@@ -101,7 +100,7 @@ pub fn start_over() {
   face_question()
 }
 
-fn clear_answer() { (@stage, @tapped, @is_overfull) = (:choosing, none, false) }
+fn clear_answer() { (@stage, @tapped, @last_tap) = (:choosing, none, none) }
 
 fn new_seed() -> Int { Random.below(1_000_000_000) }
 

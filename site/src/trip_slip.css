@@ -14,6 +14,7 @@
 
 .reminder { display: none; font-size: 0.85rem; line-height: 1.2 }
 .prompt { font-weight: 700; line-height: 1.3 }
+.prompt mark { padding-inline: 0.25rem; border-radius: 4px; background: var(--highlighter); color: var(--ink) }
 
 ol { display: flex; grid-column: 1; gap: 0.5rem; margin: 0; padding: 0; list-style: none }
 

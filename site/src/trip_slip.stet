@@ -11,7 +11,11 @@ pub view TripSlip() {
 
   <section class="slip" aria-label="Your trip" tabindex="-1">
     <p class="reminder" aria-hidden="true">{reminder(session.asked.errand)}</p>
-    <p class="prompt" role="status">{prompt(@steps)}</p>
+    <p class="prompt" role="status">
+      // Two tables can print the same time, and the key has the same news read out again.
+      if news(@steps) is some(said) { <mark key={session.last_tap}>{said}</mark> " " }
+      {prompt(@steps)}
+    </p>
     <ol>
       for slot, step in @steps key slot {
         <StepRow slot={slot} step={step} cell={session.chosen.slots[slot]}/>
@@ -54,12 +58,23 @@ view StepRow(slot: Size, step: Step, cell: Cell?) {
   </li>
 }
 
+// What became of the time that the last tap pushed out of its step.
+fn news(steps: [Step]) -> Text? {
+  match try session.last_tap {
+    :moved(held, to) => "{clock.text(held.time)} moved to step {to + 1}, “{steps[to].verb}”."
+    :dropped(held) => "{clock.text(held.time)} was dropped to make room."
+    :replaced(held, successor) =>
+      "{clock.text(held.time)} was replaced by {clock.text(successor.time)}."
+    :placed | :taken_back | :no_room => none
+  }
+}
+
 fn prompt(steps: [Step]) -> Text {
   if session.chosen.next_empty() is some(slot) {
     return "Tap the time you {steps[slot].verb.lower_ascii()} at {steps[slot].stop.label}."
   }
 
-  if session.is_overfull {
+  if session.last_tap == :no_room {
     return "Your trip is full. To change a time, first tap it again."
   }
 
