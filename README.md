@@ -6,11 +6,6 @@ A patient drill in reading printed bus timetables, for residents of a veterans' 
     stet test           # runs its tests, some of them in Chromium
     stet release        # writes the site to site/dist
 
-## Open questions for the owner
-
-1. **Should a review always ask for the latest trip?** A skill's first review takes any trip. In a small transfer table the top bus works every time, and in a small footnote table it does about half the time, with no letter to read. So a review can be cleared without using the skill. Asking for the latest would bring the trap back, but would make a review harder.
-2. **Should one Listen button interrupt the other?** The second reading waits for the first, and **Stop** on either ends both.
-
 ## Using it
 
 Read the appointment card, and tap the times where you get on and off, in any order. A second tap takes a time back, and the arrow keys move around a table. **Check my trip** plays the trip out in plain words and on the town's map. If it goes wrong, the page cuts out the line that was misread and rings the heading, time or footnote. **Show me how** works the question through, and **Listen** reads aloud with the browser's voice. Nothing is timed.
@@ -27,9 +22,12 @@ There are five skills: lines and times, direction, days, footnotes and transfers
 - Only the first answer to a question counts, and none does once the answer has been shown.
 - If another tab has moved on unnoticed, **Check my trip** and **Show me how** just bring up its question.
 - A mix-up brings back that skill's small table. Full tables that use the skill wait for one right answer there.
+- Once a skill's small lesson is finished, each new question on its small table asks for the latest trip for as long as its review is waiting, however it's reached. An earlier trip that works leaves the review waiting. A question doesn't change once it's been answered or shown, even if that answer called for the review.
+- In the two footnote lessons, either letter may rule its bus out, and either may be harmless. So the latest bus may be on A's line, on B's or on one with no letter, and no habit of taking a line by its letter or its place is right more than half the time.
 - Both times of a ride are read against their tables' headings. Either one in a table for another day is "Wrong day", and either one in the right route's table for the way back is "Wrong direction". Each is given once for a ride, and rings the heading at fault, or the getting-on one if both are. Neither comes with "Two different lines" for that ride. The story follows the bus that the rider got on.
 - A footnote is read only on the line where the rider gets on, and against the stops that the question needs, even if another column was tapped.
 - A wrong stop, route or line, and a late arrival, are counted together as a fifth kind of mix-up.
+- **Listen** stops the page's other reading, and starts its own at once.
 
 ## The rules that it keeps
 
