@@ -40,6 +40,7 @@ There are five skills: lines and times, direction, days, footnotes and transfers
 | Only the first answer to a question counts. | Only an accepted trip adds a right answer, and it adds one, to the lesson in hand. No answer takes one away. A second answer, or one given after the answer was shown, changes nothing. Showing an answer, moving on and choosing a lesson leave progress alone. The page only counts verdicts that the judge gave. (drill.stet, app.stet) | That the page judges the tapped trip against the question on the screen, and that **Show me how** stops that question from counting. That a tab which has fallen behind can't answer, or give away, another tab's new question. |
 | Each is practiced on a small table before a full one. | The lesson in hand is never a full one until the small lessons of all the features that it uses are finished. (lesson.stet, progress.stet, drill.stet) | That a lesson's tables are the size that it says. |
 | A mix-up brings back its small table. | A counted mix-up in a feature of the lesson in hand calls for a review, which only a counted right answer on that skill's small table clears. Until then, moving on gives the small table of the earliest skill that's due, and no full table that uses the skill can be begun or counted. (progress.stet, drill.stet) | That a mistake is never blamed on a feature that the lesson doesn't have. |
+| Only the latest trip clears a finished skill's review. | Whatever was saved, such a review is only cleared by an accepted answer to a question that asks for the latest trip. A new question asks for the latest just when it's such a review, or the second or third of its three. Answering a question or showing its answer doesn't change what it asks. (drill.stet, generator.stet) | That the page prints and judges the question in hand, and says what it asks. |
 | Only one unfamiliar feature is introduced at a time. | The lesson in hand has at most one feature whose small lesson isn't finished, and nobody begins a skill before finishing the earlier small lessons. Nor is anyone held back: with no review waiting, the next lesson is an unfinished one for as long as there is one. (lesson.stet, progress.stet, drill.stet) | That a lesson's tables show its features and no others. Which unfinished lesson comes next, and what's practiced after the course. |
 
 ### Where the proofs stop

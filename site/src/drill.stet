@@ -10,7 +10,7 @@ pub data Setting { lesson: Lesson, wants_latest: Bool, seed: Int }
 pub Setting is Json
 
 // `is_counted` is true once the question has been answered, or its answer has been shown.
-pub type Drill { pub readonly progress: Progress, pub readonly setting: Setting, is_counted: Bool }
+pub type Drill { pub readonly progress: Progress, setting: Setting, is_counted: Bool }
   // The question in hand is always from a lesson that the learner is ready for.
   claim @progress.has_reached(@setting.lesson)
   // An answer is the only thing that changes progress, so a review can't be skipped.
@@ -33,6 +33,19 @@ pub fn Drill.new(seed: Int) -> Drill {
   }
 }
 
+// The question in hand. A finished lesson's review asks for the latest trip, since an early bus
+// would get round the skill. That's settled here, and not in `begin`, so that it also holds for a
+// review that was saved as taking any trip.
+pub fn Drill.in_hand(self) -> Setting {
+  claim result.lesson == @setting.lesson and result.seed == @setting.seed
+
+  lesson = @setting.lesson
+  is_review = lesson.size == :small
+    and @progress.has_finished(lesson)
+    and @progress.track(lesson.skill).needs_review
+  Setting { ..@setting, wants_latest: @setting.wants_latest or (is_review and not @is_counted) }
+}
+
 // Does nothing if the lesson isn't open.
 pub fn Drill.begin(edit self, lesson: Lesson, seed: Int) {
   claim @setting.lesson == if old @progress.is_open(lesson) { lesson } else { old @setting.lesson }
@@ -40,7 +53,7 @@ pub fn Drill.begin(edit self, lesson: Lesson, seed: Int) {
 
   // An answer can only count again once there's a new question.
   claim if old @progress.is_open(lesson) {
-    @setting.seed == seed and not @is_counted
+    @setting.seed == seed and not @is_counted and asks_as_it_should(self)
   } else {
     identical(self, old self)
   }
@@ -58,7 +71,7 @@ pub fn Drill.advance(edit self, seed: Int) {
   claim identical(@progress, old @progress)
 
   // There's always a next question, and its answer will count.
-  claim @setting.seed == seed and not @is_counted
+  claim @setting.seed == seed and not @is_counted and asks_as_it_should(self)
 
   // A mix-up brings back its small table, once any earlier skills have had their reviews.
   claim every skill: Skill {
@@ -77,7 +90,7 @@ pub fn Drill.record(edit self, verdict: Verdict) -> Bool {
   // Only the first answer to a question counts, whether it's right or wrong.
   claim @is_counted and result == not old @is_counted
   claim if not result { @progress == old @progress }
-  claim @setting == old @setting
+  claim @in_hand() == (old self).in_hand()
 
   // Only an accepted trip adds a right answer, and it adds one, to the lesson in hand.
   claim every lesson: Lesson {
@@ -110,8 +123,16 @@ pub fn Drill.record(edit self, verdict: Verdict) -> Bool {
     }
   }
 
+  // Whatever was saved, only a question for the latest trip clears a finished skill's review.
+  claim every skill: Skill {
+    was = (old @progress).track(skill)
+    if was.right_on_small >= 3 and was.needs_review and not @progress.track(skill).needs_review {
+      verdict is :accepted and (old self).in_hand().wants_latest
+    }
+  }
+
   if @is_counted { return false }
-  @is_counted = true
+  @close_question()
   match verdict {
     :accepted => @progress.record_right(@setting.lesson)
     :not_latest => {}
@@ -129,9 +150,23 @@ pub fn Drill.record(edit self, verdict: Verdict) -> Bool {
 
 // Asking for the answer is neither a right answer nor a slip.
 pub fn Drill.give_away(edit self) {
-  claim @is_counted and identical(@progress, old @progress) and @setting == old @setting
+  claim @is_counted and identical(@progress, old @progress) and @in_hand() == (old self).in_hand()
 
+  @close_question()
+}
+
+// The question stays as it was asked, though its answer may call for a review or clear one.
+fn Drill.close_question(edit self) {
+  @setting = @in_hand()
   @is_counted = true
+}
+
+// The latest trip is asked for in the second and third of each three, and in a finished review.
+spec fn asks_as_it_should(drill: Drill) -> Bool {
+  Setting { lesson, wants_latest, .. } = drill.in_hand()
+  right = drill.progress.right_answers(lesson)
+  is_waiting = lesson.size == :small and drill.progress.track(lesson.skill).needs_review
+  wants_latest == (right % 3 != 0 or (right >= 3 and is_waiting))
 }
 
 spec fn skips_a_review(drill: Drill) -> Bool {

@@ -28,7 +28,7 @@ test "asking for a lesson that isn't open doesn't let the question in hand count
   var drill = Drill(1)
   expect drill.record(:accepted)
   drill.begin(Lesson { skill: :reading, size: :full }, 2)
-  expect drill.setting == Drill(1).setting and not drill.record(:accepted)
+  expect drill.in_hand() == Drill(1).in_hand() and not drill.record(:accepted)
 }
 
 test "a review can't be got past by skipping it, being shown it, or an early bus" {
@@ -39,7 +39,7 @@ test "a review can't be got past by skipping it, being shown it, or an early bus
   }
 
   full = Lesson { skill: :reading, size: :full }
-  expect drill.setting.lesson == full
+  expect drill.in_hand().lesson == full
   expect drill.record(verdict.judge(direct(:monday, 900), one_bus(east, 930, 944)))
 
   drill.advance(4)
@@ -50,17 +50,17 @@ test "a review can't be got past by skipping it, being shown it, or an early bus
   expect drill.record(:not_latest)
   drill.advance(7)
   drill.begin(full, 8)
-  expect drill.setting.lesson == lesson.first
+  expect drill.in_hand().lesson == lesson.first
 
   expect drill.record(:accepted)
   drill.advance(9)
-  expect drill.setting.lesson == full
+  expect drill.in_hand().lesson == full
 }
 
 test "a lesson starts with any trip, and goes on to the latest" {
   var drill = Drill(0), asked = List<Bool>()
   for seed in 1..=6 {
-    asked.push(drill.setting.wants_latest)
+    asked.push(drill.in_hand().wants_latest)
     expect drill.record(:accepted)
     drill.advance(seed)
   }

@@ -10,6 +10,8 @@ import ./trip { Change, Errand, Leg }
 
 // The same seed always gives the same question.
 pub fn question_for(lesson: Lesson, wants_latest: Bool, seed: Int) -> Question {
+  claim result.errand.wants_latest == wants_latest
+
   var rng = random.new(seed)
   loop {
     if draft(lesson, wants_latest, edit rng) is some(question) { return question }

@@ -11,7 +11,7 @@ import ./picks { Picks }
 pub fn open_lesson(skill: Skill, size: TableSize, seed: Int, right_answers: Int = 0) -> BrowserTab {
   wanted = Lesson { skill, size }
   var drill = Drill(seed)
-  while drill.setting.lesson != wanted or drill.progress.right_answers(wanted) < right_answers {
+  while drill.in_hand().lesson != wanted or drill.progress.right_answers(wanted) < right_answers {
     _ = drill.record(:accepted)
     drill.advance(seed)
   }
@@ -53,7 +53,7 @@ pub fn slips(tab: BrowserTab) -> List<Int> {
 
 // Gives the latest trip, which suits any question.
 pub fn answer_rightly(tab: BrowserTab) {
-  setting = saved_drill(tab).setting
+  setting = saved_drill(tab).in_hand()
   asked = generator.question_for(setting.lesson, setting.wants_latest, setting.seed)
   for cell in Picks.of(asked.latest).slots.filter_map(slot => slot) { tab.click(cell.label()) }
   tab.click("Check my trip")

@@ -25,7 +25,7 @@ pub table Screen | title: Str {
 live saved = storage.slot("drill", Drill(first_seed), on.outside_change: clear_answer())
 
 pub live progress = @saved.value.progress
-pub live setting = @saved.value.setting
+pub live setting = @saved.value.in_hand()
 pub live asked = generator.question_for(@setting.lesson, @setting.wants_latest, @setting.seed)
 
 pub var screen = Screen.practice
@@ -59,7 +59,7 @@ pub fn check_trip() {
   (judged, answered) = (verdict.judge(@asked, planned), @setting)
 
   // Another tab may have moved on a moment ago, and this answer mustn't count for its question.
-  is_counted = @saved.change(it => it.setting == answered and it.record(judged))
+  is_counted = @saved.change(it => it.in_hand() == answered and it.record(judged))
   if @setting != answered { return }
   @stage = :checked(Answer { trip: planned, verdict: judged, is_counted })
   face_outcome()
@@ -69,7 +69,7 @@ pub fn show_answer() {
   wanted = @setting
 
   // If another tab has moved on, its question mustn't be given away before it's been seen.
-  @saved.change(it => if it.setting == wanted { it.give_away() })
+  @saved.change(it => if it.in_hand() == wanted { it.give_away() })
   if @setting != wanted { return }
   @tapped = Picks.of(@asked.latest)
   @stage = :shown

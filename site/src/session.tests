@@ -44,6 +44,6 @@ test "a tab that didn't hear another's answer keeps it on the way to a new quest
   buttons: List<Text> =
     each(["Next question"], ["Progress", "Practice Lines and times, small table"])
   for button in buttons { tab.click(button) }
-  expect saved_drill(tab).setting != answered.setting
+  expect saved_drill(tab).in_hand() != answered.in_hand()
   expect saved_drill(tab).progress == answered.progress
 }
