@@ -60,7 +60,7 @@ A save that can't be read, or that skips ahead in the course, is refused as it's
 
 ### Only tested
 
-The story, the advice, the worked answers, the map, saving, and all that the page draws are only tested. So is ignoring the second half of a double click on a time, on the result's buttons and on **Show me how**, and keeping a time in sight when the keys move to it. Reading aloud is tested with a fake voice, and hasn't been heard through a real one.
+The story, the advice, the worked answers, the map, saving, and all that the page draws are only tested. So is how often each habit finds the answer in a footnote lesson, which is counted over 1,000 questions of each size. So is ignoring the second half of a double click on a time, on the result's buttons and on **Show me how**, and keeping a time in sight when the keys move to it. Reading aloud is tested with a fake voice, and hasn't been heard through a real one.
 
 ## The code
 

@@ -233,21 +233,22 @@ test "two lines of the right table are still two different lines" {
 }
 
 test "a skipped footnote is quoted, and a harmless one is accepted on the second try" {
-  // Friday, from Elm Street to Legion Hall by 2:30 pm.
-  tab = open_lesson(:footnote, :small, 5, right_answers: 1)
-  answer(tab, ["2:04 pm", "2:18 pm"])
-  expect tab.texts(css(".clipping .footnote")) == ["B Runs on Sundays only."]
+  // Monday, from Market Square to the Job Center by 11:30 am.
+  tab = open_lesson(:footnote, :small, 38, right_answers: 1)
+  answer(tab, ["11:06 am", "11:19 am"])
+  expect tab.texts(css(".clipping .footnote")) == ["B Does not pick up at Market Square."]
   tab.click("Try this one again")
-  answer(tab, ["1:39 pm", "1:53 pm"])
+  answer(tab, ["10:31 am", "10:44 am"])
   expect tab.texts(css("#outcome, .tally"))
     == ["You made it.", "That one was for practice. The next one counts."]
   expect slips(tab) == [0, 0, 0, 1, 0]
 }
 
 test "the wrong column of the right bus isn't blamed on a harmless footnote" {
-  // The 1:39 pm is the answer. It doesn't drop off at the Library, which it reaches at 1:47 pm.
-  tab = open_lesson(:footnote, :small, 5, right_answers: 1)
-  answer(tab, ["1:39 pm", "1:47 pm"])
+  // The 10:31 am is the answer, and it reaches the Post Office at 10:37 am.
+  tab = open_lesson(:footnote, :small, 38, right_answers: 1)
+  expect tab.texts(css(".footnote"))[0] == "A Does not drop off at Post Office."
+  answer(tab, ["10:31 am", "10:37 am"])
   expect tab.texts(css(".finding h3")) == ["Wrong stop"]
   expect slips(tab) == [1, 0, 0, 0, 0]
 }

@@ -1,4 +1,4 @@
-import ./lesson { Skill, skill_behind }
+import ./lesson { Skill, TableSize, skill_behind }
 import ./trip { Ride, Trip }
 import ./verdict
 
@@ -79,16 +79,54 @@ test "the right table is sometimes the first and sometimes the second" {
   expect 30 <= in_first <= 70
 }
 
-test "a footnote always rules out the last bus that's on time, but the answer often has one too" {
-  asked = questions(Lesson { skill: :footnote, size: :small })
-  for question in asked {
-    on_time = question.cells.filter(
-      it => it.stop == question.errand.to and it.time <= question.errand.deadline
-    )
-    expect question.latest.first.off != on_time.last()
+fn footnote_questions(size: TableSize) -> List<Question> {
+  List.filled_by(1000, seed => question_for(Lesson { skill: :footnote, size }, true, seed))
+}
+
+// The row that each habit would take, for someone who finds the right table but reads no footnote.
+fn rows_by_habit(question: Question) -> List<(Text, Int?)> {
+  arrival = question.latest.first.off.place
+  buses = question.tables[arrival.table].buses
+  deadline = question.errand.deadline
+  a = buses.find_where(it => it.footnote?.letter == "A")
+  b = buses.find_where(it => it.footnote?.letter == "B")
+  last = buses.find_last_where(it => it.times[arrival.column] <= deadline)
+  plain = buses.find_last_where(it => it.times[arrival.column] <= deadline and it.footnote is none)
+  [
+    ("A's line", a),
+    ("B's line", b),
+    ("the line above A", a.map(row => row - 1)),
+    ("the line above B", b.map(row => row - 1)),
+    ("the last line on time", last),
+    ("the line above that", last.map(row => row - 1)),
+    ("the last unlettered line on time", plain),
+    ("the top line", 0),
+  ]
+}
+
+test "in a footnote lesson, each habit is sometimes right, and none more than half the time" {
+  set_time_limit(120s)
+  var times_right = Map<Text, Int>()
+  for question in footnote_questions(each(TableSize.small, TableSize.full)) {
+    for (habit, row) in rows_by_habit(question) {
+      if row == question.latest.first.on.place.row { times_right.get_or_insert(habit, 0) += 1 }
+    }
   }
 
-  expect 50 <= asked.count(it => it.latest.first.on.footnote is not none) < 100
+  expect times_right.size == 8
+  expect times_right.filter((_, count) => count > 500).is_empty()
+}
+
+test "in a footnote lesson, each letter may rule its bus out or be harmless, whatever the other does" {
+  size = each(TableSize.small, TableSize.full)
+  arrangements = questions(Lesson { skill: :footnote, size }).map(question => {
+    Errand { day, from, to, .. } = question.errand
+    notes =
+      question.tables[question.latest.first.on.place.table].buses.filter_map(it => it.footnote)
+    notes.filter(it => it.exception.rules_out(day, from, to)).map(it => it.letter).join("")
+  })
+
+  expect Set.of(arrangements).keys().sorted() == ["", "A", "AB", "B"]
 }
 
 test "ignoring the time for a change usually gives the wrong answer, but not always" {

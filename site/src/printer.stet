@@ -75,12 +75,14 @@ fn print_table(
   table
 }
 
-// The bus above the tempting one often has a harmless footnote, so that avoiding every letter
-// doesn't pass for reading them.
+// A trap has its letters on the tempting bus and the one above. With these odds, the answer is
+// about as likely to be either of those as the unlettered bus above them, so only reading the notes
+// finds it.
 fn add_footnotes(edit table: Table, order: Order, tempting: Size, is_trap: Bool, edit rng: Rng) {
   rows = if is_trap { [tempting - 1, tempting] } else { two_rows(table.buses.size, edit rng) }
-  first = invent_exception(table, order, rng.chance(0.25), none, edit rng)
-  second = invent_exception(table, order, is_trap or rng.chance(0.5), first, edit rng)
+  (first_odds, second_odds) = if is_trap { (0.6, 0.7) } else { (0.25, 0.5) }
+  first = invent_exception(table, order, rng.chance(first_odds), none, edit rng)
+  second = invent_exception(table, order, rng.chance(second_odds), first, edit rng)
   table.buses[rows[0]].footnote = Footnote { letter: "A", exception: first }
   table.buses[rows[1]].footnote = Footnote { letter: "B", exception: second }
 }

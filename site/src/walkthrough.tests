@@ -1,5 +1,5 @@
 import ./generator
-import ./lesson { Lesson }
+import ./lesson { Lesson, TableSize }
 import ./samples { direct, with_change }
 
 test "a worked answer steps up past each footnote that rules a bus out" {
@@ -39,4 +39,40 @@ test "it never passes over a bus without a footnote that rules it out" (lesson: 
         and note.exception.rules_out(errand.day, ride.on.stop, ride.off.stop)
     }
   }
+}
+
+test "in a footnote lesson, it reads each note on the way up, and stops at the first bus that works" {
+  lesson = Lesson { skill: :footnote, size: each(TableSize.small, TableSize.full) }
+  var endings = Set<Text>()
+  for seed in 0..100 {
+    question = generator.question_for(lesson, true, seed)
+    (errand, place) = (question.errand, question.latest.first.off.place)
+    on_time =
+      question.tables[place.table].buses.filter(it => it.times[place.column] <= errand.deadline)
+    last = clock.text(on_time[on_time.size - 1].times[place.column])
+    var expected: List<Text> = [
+      "Go down the {errand.to.label} column. The last time that isn't after {clock.text(errand.deadline)} is {last}.",
+    ]
+    for bus in on_time.reversed() {
+      time = clock.text(bus.times[place.column])
+      if bus.footnote is some(note) {
+        quoted = "The {time} line is marked {note.letter}: “{note.exception.text()}”"
+        if note.exception.rules_out(errand.day, errand.from, errand.to) {
+          expected.push("{quoted} That rules it out, so move up a line.")
+          continue
+        }
+
+        expected.push("{quoted} That doesn't affect you.")
+      }
+
+      leaves = clock.text(bus.times[question.latest.first.on.place.column])
+      expected.push("Follow the {time} line left to {errand.from.label}. You get on at {leaves}.")
+      endings.add(bus.footnote?.letter else "no letter")
+      break
+    }
+
+    expect steps(question)[1..] == expected
+  }
+
+  expect endings.keys().sorted() == ["A", "B", "no letter"]
 }
