@@ -28,8 +28,13 @@ pub BrowserVoice is Voice {
 // The voice stops when this goes, even if that's because its button has left the page.
 unique type Reading {} cleanup Voice.hush()
 
+// There's one voice, and it belongs to the button that was pressed last.
+var last_pressed: Text? = none
+
+// `what` tells this button from the others on the screen.
 pub view ReadAloud(what: Str, text: Text) {
-  var is_reading = false
+  var was_started = false
+  live is_reading = @was_started and @last_pressed == what
 
   task read {
     run while @is_reading
@@ -37,13 +42,13 @@ pub view ReadAloud(what: Str, text: Text) {
     _reading = Reading {}
     Voice.say(text)
     while Voice.is_speaking() { await sleep(250ms) }
-    @is_reading = false
+    @was_started = false
   }
 
   <button
     class="ghost small"
     aria-label="{if @is_reading { "Stop reading" } else { "Listen to" }} {what}"
-    on.click={@is_reading = not @is_reading}
+    on.click={(@was_started, @last_pressed) = (not @is_reading, what)}
   >
     <Icon name={if @is_reading { icons.square } else { icons.volume_2 }}/>
     if @is_reading { "Stop" } else { "Listen" }

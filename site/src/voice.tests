@@ -1,18 +1,22 @@
-import test_tabs { css, open_tab, wait }
+import test_tabs { BrowserTab, css, open_tab, wait }
 import ./learner { answer }
 
-// Has finished by the twentieth time that it's asked, which is after about five seconds.
-type FakeVoice { times_asked: Int = 0 }
+// A reading has finished by the twentieth time that it's asked, which is after about five seconds.
+// As in a browser, a hush ends whichever reading there is.
+type FakeVoice { is_busy: Bool = false, times_asked: Int = 0 }
 
 FakeVoice is Voice {
-  fn say(self, _text: Str) {}
+  fn say(edit self, _text: Str) {
+    if @is_busy { panic("this reading would have to wait for another") }
+    (@is_busy, @times_asked) = (true, 0)
+  }
 
   fn is_speaking(edit self) -> Bool {
     @times_asked += 1
-    @times_asked < 20
+    @is_busy and @times_asked < 20
   }
 
-  fn hush(self) {}
+  fn hush(edit self) { @is_busy = false }
 }
 
 with test_tabs, Voice = FakeVoice {}
@@ -36,4 +40,50 @@ test "a result is read with its advice, and the voice stops when the learner mov
   tab.click("Next question")
   expect Voice.hush.calls.size == 1
   expect Voice.say.calls[0].args.text.contains("You're 19 minutes late. Too late. This bus reaches")
+}
+
+fn buttons(tab: BrowserTab) -> List<Text> {
+  tab.texts(css(":is(.appointment, .outcome) header button"))
+}
+
+test "each Listen button stops the other's reading, and starts its own from the top" {
+  tab = open_tab("/")
+  answer(tab, ["11:06 am", "11:14 am"])
+  tab.click("Listen to the question")
+  wait(1s)
+  expect buttons(tab) == ["Stop", "Listen"]
+
+  tab.click("Listen to the explanation")
+  expect Voice.say.calls[1].args.text.starts_with("You made it.")
+  wait(1s)
+  expect buttons(tab) == ["Listen", "Stop"] and Voice.hush.calls.size == 1
+
+  tab.click("Listen to the question")
+  expect Voice.say.calls[2].args.text.starts_with("It's Monday")
+  wait(1s)
+  expect buttons(tab) == ["Stop", "Listen"] and Voice.hush.calls.size == 2
+
+  tab.click("Stop reading the question")
+  wait(10s)
+  expect buttons(tab) == ["Listen", "Listen"]
+  expect Voice.say.calls.size == 3 and Voice.hush.calls.size == 3
+}
+
+test "a reading that was left behind doesn't start again with the next result" {
+  tab = open_tab("/")
+  answer(tab, ["11:26 am", "11:34 am"])
+  tab.click("Listen to the explanation")
+  tab.click("Show me how")
+  wait(1s)
+  expect buttons(tab) == ["Listen", "Listen"] and Voice.say.calls.size == 1
+}
+
+test "a result that goes away doesn't stop the question's reading" {
+  tab = open_tab("/")
+  answer(tab, ["11:26 am", "11:34 am"])
+  tab.click("Listen to the explanation")
+  tab.click("Listen to the question")
+  tab.click("Try this one again")
+  wait(1s)
+  expect buttons(tab) == ["Stop"] and Voice.hush.calls.size == 1
 }
