@@ -12,18 +12,18 @@ Read the appointment card, and tap the times where you get on and off, in any or
 
 There are five skills: lines and times, direction, days, footnotes and transfers. Each has a lesson on small tables and then one on full tables. **Progress** shows the right answers and mix-ups in each, and opens any lesson that's been reached. It's kept in the browser, for one learner at a time.
 
-## Choices where the brief is silent
+## Rules where the brief is silent
 
-- Three right answers finish a lesson, and they needn't be in a row. The first of each three takes any trip, and the other two ask for the latest.
+- Three right answers finish a lesson, and they needn't be in a row. The first of each three takes any trip, unless it's a finished lesson's review, and the other two ask for the latest.
 - Arriving at the deadline is on time, and a change of exactly the stated minutes is enough.
 - "The latest" is the trip that leaves last. Any connection that works from that bus is accepted. An earlier trip that works is neither a right answer nor a mix-up.
 - A question says where to change, and a trip has one bus or two, as the question says.
-- A tapped time goes to the step for its stop, or else to the first empty step. If that step holds a time from another stop, the held time moves to the first empty step, or is dropped if there's none. A time that did belong there is replaced. The page says which time and what became of it, on screen and to a screen reader.
+- A tapped time goes to the step for its stop, or else to the first empty step. If its own step holds a time that doesn't belong there, the held time moves to the first empty step, or is dropped if there's none. A time that did belong there is replaced. The page says which time and what became of it, on screen and to a screen reader.
 - Only the first answer to a question counts, and none does once the answer has been shown.
 - If another tab has moved on unnoticed, **Check my trip** and **Show me how** just bring up its question.
 - A mix-up brings back that skill's small table. Full tables that use the skill wait for one right answer there.
 - Once a skill's small lesson is finished, each new question on its small table asks for the latest trip for as long as its review is waiting, however it's reached. An earlier trip that works leaves the review waiting. A question doesn't change once it's been answered or shown, even if that answer called for the review.
-- In the two footnote lessons, either letter may rule its bus out, and either may be harmless. So the latest bus may be on A's line, on B's or on one with no letter, and no habit of taking a line by its letter or its place is right more than half the time.
+- In the two footnote lessons, either letter may rule its bus out, and either may be harmless. So the latest bus may be on A's line, on B's or on one with no letter. None of these habits is right more than half the time: taking a given letter's line or the one above it, the last line that's on time or the one above it, or the last unlettered line that's on time.
 - Both times of a ride are read against their tables' headings. Either one in a table for another day is "Wrong day", and either one in the right route's table for the way back is "Wrong direction". Each is given once for a ride, and rings the heading at fault, or the getting-on one if both are. Neither comes with "Two different lines" for that ride. The story follows the bus that the rider got on.
 - A footnote is read only on the line where the rider gets on, and against the stops that the question needs, even if another column was tapped.
 - A wrong stop, route or line, and a late arrival, are counted together as a fifth kind of mix-up.
