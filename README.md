@@ -10,7 +10,7 @@ A patient drill in reading printed bus timetables, for residents of a veterans' 
 
 Read the appointment card, and tap the times where you get on and off, in any order. A second tap takes a time back, and the arrow keys move around a table. **Check my trip** plays the trip out in plain words and on the town's map. If it goes wrong, the page cuts out the line that was misread and rings the heading, time or footnote. **Show me how** works the question through, and **Listen** reads aloud with the browser's voice. Nothing is timed.
 
-There are five skills: lines and times, direction, days, footnotes and transfers. Each has a lesson on small tables and then one on full tables. **Progress** shows the right answers and mix-ups in each, and opens any lesson that's been reached. It's kept in the browser, for one learner at a time.
+There are six skills: lines and times, direction, days, footnotes, transfers and getting home. Each has a lesson on small tables and then one on full tables, and finishing all twelve earns "Ready to ride". **Progress** shows the right answers and mix-ups in each, and opens any lesson that's been reached. It's kept in the browser, for one learner at a time.
 
 ## Rules where the brief is silent
 
@@ -28,6 +28,19 @@ There are five skills: lines and times, direction, days, footnotes and transfers
 - A footnote is read only on the line where the rider gets on, and against the stops that the question needs, even if another column was tapped.
 - A wrong stop, route or line, and a late arrival, are counted together as a fifth kind of mix-up.
 - **Listen** stops the page's other reading, and starts its own at once.
+- A question with a change has a button for each route, which stays at the top of the window before and after an answer. It goes to the route's name, and never to one of its tables, so it gives away no day or direction. The taps are kept.
+- The result's buttons stay at the foot of the window for as long as the result runs on below it.
+
+### Getting home
+
+- The card gives the day, the appointment's stop, the home stop, when the appointment ends, the minutes to reach the stop (5, 10 or 15) and a "Home by" time. The rider is ready at the end time plus those minutes. Nothing gives that sum until the question has been answered or shown.
+- The small lesson has one table and no other feature. The full one has every earlier feature, though about half of its trips need only one bus. It waits for a Transfers review all the same.
+- A trip home works if it would as any other trip, with "Home by" as its deadline, and its first bus leaves at or after the ready time.
+- Wherever another lesson would ask for the latest trip, reviews included, these ask for the earliest, which is the one that gets home first. Every workable trip that arrives then is accepted, whichever bus it starts on. One that arrives later is neither a right answer nor a mix-up, and clears no review.
+- Among questions for the earliest, no one line of the starting table is the answer more than half the time. The first bus after the appointment ends leaves too soon in 40 to 60 percent of them, and some answers leave exactly at the ready time.
+- "Left too soon" is given just when the first getting-on time is under the starting stop and before the ready time, whatever else went wrong, and even in the wrong table. It's listed first, rings that time and shows the sum. It has its own count, and brings back the small Getting home table. The story never puts the rider on that bus.
+- **Show me how** works forward: the sum, the first bus that can be caught, any footnote, any change, and then the arrival. It shows the earliest trip, and of several, the one that leaves first.
+- A save from before this skill keeps every count, every waiting review and the question in hand, with Getting home at zero. Someone who had "Ready to ride" earns it again by finishing the two new lessons. Practice after the course includes the full one.
 
 ## The rules that it keeps
 
