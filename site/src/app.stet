@@ -74,7 +74,7 @@ view Practice() {
         <LessonCard
           lesson={session.setting.lesson}
           progress={session.progress}
-          wants_latest={session.setting.wants_latest}
+          wants_best={session.setting.wants_best}
         />
       }
       <Outcome/>

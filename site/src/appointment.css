@@ -24,7 +24,7 @@ dd { margin: 0; font-size: 1.2rem; font-weight: 700; line-height: 1.3 }
   font-weight: 700;
 }
 
-.ask.latest { background: var(--navy); color: #fff }
+.ask.best { background: var(--navy); color: #fff }
 
 @media (width < 56rem) {
   .appointment { order: -3; gap: 0.45rem; padding: 0.8rem 0.9rem }

@@ -24,7 +24,7 @@ pub view AppointmentCard(errand: Errand) {
         <b>{clock.span(change.minutes)}</b> "."
       </p>
     }
-    <p class="ask" class.latest={errand.wants_latest}>{request(errand)}</p>
+    <p class="ask" class.best={errand.wants_best}>{request(errand)}</p>
   </section>
 }
 
@@ -38,7 +38,7 @@ fn spoken(errand: Errand) -> Text {
 }
 
 fn request(errand: Errand) -> Str {
-  match (errand.wants_latest, errand.change) {
+  match (errand.wants_best, errand.change) {
     (false, none) => "Find any bus that gets you there on time."
     (false, some(_)) => "Find any two buses that get you there on time."
     (true, none) => "Find the latest bus that gets you there on time."

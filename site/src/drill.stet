@@ -5,9 +5,9 @@ import ./progress { Progress }
 import ./verdict { Mistake, Verdict }
 
 // This is all that it takes to print a question again.
-pub data Setting { lesson: Lesson, wants_latest: Bool, seed: Int }
+pub data Setting { lesson: Lesson, wants_best: Bool, seed: Int }
 
-pub Setting is Json
+pub Setting is Json { wants_best as "wants_latest" }
 
 // `is_counted` is true once the question has been answered, or its answer has been shown.
 pub type Drill { pub readonly progress: Progress, setting: Setting, is_counted: Bool }
@@ -28,12 +28,12 @@ pub fn Drill.new(seed: Int) -> Drill {
 
   Drill {
     progress: Progress(),
-    setting: Setting { lesson: lesson.first, wants_latest: false, seed },
+    setting: Setting { lesson: lesson.first, wants_best: false, seed },
     is_counted: false,
   }
 }
 
-// The question in hand. A finished lesson's review asks for the latest trip, since an early bus
+// The question in hand. A finished lesson's review asks for the best trip, since an early bus
 // would get round the skill. That's settled here, and not in `begin`, so that it also holds for a
 // review that was saved as taking any trip.
 pub fn Drill.in_hand(self) -> Setting {
@@ -43,7 +43,7 @@ pub fn Drill.in_hand(self) -> Setting {
   is_review = lesson.size == :small
     and @progress.has_finished(lesson)
     and @progress.track(lesson.skill).needs_review
-  Setting { ..@setting, wants_latest: @setting.wants_latest or (is_review and not @is_counted) }
+  Setting { ..@setting, wants_best: @setting.wants_best or (is_review and not @is_counted) }
 }
 
 // Does nothing if the lesson isn't open.
@@ -60,10 +60,10 @@ pub fn Drill.begin(edit self, lesson: Lesson, seed: Int) {
 
   if not @progress.is_open(lesson) { return }
 
-  // A lesson's first question takes any trip. The others ask for the latest, since an early bus
+  // A lesson's first question takes any trip. The others ask for the best, since an early bus
   // avoids most traps.
-  wants_latest = @progress.right_answers(lesson) % progress.goal != 0
-  @setting = Setting { lesson, wants_latest, seed }
+  wants_best = @progress.right_answers(lesson) % progress.goal != 0
+  @setting = Setting { lesson, wants_best, seed }
   @is_counted = false
 }
 
@@ -123,11 +123,11 @@ pub fn Drill.record(edit self, verdict: Verdict) -> Bool {
     }
   }
 
-  // Whatever was saved, only a question for the latest trip clears a finished skill's review.
+  // Whatever was saved, only a question for the best trip clears a finished skill's review.
   claim every skill: Skill {
     was = (old @progress).track(skill)
     if was.right_on_small >= 3 and was.needs_review and not @progress.track(skill).needs_review {
-      verdict is :accepted and (old self).in_hand().wants_latest
+      verdict is :accepted and (old self).in_hand().wants_best
     }
   }
 
@@ -135,7 +135,7 @@ pub fn Drill.record(edit self, verdict: Verdict) -> Bool {
   @close_question()
   match verdict {
     :accepted => @progress.record_right(@setting.lesson)
-    :not_latest => {}
+    :not_best => {}
     :misread(faults) => {
       for skill in Skill.all {
         if faults.any(fault => skill_behind(fault.mistake) == skill) {
@@ -161,12 +161,12 @@ fn Drill.close_question(edit self) {
   @is_counted = true
 }
 
-// The latest trip is asked for in the second and third of each three, and in a finished review.
+// The best trip is asked for in the second and third of each three, and in a finished review.
 spec fn asks_as_it_should(drill: Drill) -> Bool {
-  Setting { lesson, wants_latest, .. } = drill.in_hand()
+  Setting { lesson, wants_best, .. } = drill.in_hand()
   right = drill.progress.right_answers(lesson)
   is_waiting = lesson.size == :small and drill.progress.track(lesson.skill).needs_review
-  wants_latest == (right % 3 != 0 or (right >= 3 and is_waiting))
+  wants_best == (right % 3 != 0 or (right >= 3 and is_waiting))
 }
 
 spec fn skips_a_review(drill: Drill) -> Bool {

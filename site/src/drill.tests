@@ -14,7 +14,7 @@ test "each kind of mistake in a trip is counted once, under its own name" {
 
 test "a trip that works but isn't the latest is neither right nor a slip" {
   var drill = Drill(1)
-  expect drill.record(:not_latest) and not drill.record(:accepted)
+  expect drill.record(:not_best) and not drill.record(:accepted)
   expect drill.progress == Progress()
 }
 
@@ -47,7 +47,7 @@ test "a review can't be got past by skipping it, being shown it, or an early bus
   drill.give_away()
   expect not drill.record(:accepted)
   drill.advance(6)
-  expect drill.record(:not_latest)
+  expect drill.record(:not_best)
   drill.advance(7)
   drill.begin(full, 8)
   expect drill.in_hand().lesson == lesson.first
@@ -60,7 +60,7 @@ test "a review can't be got past by skipping it, being shown it, or an early bus
 test "a lesson starts with any trip, and goes on to the latest" {
   var drill = Drill(0), asked = List<Bool>()
   for seed in 1..=6 {
-    asked.push(drill.in_hand().wants_latest)
+    asked.push(drill.in_hand().wants_best)
     expect drill.record(:accepted)
     drill.advance(seed)
   }

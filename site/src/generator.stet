@@ -9,16 +9,16 @@ import ./town { Line, Route, Stop }
 import ./trip { Change, Errand, Leg }
 
 // The same seed always gives the same question.
-pub fn question_for(lesson: Lesson, wants_latest: Bool, seed: Int) -> Question {
-  claim result.errand.wants_latest == wants_latest
+pub fn question_for(lesson: Lesson, wants_best: Bool, seed: Int) -> Question {
+  claim result.errand.wants_best == wants_best
 
   var rng = random.new(seed)
   loop {
-    if draft(lesson, wants_latest, edit rng) is some(question) { return question }
+    if draft(lesson, wants_best, edit rng) is some(question) { return question }
   }
 }
 
-fn draft(lesson: Lesson, wants_latest: Bool, edit rng: Rng) -> Question? {
+fn draft(lesson: Lesson, wants_best: Bool, edit rng: Rng) -> Question? {
   services = choose_services(lesson, edit rng)
   service = pick(services, edit rng)
   day = pick(Day.all.filter(it => service.covers(it)), edit rng)
@@ -33,7 +33,7 @@ fn draft(lesson: Lesson, wants_latest: Bool, edit rng: Rng) -> Question? {
     from = pick(line.stops(), edit rng)
     leg = Leg { from, to: try stop_after(from, line, lesson, edit rng) }
     tables = printer.print(Order { line, leg, day, services, arrival }, lesson, edit rng)
-    return Question.of(Errand { from, to: leg.to, day, deadline, wants_latest }, tables)
+    return Question.of(Errand { from, to: leg.to, day, deadline, wants_best }, tables)
   }
 
   feeder = choose_line(Route.all, edit rng)
@@ -53,7 +53,7 @@ fn draft(lesson: Lesson, wants_latest: Bool, edit rng: Rng) -> Question? {
   }
 
   tables = printer.print(first, lesson, edit rng) + printer.print(second, lesson, edit rng)
-  Question.of(Errand { from, to, change, day, deadline, wants_latest }, tables)
+  Question.of(Errand { from, to, change, day, deadline, wants_best }, tables)
 }
 
 fn choose_services(lesson: Lesson, edit rng: Rng) -> List<Service> {

@@ -63,10 +63,10 @@ test "a table's columns are a stretch of its line, and each stop takes time to r
 
 test "a question asks for the latest trip just when it's told to" (
   lesson: Lesson,
-  wants_latest: Bool,
+  wants_best: Bool,
   seed: Int,
 ) {
-  expect question_for(lesson, wants_latest, seed).errand.wants_latest == wants_latest
+  expect question_for(lesson, wants_best, seed).errand.wants_best == wants_best
 }
 
 test "a bus from another day's table never turns up by chance" (seed: Int) {
@@ -79,7 +79,7 @@ test "a bus from another day's table never turns up by chance" (seed: Int) {
 test "the right table is sometimes the first and sometimes the second" {
   skill = each(Skill.direction, Skill.day)
   in_first =
-    questions(Lesson { skill, size: :small }).count(it => it.latest.first.on.place.table == 0)
+    questions(Lesson { skill, size: :small }).count(it => it.best.first.on.place.table == 0)
   expect 30 <= in_first <= 70
 }
 
@@ -89,7 +89,7 @@ fn footnote_questions(size: TableSize) -> List<Question> {
 
 // The row that each habit would take, for someone who finds the right table but reads no footnote.
 fn rows_by_habit(question: Question) -> List<(Text, Int?)> {
-  arrival = question.latest.first.off.place
+  arrival = question.best.first.off.place
   buses = question.tables[arrival.table].buses
   deadline = question.errand.deadline
   a = buses.find_where(it => it.footnote?.letter == "A")
@@ -113,7 +113,7 @@ test "in a footnote lesson, each habit is sometimes right, and none more than ha
   var times_right = Map<Text, Int>()
   for question in footnote_questions(each(TableSize.small, TableSize.full)) {
     for (habit, row) in rows_by_habit(question) {
-      if row == question.latest.first.on.place.row { times_right.get_or_insert(habit, 0) += 1 }
+      if row == question.best.first.on.place.row { times_right.get_or_insert(habit, 0) += 1 }
     }
   }
 
@@ -125,8 +125,7 @@ test "in a footnote lesson, each letter may rule its bus out or be harmless, wha
   size = each(TableSize.small, TableSize.full)
   arrangements = questions(Lesson { skill: :footnote, size }).map(question => {
     Errand { day, from, to, .. } = question.errand
-    notes =
-      question.tables[question.latest.first.on.place.table].buses.filter_map(it => it.footnote)
+    notes = question.tables[question.best.first.on.place.table].buses.filter_map(it => it.footnote)
     notes.filter(it => it.exception.rules_out(day, from, to)).map(it => it.letter).join("")
   })
 
@@ -137,7 +136,7 @@ test "ignoring the time for a change usually gives the wrong answer, but not alw
   fooled = questions(Lesson { skill: :transfer, size: :small }).count(question => {
     change = question.errand.change.map(it => Change { ..it, minutes: 1 })
     hasty = Question.of(Errand { ..question.errand, change }, question.tables)
-    hasty?.latest != question.latest
+    hasty?.best != question.best
   })
 
   expect 60 <= fooled <= 90

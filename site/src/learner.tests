@@ -54,7 +54,7 @@ pub fn slips(tab: BrowserTab) -> List<Int> {
 // Gives the latest trip, which suits any question.
 pub fn answer_rightly(tab: BrowserTab) {
   setting = saved_drill(tab).in_hand()
-  asked = generator.question_for(setting.lesson, setting.wants_latest, setting.seed)
-  for cell in Picks.of(asked.latest).slots.filter_map(slot => slot) { tab.click(cell.label()) }
+  asked = generator.question_for(setting.lesson, setting.wants_best, setting.seed)
+  for cell in Picks.of(asked.best).slots.filter_map(slot => slot) { tab.click(cell.label()) }
   tab.click("Check my trip")
 }

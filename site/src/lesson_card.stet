@@ -2,7 +2,7 @@
 import ./lesson { Lesson, Skill }
 import ./progress { Progress }
 
-pub view LessonCard(lesson: Lesson, progress: Progress, wants_latest: Bool) {
+pub view LessonCard(lesson: Lesson, progress: Progress, wants_best: Bool) {
   <section class="lesson" aria-label="Lesson">
     <header>
       <h2>
@@ -11,7 +11,7 @@ pub view LessonCard(lesson: Lesson, progress: Progress, wants_latest: Bool) {
       </h2>
       <Punches count={progress.right_answers(lesson)}/>
     </header>
-    <p>{tip(lesson, wants_latest)}</p>
+    <p>{tip(lesson, wants_best)}</p>
   </section>
 }
 
@@ -30,8 +30,8 @@ fn occasion(lesson: Lesson, progress: Progress) -> Str? {
   if lesson.size == :small and progress.track(lesson.skill).needs_review { "Review" } else { none }
 }
 
-fn tip(lesson: Lesson, wants_latest: Bool) -> Str {
-  if lesson.skill == :reading and wants_latest {
+fn tip(lesson: Lesson, wants_best: Bool) -> Str {
+  if lesson.skill == :reading and wants_best {
     return "For the latest bus, work backward. Go down the column where you get off, to the last time that isn't too late. Then follow that line left."
   }
 

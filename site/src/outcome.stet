@@ -41,7 +41,7 @@ view Checked(answer: Answer) {
     />
     <div class="account">
       <Timeline beats={@beats}/>
-      if answer.verdict is :not_latest { <p class="finding">{leave_later}</p> }
+      if answer.verdict is :not_best { <p class="finding">{leave_later}</p> }
       if not @findings.is_empty() {
         <div class="findings">
           for index, given in @findings key index { <Finding given={given}/> }
@@ -128,7 +128,7 @@ view Way(is_main: Bool = false, children: view(), on.choose) {
 fn headline(answer: Answer) -> Str {
   match answer.verdict {
     :accepted => "You made it."
-    :not_latest => "That works, but you could leave later."
+    :not_best => "That works, but you could leave later."
     :misread(_) => "Not this time."
   }
 }
@@ -137,7 +137,7 @@ fn spoken(answer: Answer, beats: [Beat], findings: [Advice]) -> Text {
   var parts: List<Text> = [headline(answer)]
   parts.append(beats.map(beat => "{clock.text(beat.time)}. {beat.text}"))
   parts.append(findings.map(given => "{given.title}. {given.text}"))
-  if answer.verdict is :not_latest { parts.push(leave_later) }
+  if answer.verdict is :not_best { parts.push(leave_later) }
   parts.join(" ")
 }
 

@@ -42,7 +42,7 @@ test "a stray time moves to the first empty step, even an earlier one, until the
 
 test "a trip needs all of its times, which can be tapped in any order" (lesson: Lesson, seed: Int) {
   question = generator.question_for(lesson, false, seed)
-  var taps = Picks.of(question.latest).slots.filter_map(slot => slot), rng = random.new(seed)
+  var taps = Picks.of(question.best).slots.filter_map(slot => slot), rng = random.new(seed)
   rng.shuffle(edit taps)
 
   var picks = Picks(question.errand)
@@ -50,7 +50,7 @@ test "a trip needs all of its times, which can be tapped in any order" (lesson: 
     expect picks.trip() is none and picks.tap(tapped, question.errand) == :placed
   }
 
-  expect picks.trip() == question.latest
+  expect picks.trip() == question.best
 }
 
 fn times_of(planned: Trip) -> List<Cell> { Picks.of(planned).slots.filter_map(slot => slot) }
@@ -87,9 +87,9 @@ test "a trip can be changed to any other that works by tapping the times that di
 ) {
   asked = generator.question_for(lesson, false, seed)
   for planned in workable_trips(asked.errand, asked.cells) {
-    var picks = Picks.of(asked.latest)
+    var picks = Picks.of(asked.best)
     for tapped in times_of(planned) {
-      if not times_of(asked.latest).has(tapped) {
+      if not times_of(asked.best).has(tapped) {
         expect picks.tap(tapped, asked.errand) is :replaced(_, _)
       }
     }

@@ -7,14 +7,14 @@ pub type Question {
   pub readonly errand: Errand,
   pub readonly tables: List<Table>,
   pub readonly cells: List<Cell>,
-  pub readonly latest: Trip,
+  pub readonly best: Trip,
 }
   claim @cells == timetable.cells(@tables)
   // Every question has a workable trip.
-  claim @latest.is_among(@cells) and @latest.works(@errand)
+  claim @best.is_among(@cells) and @best.works(@errand)
   // No workable trip leaves later than that one.
   claim every other: Trip {
-    if other.is_among(@cells) and other.works(@errand) { other.leaves() <= @latest.leaves() }
+    if other.is_among(@cells) and other.works(@errand) { other.leaves() <= @best.leaves() }
   }
 
 // Returns none if no trip works.
@@ -29,8 +29,8 @@ pub fn Question.of(errand: Errand, tables: List<Table>) -> Question? {
   cells = timetable.cells(tables)
 
   // A tie goes to the later connection, which is the one that working back from the deadline finds.
-  latest = try workable_trips(errand, cells).max_by(it => (it.leaves(), it.arrives()))
-  Question { errand, tables, cells, latest }
+  best = try workable_trips(errand, cells).max_by(it => (it.leaves(), it.arrives()))
+  Question { errand, tables, cells, best }
 }
 
 // The rest of a bus's line, from the stop after this one.

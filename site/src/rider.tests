@@ -67,17 +67,17 @@ fn real_trips(question: Question) -> List<Trip> {
 
 test "the trips that are accepted are those that a rider could really make" (
   lesson: Lesson,
-  wants_latest: Bool,
+  wants_best: Bool,
   seed: Int,
 ) {
-  asked = question_for(lesson, wants_latest, seed)
+  asked = question_for(lesson, wants_best, seed)
   real = real_trips(asked)
-  expect real.has(asked.latest)
+  expect real.has(asked.best)
   expect real.size == question.workable_trips(asked.errand, asked.cells).size
   for trip in real {
     is_latest = real.all(other => other.first.on.time <= trip.first.on.time)
     expect verdict.judge(asked, trip)
-      == if is_latest or not wants_latest { :accepted } else { :not_latest }
+      == if is_latest or not wants_best { :accepted } else { :not_best }
   }
 }
 

@@ -59,14 +59,14 @@ pub fn tables() -> List<Table> {
 }
 
 // From the library to the depot, on one bus.
-pub fn direct(day: Day, deadline: Int, wants_latest: Bool = false) -> Question {
-  ask(Errand { from: :library, to: :union_depot, day, deadline: at(deadline), wants_latest })
+pub fn direct(day: Day, deadline: Int, wants_best: Bool = false) -> Question {
+  ask(Errand { from: :library, to: :union_depot, day, deadline: at(deadline), wants_best })
 }
 
 // From the library to the Vet Center, with five minutes to change at the depot.
-pub fn with_change(day: Day, deadline: Int, wants_latest: Bool = false) -> Question {
+pub fn with_change(day: Day, deadline: Int, wants_best: Bool = false) -> Question {
   change = Change { stop: :union_depot, minutes: 5 }
-  ask(Errand { from: :library, to: :vet_center, change, day, deadline: at(deadline), wants_latest })
+  ask(Errand { from: :library, to: :vet_center, change, day, deadline: at(deadline), wants_best })
 }
 
 fn ask(errand: Errand) -> Question {
@@ -94,8 +94,8 @@ pub fn two_buses(on: Int, off: Int, on_again: Int, off_again: Int) -> Trip {
 // past the first stop.
 pub fn muddled_trip(asked: Question, edit rng: Rng) -> Trip {
   Trip {
-    first: muddled_ride(asked, asked.latest.first, edit rng),
-    second: asked.latest.second.map(second => muddled_ride(asked, second, edit rng)),
+    first: muddled_ride(asked, asked.best.first, edit rng),
+    second: asked.best.second.map(second => muddled_ride(asked, second, edit rng)),
   }
 }
 

@@ -26,7 +26,7 @@ live saved = storage.slot("drill", Drill(first_seed), on.outside_change: clear_a
 
 pub live progress = @saved.value.progress
 pub live setting = @saved.value.in_hand()
-pub live asked = generator.question_for(@setting.lesson, @setting.wants_latest, @setting.seed)
+pub live asked = generator.question_for(@setting.lesson, @setting.wants_best, @setting.seed)
 
 pub var screen = Screen.practice
 pub var stage = Stage.choosing
@@ -34,7 +34,7 @@ pub var stage = Stage.choosing
 pub live told = match @stage {
   :choosing => none
   :checked(answer) => some(story.tell(@asked, answer.trip))
-  :shown => some(story.tell(@asked, @asked.latest))
+  :shown => some(story.tell(@asked, @asked.best))
 }
 
 var tapped: Picks? = none
@@ -71,7 +71,7 @@ pub fn show_answer() {
   // If another tab has moved on, its question mustn't be given away before it's been seen.
   @saved.change(it => if it.in_hand() == wanted { it.give_away() })
   if @setting != wanted { return }
-  @tapped = Picks.of(@asked.latest)
+  @tapped = Picks.of(@asked.best)
   @stage = :shown
   face_outcome()
 }

@@ -99,9 +99,9 @@ test "a good bus comes and goes the right way, whichever table the arrival is in
   seed: Int,
 ) {
   question = generator.question_for(lesson, false, seed)
-  good = question.latest.first
+  good = question.best.first
   for off in question.cells.filter(it => it.stop == good.off.stop and it != good.off) {
-    told = lines(question, Trip { ..question.latest, first: Ride { on: good.on, off } })
+    told = lines(question, Trip { ..question.best, first: Ride { on: good.on, off } })
     expect told.size == 2 and told[0].contains("You get on")
     expect told[1].starts_with("{clock.text(good.off.time)}: You reach {off.stop.label}.")
   }

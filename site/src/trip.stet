@@ -13,7 +13,7 @@ pub data Errand {
   change: Change? = none,
   day: Day,
   deadline: Time,
-  wants_latest: Bool = false,
+  wants_best: Bool = false,
 }
 
 // The part of an errand that one bus covers.

@@ -83,7 +83,7 @@ fn prompt(steps: [Step]) -> Text {
 
 // On a phone the appointment card scrolls away, so the slip repeats what's easy to forget.
 fn reminder(errand: Errand) -> Text {
-  trip_wanted = if errand.wants_latest { "Latest trip" } else { "Any trip" }
+  trip_wanted = if errand.wants_best { "Latest trip" } else { "Any trip" }
   change = errand.change.map(it => " Allow {it.minutes} minutes to change.") else ""
   "{trip_wanted} to {errand.to.label} by {clock.text(errand.deadline)} on {errand.day.label}.{change}"
 }

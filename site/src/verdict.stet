@@ -18,8 +18,8 @@ pub type Mistake =
 // A mistake, the ride that it was made on, and the leg which that ride had to cover.
 pub data Fault { mistake: Mistake, ride: Ride, leg: Leg }
 
-// `not_latest` is for a trip that works, where the question asked for a later one.
-pub type Verdict = accepted | not_latest | misread(List<Fault>)
+// `not_best` is for a trip that works, where the question asked for a later one.
+pub type Verdict = accepted | not_best | misread(List<Fault>)
 
 pub fn judge(question: Question, trip: Trip) -> Verdict {
   require trip.has_buses_for(question.errand)
@@ -30,12 +30,12 @@ pub fn judge(question: Question, trip: Trip) -> Verdict {
   }
 
   // Any trip that works is accepted, unless the question asks for the latest one.
-  claim (result is :accepted) == (trip.works(errand) and (is_latest or not errand.wants_latest))
+  claim (result is :accepted) == (trip.works(errand) and (is_latest or not errand.wants_best))
   claim (result is :misread(_)) == not trip.works(errand)
   claim if result is :misread(found) { found == faults(errand, trip) }
 
   // The same, in the rulebook's terms, which share no code with `works`.
-  spec is_late_enough = not errand.wants_latest or rulebook.is_latest(trip, errand, question.cells)
+  spec is_late_enough = not errand.wants_best or rulebook.is_latest(trip, errand, question.cells)
   claim (result is :accepted) == (rulebook.gets_there(trip, errand) and is_late_enough)
   claim (result is :misread(_)) == not rulebook.gets_there(trip, errand)
 
@@ -55,9 +55,7 @@ pub fn judge(question: Question, trip: Trip) -> Verdict {
 
   found = faults(question.errand, trip)
   if not found.is_empty() { return :misread(found) }
-  if question.errand.wants_latest and trip.leaves() < question.latest.leaves() {
-    return :not_latest
-  }
+  if question.errand.wants_best and trip.leaves() < question.best.leaves() { return :not_best }
 
   :accepted
 }

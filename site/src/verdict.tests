@@ -7,13 +7,13 @@ fn mistakes(question: Question, trip: Trip) -> List<Mistake> {
 
 test "an early bus is accepted, unless the question asks for the latest" {
   expect judge(direct(:monday, 1000), one_bus(east, 800, 814)) == :accepted
-  latest = direct(:monday, 1000, wants_latest: true)
-  expect judge(latest, one_bus(east, 800, 814)) == :not_latest
+  latest = direct(:monday, 1000, wants_best: true)
+  expect judge(latest, one_bus(east, 800, 814)) == :not_best
   expect judge(latest, one_bus(east, 930, 944)) == :accepted
 }
 
 test "the latest trip is the one that leaves last, whichever connection it makes" {
-  question = with_change(:tuesday, 1000, wants_latest: true)
+  question = with_change(:tuesday, 1000, wants_best: true)
   expect judge(question, two_buses(800, 814, 819, 828)) == :accepted
   expect judge(question, two_buses(800, 814, 948, 957)) == :accepted
 }

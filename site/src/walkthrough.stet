@@ -4,7 +4,7 @@ import ./question { Question }
 import ./trip { Ride }
 
 pub fn steps(question: Question) -> List<Text> {
-  (errand, answer) = (question.errand, question.latest)
+  (errand, answer) = (question.errand, question.best)
   second = answer.second else return find_ride(question, answer.first, errand.deadline)
   change = errand.change else panic("a trip with two buses has a change")
   needed_by = second.on.time - change.minutes

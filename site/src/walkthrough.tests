@@ -26,7 +26,7 @@ test "with a change, it finds the last bus first and counts back" {
 
 test "it never passes over a bus without a footnote that rules it out" (lesson: Lesson, seed: Int) {
   question = generator.question_for(lesson, false, seed)
-  (errand, answer) = (question.errand, question.latest)
+  (errand, answer) = (question.errand, question.best)
   var limits: List<(Ride, Int)> = [(answer.second else answer.first, errand.deadline)]
   if (answer.second, errand.change) is (some(second), some(change)) {
     limits.push((answer.first, second.on.time - change.minutes))
@@ -46,7 +46,7 @@ test "in a footnote lesson, it reads each note on the way up, and stops at the f
   var endings = Set<Text>()
   for seed in 0..100 {
     question = generator.question_for(lesson, true, seed)
-    (errand, place) = (question.errand, question.latest.first.off.place)
+    (errand, place) = (question.errand, question.best.first.off.place)
     on_time =
       question.tables[place.table].buses.filter(it => it.times[place.column] <= errand.deadline)
     last = clock.text(on_time[on_time.size - 1].times[place.column])
@@ -65,7 +65,7 @@ test "in a footnote lesson, it reads each note on the way up, and stops at the f
         expected.push("{quoted} That doesn't affect you.")
       }
 
-      leaves = clock.text(bus.times[question.latest.first.on.place.column])
+      leaves = clock.text(bus.times[question.best.first.on.place.column])
       expected.push("Follow the {time} line left to {errand.from.label}. You get on at {leaves}.")
       endings.add(bus.footnote?.letter else "no letter")
       break
