@@ -3,7 +3,7 @@ import ./clock { Day }
 import ./lesson { Skill, skill_behind }
 import ./question { Question }
 import ./timetable { Cell }
-import ./trip { Errand, Trip }
+import ./trip { Errand, Homeward, Trip }
 import ./verdict { Fault, Mistake }
 
 // `evidence` has the tapped times whose lines are shown again beside the words.
@@ -34,6 +34,7 @@ fn time_at_fault(fault: Fault, day: Day) -> Cell {
 }
 
 table title(mistake: Mistake) -> Str {
+  :too_soon                  => "Left too soon"
   :wrong_direction           => "Wrong direction"
   :wrong_route               => "Wrong route"
   :wrong_start or :wrong_end => "Wrong stop"
@@ -48,7 +49,9 @@ fn explain(fault: Fault, question: Question, trip: Trip) -> Text {
   (on, off, errand) = (fault.ride.on, fault.ride.off, question.errand)
   (from, to) = (fault.leg.from.label, fault.leg.to.label)
   blamed = time_at_fault(fault, errand.day)
+  goal = if errand.homeward is none { "there" } else { "home" }
   match fault.mistake {
+    :too_soon => explain_start(on, errand)
     :wrong_direction => "In this table {to} comes before {from}, so its buses go the other way. Use the {blamed.line.opposite().heading()} table, where {from} is to the left of {to}."
     :wrong_route => "{on.line.route.label()} doesn't go from {from} to {to}. Use the route that lists both of those stops."
     :wrong_start => "{clock.text(on.time)} is under {on.stop.label}. You get on at {from}, so use the {from} column."
@@ -57,8 +60,17 @@ fn explain(fault: Fault, question: Question, trip: Trip) -> Text {
     :wrong_day => "This table is headed “{blamed.service.label}”, and your appointment is on {errand.day.label}. Read the black heading first."
     :skipped_footnote => explain_footnote(on, errand.day)
     :tight_change => explain_change(trip.first.off, on, errand)
-    :late => "This bus reaches {to} at {clock.text(off.time)}, and you need to be there by {clock.text(errand.deadline)}. Look higher up the column."
+    :late => "This bus reaches {to} at {clock.text(off.time)}, and you need to be {goal} by {clock.text(errand.deadline)}. Look higher up the column."
   }
+}
+
+fn explain_start(on: Cell, errand: Errand) -> Text {
+  homeward = errand.homeward else panic("a trip to an appointment was blamed for leaving too soon")
+  "{ready_sum(homeward)} This bus leaves at {clock.text(on.time)}, before you can get there."
+}
+
+pub fn ready_sum(homeward: Homeward) -> Text {
+  "Your appointment ends at {clock.text(homeward.ends)}. Add {clock.span(homeward.minutes)} to reach the stop, and you're ready at {clock.text(homeward.ready())}."
 }
 
 fn explain_footnote(on: Cell, day: Day) -> Text {

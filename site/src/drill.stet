@@ -188,6 +188,7 @@ spec fn shows_mix_up(verdict: Verdict, skill: Skill) -> Bool {
         or reports(verdict, :wrong_end)
         or reports(verdict, :slipped_line)
         or reports(verdict, :late)
+        or reports(verdict, :too_soon)
     }
   }
 }

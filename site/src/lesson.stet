@@ -18,7 +18,7 @@ pub table skill_behind(mistake: Mistake) -> Skill {
   :wrong_day        => :day
   :skipped_footnote => :footnote
   :tight_change     => :transfer
-  :wrong_route or :wrong_start or :wrong_end or :slipped_line or :late => :reading
+  :wrong_route or :wrong_start or :wrong_end or :slipped_line or :late or :too_soon => :reading
 }
 
 pub type TableSize = small | full

@@ -12,9 +12,19 @@ pub type Question {
   claim @cells == timetable.cells(@tables)
   // Every question has a workable trip.
   claim @best.is_among(@cells) and @best.works(@errand)
-  // No workable trip leaves later than that one.
+  // No workable trip leaves later than that one or, on the way home, arrives sooner.
   claim every other: Trip {
-    if other.is_among(@cells) and other.works(@errand) { other.leaves() <= @best.leaves() }
+    if other.is_among(@cells) and other.works(@errand) {
+      if @errand.homeward is none {
+        other.leaves() <= @best.leaves()
+      } else {
+        other.arrives() >= @best.arrives()
+      }
+    }
+  }
+  // The trip that's shown as the answer never leaves before the rider can reach the stop.
+  claim if @errand.homeward is some(homeward) {
+    homeward.ends + homeward.minutes <= @best.first.on.time
   }
 
 // Returns none if no trip works.
@@ -27,9 +37,16 @@ pub fn Question.of(errand: Errand, tables: List<Table>) -> Question? {
   }
 
   cells = timetable.cells(tables)
+  trips = workable_trips(errand, cells)
 
-  // A tie goes to the later connection, which is the one that working back from the deadline finds.
-  best = try workable_trips(errand, cells).max_by(it => (it.leaves(), it.arrives()))
+  // A tie goes to the trip that the worked answer finds. Working back from the deadline, that's the
+  // later connection, and working forward from the appointment, it's the earlier first bus.
+  best = if errand.homeward is none {
+    try trips.max_by(it => (it.leaves(), it.arrives()))
+  } else {
+    try trips.min_by(it => (it.arrives(), it.leaves()))
+  }
+
   Question { errand, tables, cells, best }
 }
 

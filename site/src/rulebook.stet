@@ -7,10 +7,10 @@ import ./town { Line, Stop }
 import ./trip { Errand, Leg, Ride, Trip }
 import ./verdict { Fault }
 
-// Whether a rider who follows the trip gets to the appointment.
+// Whether a rider who follows the trip gets to the appointment, or home from it.
 pub spec fn gets_there(trip: Trip, errand: Errand) -> Bool {
   (first, day) = (trip.first, errand.day)
-  match (errand.change, trip.second) {
+  is_ready_at(first.on.time, errand) and match (errand.change, trip.second) {
     (none, none) =>
       carries(first, errand.from, errand.to, day) and first.off.time <= errand.deadline
     (some(change), some(second)) => {
@@ -23,11 +23,21 @@ pub spec fn gets_there(trip: Trip, errand: Errand) -> Bool {
   }
 }
 
-// Whether no trip that's printed in `cells` gets there and leaves later.
-pub spec fn is_latest(trip: Trip, errand: Errand, cells: [Cell]) -> Bool {
+// Whether the rider can be at the first stop by then.
+spec fn is_ready_at(time: Int, errand: Errand) -> Bool {
+  errand.homeward is not some(homeward) or time - homeward.ends >= homeward.minutes
+}
+
+// Whether no trip that's printed in `cells` gets there and leaves later or, on the way home,
+// arrives sooner.
+pub spec fn is_best(trip: Trip, errand: Errand, cells: [Cell]) -> Bool {
   every other: Trip {
     if is_printed(other, cells) and gets_there(other, errand) {
-      other.first.on.time <= trip.first.on.time
+      if errand.homeward is none {
+        other.first.on.time <= trip.first.on.time
+      } else {
+        (other.second else other.first).off.time >= (trip.second else trip.first).off.time
+      }
     }
   }
 }
@@ -50,6 +60,7 @@ pub spec fn was_made(fault: Fault, trip: Trip, errand: Errand) -> Bool {
     and to == errand.to
 
   match fault.mistake {
+    :too_soon => is_first and ride.on.stop == errand.from and not is_ready_at(ride.on.time, errand)
     :tight_change => is_last and is_rushed(trip, errand)
     :late => is_last and ride.off.stop == errand.to and ride.off.time > errand.deadline
     else => (is_first or is_last) and is_misread(fault, errand.day)
@@ -74,7 +85,7 @@ spec fn is_misread(fault: Fault, day: Day) -> Bool {
     :wrong_day => not is_right_day and not carries(ride, from, to, day)
     :skipped_footnote =>
       heading_allows(ride.on, day) and not footnote_allows(ride.on, from, to, day)
-    :tight_change | :late => false
+    :too_soon | :tight_change | :late => false
   }
 }
 

@@ -14,7 +14,7 @@ pub const south = 3
 // Reads 1005 as 10:05.
 pub fn at(hours_and_minutes: Int) -> Time { hours_and_minutes / 100 * 60 + hours_and_minutes % 100 }
 
-fn bus(times: [Int], letter: Str = "", exception: Exception? = none) -> Bus {
+pub fn bus(times: [Int], letter: Str = "", exception: Exception? = none) -> Bus {
   Bus {
     times: times.map(time => at(time)),
     footnote: exception.map(it => Footnote { letter, exception: it }),

@@ -1,4 +1,4 @@
-// What it takes for a trip to get someone to their appointment.
+// What it takes for a trip to get someone to their appointment, or home from it.
 import ./clock { Day, Time }
 import ./rulebook
 import ./timetable { Cell }
@@ -7,12 +7,19 @@ import ./town { Stop }
 // Where to change buses, and the fewest minutes to allow for it.
 pub data Change { stop: Stop, minutes: Int } where 0 < minutes < 60
 
+// When the appointment ends, and the minutes to allow for reaching the stop.
+pub data Homeward { ends: Time, minutes: Int } where 0 < minutes < 24 * 60 - ends
+
+pub fn Homeward.ready(self) -> Time { @ends + @minutes }
+
+// The best trip to an appointment leaves last, and the best trip home arrives first.
 pub data Errand {
   from: Stop,
   to: Stop,
   change: Change? = none,
   day: Day,
   deadline: Time,
+  homeward: Homeward? = none,
   wants_best: Bool = false,
 }
 
@@ -31,6 +38,17 @@ pub data Trip { first: Ride, second: Ride? = none }
 pub fn Trip.leaves(self) -> Time { @first.on.time }
 
 pub fn Trip.arrives(self) -> Time { (@second else @first).off.time }
+
+pub fn Trip.is_bettered_by(self, other: Trip, errand: Errand) -> Bool {
+  if errand.homeward is none { other.leaves() > @leaves() } else { other.arrives() < @arrives() }
+}
+
+// A time under another stop says nothing about when the bus leaves the rider's own.
+pub fn Trip.leaves_too_soon(self, errand: Errand) -> Bool {
+  errand.homeward is some(homeward)
+    and @first.on.stop == errand.from
+    and @leaves() < homeward.ready()
+}
 
 // Whether the two times belong to one bus, which goes from the leg's start to its end.
 pub fn Ride.follows(self, leg: Leg) -> Bool {
@@ -62,7 +80,7 @@ pub fn Trip.works(self, errand: Errand) -> Bool {
   claim result == rulebook.gets_there(self, errand)
 
   if not @first.works(errand.first_leg(), errand.day) { return false }
-  if @arrives() > errand.deadline { return false }
+  if @leaves_too_soon(errand) or @arrives() > errand.deadline { return false }
   match (errand.change, @second) {
     (none, none) => true
     (some(change), some(second)) => {

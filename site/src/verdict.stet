@@ -5,6 +5,7 @@ import ./rulebook
 import ./trip { Errand, Leg, Ride, Trip }
 
 pub type Mistake =
+  | too_soon
   | wrong_direction
   | wrong_route
   | wrong_start
@@ -18,25 +19,27 @@ pub type Mistake =
 // A mistake, the ride that it was made on, and the leg which that ride had to cover.
 pub data Fault { mistake: Mistake, ride: Ride, leg: Leg }
 
-// `not_best` is for a trip that works, where the question asked for a later one.
+// `not_best` is for a trip that works, where the question asked for a later or an earlier one.
 pub type Verdict = accepted | not_best | misread(List<Fault>)
 
 pub fn judge(question: Question, trip: Trip) -> Verdict {
   require trip.has_buses_for(question.errand)
 
   spec errand = question.errand
-  spec is_latest = every other: Trip {
-    if other.is_among(question.cells) and other.works(errand) { other.leaves() <= trip.leaves() }
+  spec is_best = every other: Trip {
+    if other.is_among(question.cells) and other.works(errand) {
+      not trip.is_bettered_by(other, errand)
+    }
   }
 
-  // Any trip that works is accepted, unless the question asks for the latest one.
-  claim (result is :accepted) == (trip.works(errand) and (is_latest or not errand.wants_best))
+  // Any trip that works is accepted, unless the question asks for the latest or the earliest.
+  claim (result is :accepted) == (trip.works(errand) and (is_best or not errand.wants_best))
   claim (result is :misread(_)) == not trip.works(errand)
   claim if result is :misread(found) { found == faults(errand, trip) }
 
   // The same, in the rulebook's terms, which share no code with `works`.
-  spec is_late_enough = not errand.wants_best or rulebook.is_latest(trip, errand, question.cells)
-  claim (result is :accepted) == (rulebook.gets_there(trip, errand) and is_late_enough)
+  spec is_good_enough = not errand.wants_best or rulebook.is_best(trip, errand, question.cells)
+  claim (result is :accepted) == (rulebook.gets_there(trip, errand) and is_good_enough)
   claim (result is :misread(_)) == not rulebook.gets_there(trip, errand)
 
   // Nobody is told to rely on a trip that would make them late or leave them at a stop.
@@ -53,9 +56,16 @@ pub fn judge(question: Question, trip: Trip) -> Verdict {
       and trip.first.off.time + change.minutes <= second.on.time
   }
 
+  // Nor on a bus that has gone by the time they reach the stop.
+  claim if result is :accepted and errand.homeward is some(homeward) {
+    homeward.ends + homeward.minutes <= trip.first.on.time
+  }
+
   found = faults(question.errand, trip)
   if not found.is_empty() { return :misread(found) }
-  if question.errand.wants_best and trip.leaves() < question.best.leaves() { return :not_best }
+  if question.errand.wants_best and trip.is_bettered_by(question.best, question.errand) {
+    return :not_best
+  }
 
   :accepted
 }
@@ -69,13 +79,14 @@ pub fn faults(errand: Errand, trip: Trip) -> List<Fault> {
   // It has each mistake that was made, and no other.
   claim every fault: Fault { result.has(fault) == rulebook.was_made(fault, trip, errand) }
 
-  // Each of the four tracked mistakes is blamed only when it was made.
+  // Each of the five tracked mistakes is blamed only when it was made.
   claim every fault in result {
     (fault.ride == trip.first or fault.ride == trip.second) and match fault.mistake {
       :wrong_direction => fault.ride.time_in_wrong_direction(fault.leg) is not none
       :wrong_day => fault.ride.time_on_wrong_day(errand.day) is not none
       :skipped_footnote => fault.ride.is_ruled_out_by_footnote(fault.leg, errand.day)
       :tight_change => is_change_too_tight(errand, trip)
+      :too_soon => trip.leaves_too_soon(errand)
       else => true
     }
   }
@@ -87,6 +98,7 @@ pub fn faults(errand: Errand, trip: Trip) -> List<Fault> {
   }
 
   claim if is_change_too_tight(errand, trip) { result.any(fault => fault.mistake == :tight_change) }
+  claim if trip.leaves_too_soon(errand) { result.any(fault => fault.mistake == :too_soon) }
 
   // Nobody is sent away from a bus that they could take, or left to try again on one that they
   // can't, whichever columns they tapped.
@@ -101,7 +113,12 @@ pub fn faults(errand: Errand, trip: Trip) -> List<Fault> {
     rulebook.is_fair_to_the_headings(result, second, leg, errand.day)
   }
 
-  var found = ride_faults(trip.first, errand.first_leg(), errand.day)
+  var found = List<Fault>()
+  if trip.leaves_too_soon(errand) {
+    found.push(Fault { mistake: :too_soon, ride: trip.first, leg: errand.first_leg() })
+  }
+
+  found.append(ride_faults(trip.first, errand.first_leg(), errand.day))
   last_ride = trip.second else trip.first
   last_leg = errand.second_leg() else errand.first_leg()
   if is_change_too_tight(errand, trip) {

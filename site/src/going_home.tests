@@ -1,0 +1,182 @@
+// Trips home on tables that are written out by hand. Every time is in the afternoon.
+import ./advice
+import ./clock
+import ./question { Question }
+import ./samples { at, bus }
+import ./timetable { Cell, Table }
+import ./town { Line }
+import ./trip { Change, Errand, Homeward, Ride, Trip }
+import ./verdict { judge }
+
+const eastbound = Line { route: :crosstown, is_outward: true }
+
+const small_table = Table {
+  line: eastbound.opposite(),
+  service: :every_day,
+  stops: [:va_clinic, :union_depot, :city_hall],
+  buses: [
+    bus([1445, 1453, 1501]),
+    bus([1505, 1513, 1521]),
+    bus([1525, 1533, 1541]),
+    bus([1545, 1553, 1601]),
+  ],
+}
+
+const full_tables: List<Table> = [
+  Table {
+    line: eastbound,
+    service: :weekdays,
+    stops: eastbound.stops(),
+    buses: [bus([1406, 1413, 1419, 1427, 1435]), bus([1426, 1433, 1439, 1447, 1455])],
+  },
+  Table {
+    line: eastbound.opposite(),
+    service: :weekdays,
+    stops: eastbound.opposite().stops(),
+    buses: [
+      bus([1445, 1453, 1501, 1507, 1514]),
+      bus([1505, 1513, 1521, 1527, 1534], "A", :no_pickup(:va_clinic)),
+      bus([1525, 1533, 1541, 1547, 1554]),
+      bus([1545, 1553, 1601, 1607, 1614]),
+    ],
+  },
+  Table {
+    line: eastbound.opposite(),
+    service: :weekends,
+    stops: eastbound.opposite().stops(),
+    buses: [bus([1442, 1450, 1458, 1504, 1511])],
+  },
+]
+
+const two_routes: List<Table> = [
+  Table {
+    line: eastbound,
+    service: :every_day,
+    stops: [:city_hall, :union_depot],
+    buses: [bus([1402, 1410]), bus([1422, 1430]), bus([1442, 1450]), bus([1502, 1510])],
+  },
+  Table {
+    line: Line { route: :hillside, is_outward: true },
+    service: :every_day,
+    stops: [:union_depot, :vet_center],
+    buses: [bus([1418, 1427]), bus([1458, 1507]), bus([1538, 1547])],
+  },
+]
+
+// From the VA Clinic to City Hall, to be home by 3:45 pm.
+fn from_clinic(
+  tables: List<Table> = [small_table],
+  ends: Int = 1440,
+  minutes: Int = 10,
+  wants_best: Bool = false,
+) -> Question {
+  errand = Errand {
+    from: :va_clinic,
+    to: :city_hall,
+    day: :monday,
+    deadline: at(1545),
+    homeward: Homeward { ends: at(ends), minutes },
+    wants_best,
+  }
+
+  Question.of(errand, tables) else panic("the sample has no answer")
+}
+
+// The earliest from City Hall to the Vet Center, for someone who's ready at 2:05 pm.
+fn from_city_hall(minutes_to_change: Int) -> Question {
+  errand = Errand {
+    from: :city_hall,
+    to: :vet_center,
+    change: Change { stop: :union_depot, minutes: minutes_to_change },
+    day: :monday,
+    deadline: at(1600),
+    homeward: Homeward { ends: at(1400), minutes: 5 },
+    wants_best: true,
+  }
+
+  Question.of(errand, two_routes) else panic("the sample has no answer")
+}
+
+fn printed(asked: Question, time: Int) -> Cell {
+  [cell] = asked.cells.filter(it => it.time == at(time)) else panic("that isn't printed just once")
+  cell
+}
+
+fn tapped(asked: Question, times: [Int]) -> Trip {
+  cells = times.map(time => printed(asked, time))
+  Trip {
+    first: Ride { on: cells[0], off: cells[1] },
+    second: cells.get(2).map(on => Ride { on, off: cells[3] }),
+  }
+}
+
+fn findings(asked: Question, times: [Int]) -> List<advice.Advice> {
+  planned = tapped(asked, times)
+  verdict.faults(asked.errand, planned).map(fault => advice.about(fault, asked, planned))
+}
+
+fn result(asked: Question, times: [Int]) -> Text {
+  match judge(asked, tapped(asked, times)) {
+    :accepted => "accepted"
+    :not_best => "could be sooner"
+    :misread(_) => findings(asked, times).map(it => it.title).join(", ")
+  }
+}
+
+test "any bus home is accepted that leaves once the rider is ready, and is home in time" {
+  asked = from_clinic()
+  expect result(asked, [1445, 1501]) == "Left too soon"
+  expect result(asked, [1505, 1521]) == "accepted" and result(asked, [1525, 1541]) == "accepted"
+  expect result(asked, [1545, 1601]) == "Too late"
+  expect findings(asked, [1545, 1601])[0].text
+    == "This bus reaches City Hall at 4:01 pm, and you need to be home by 3:45 pm. Look higher up the column."
+}
+
+test "leaving too soon rings that time, and shows the sum" {
+  asked = from_clinic()
+  given = findings(asked, [1445, 1501])[0]
+  expect given.evidence == [printed(asked, 1445)]
+  expect given.text
+    == "Your appointment ends at 2:40 pm. Add 10 minutes to reach the stop, and you're ready at 2:50 pm. This bus leaves at 2:45 pm, before you can get there."
+}
+
+test "the earliest bus may leave at the very minute that the rider is ready" {
+  asked = from_clinic(wants_best: true)
+  expect result(asked, [1505, 1521]) == "accepted"
+  expect result(asked, [1525, 1541]) == "could be sooner"
+
+  nearer = from_clinic(minutes: 5, wants_best: true)
+  expect nearer.best == tapped(nearer, [1445, 1501]) and result(nearer, [1445, 1501]) == "accepted"
+  expect result(from_clinic(ends: 1441, minutes: 5), [1445, 1501]) == "Left too soon"
+}
+
+test "a footnote or a heading is misread on the way home as on any trip" {
+  asked = from_clinic(tables: full_tables, wants_best: true)
+  expect result(asked, [1505, 1521]) == "A skipped footnote"
+  expect asked.best == tapped(asked, [1525, 1541])
+  expect result(asked, [1455, 1439]) == "Wrong direction"
+}
+
+test "leaving too soon is only read under the starting stop, whatever else went wrong" {
+  later = from_clinic(ends: 1450)
+  expect result(later, [1453, 1501]) == "Wrong stop"
+  expect result(later, [1445, 1521]) == "Left too soon, Two different lines"
+
+  full = from_clinic(tables: full_tables)
+  expect result(full, [1435, 1419]) == "Left too soon, Wrong direction"
+  expect result(full, [1442, 1458]) == "Left too soon, Wrong day"
+}
+
+test "every trip that gets home first is the earliest, whichever bus it starts on" {
+  asked = from_city_hall(8)
+  expect result(asked, [1422, 1430, 1458, 1507]) == "accepted"
+  expect result(asked, [1442, 1450, 1458, 1507]) == "accepted"
+  expect result(asked, [1422, 1430, 1538, 1547]) == "could be sooner"
+  expect result(asked, [1402, 1410, 1418, 1427]) == "Left too soon"
+  expect result(from_city_hall(10), [1402, 1410, 1418, 1427]) == "Left too soon, Too tight a change"
+}
+
+test "an errand whose only bus leaves too soon isn't a question" {
+  errand = Errand { ..from_clinic().errand, deadline: at(1520) }
+  expect Question.of(errand, [small_table]) is none
+}
