@@ -3,10 +3,12 @@ import ./advice
 import ./clock
 import ./question { Question }
 import ./samples { at, bus }
+import ./story
 import ./timetable { Cell, Table }
 import ./town { Line }
 import ./trip { Change, Errand, Homeward, Ride, Trip }
 import ./verdict { judge }
+import ./walkthrough
 
 const eastbound = Line { route: :crosstown, is_outward: true }
 
@@ -179,4 +181,55 @@ test "every trip that gets home first is the earliest, whichever bus it starts o
 test "an errand whose only bus leaves too soon isn't a question" {
   errand = Errand { ..from_clinic().errand, deadline: at(1520) }
   expect Question.of(errand, [small_table]) is none
+}
+
+fn told(asked: Question, times: [Int]) -> List<Text> {
+  story.tell(asked, tapped(asked, times)).beats.map(it => "{clock.text(it.time)}: {it.text}")
+}
+
+test "a trip home is told from the end of the appointment" {
+  expect told(from_clinic(), [1505, 1521]) == [
+    "2:40 pm: Your appointment ends, and you start for home.",
+    "2:50 pm: You reach the stop at VA Clinic, 10 minutes later.",
+    "3:05 pm: You get on Route 4 at VA Clinic, going westbound.",
+    "3:21 pm: You get off at City Hall.",
+    "3:21 pm: You're home with 24 minutes to spare.",
+  ]
+  expect told(from_clinic(), [1545, 1601]).last() == "4:01 pm: You're home 16 minutes late."
+  expect told(from_clinic(minutes: 5), [1445, 1501])[2].starts_with("2:45 pm: You get on")
+}
+
+test "the story never puts the rider on a bus that leaves too soon" {
+  asked = from_clinic()
+  expect told(asked, [1445, 1501])[2..] == ["2:50 pm: You've missed the 2:45 pm bus by 5 minutes."]
+  expect story.tell(asked, tapped(asked, [1445, 1501])).path == [:va_clinic]
+  expect told(from_clinic(tables: full_tables), [1442, 1458])[2..]
+    == ["2:50 pm: You wait at VA Clinic. It's Monday, and your bus doesn't come."]
+  expect told(from_clinic(ends: 1450), [1453, 1501])[2..]
+    == ["3:00 pm: You're at VA Clinic, but the time you picked is for Union Depot."]
+}
+
+test "the worked answer does the sum, and steps down past a footnote" {
+  expect walkthrough.steps(from_clinic(tables: full_tables)) == [
+    "Your appointment ends at 2:40 pm. Add 10 minutes to reach the stop, and you're ready at 2:50 pm.",
+    "Find the Route 4 table headed “Monday to Friday” and “Westbound to Maple Court”. It has VA Clinic to the left of City Hall.",
+    "Go down the VA Clinic column. The first time that isn't before 2:50 pm is 3:05 pm.",
+    "The 3:05 pm line is marked A: “Does not pick up at VA Clinic.” That rules it out, so move down a line.",
+    "Follow the 3:25 pm line right to City Hall. You get off at 3:41 pm.",
+    "You need to be home by 3:45 pm, and you're at City Hall at 3:41 pm.",
+  ]
+}
+
+test "with a change, the worked answer takes the first bus that can be caught, and counts on" {
+  expect walkthrough.steps(from_city_hall(8)) == [
+    "Your appointment ends at 2:00 pm. Add 5 minutes to reach the stop, and you're ready at 2:05 pm.",
+    "Find the Route 4 table headed “Every day” and “Eastbound to Union Depot”. It has City Hall to the left of Union Depot.",
+    "Go down the City Hall column. The first time that isn't before 2:05 pm is 2:22 pm.",
+    "Follow the 2:22 pm line right to Union Depot. You get off at 2:30 pm.",
+    "Add 8 minutes for the change. You're ready to leave Union Depot at 2:38 pm.",
+    "Find the Route 21 table headed “Every day” and “Southbound to Vet Center”. It has Union Depot to the left of Vet Center.",
+    "Go down the Union Depot column. The first time that isn't before 2:38 pm is 2:58 pm.",
+    "Follow the 2:58 pm line right to Vet Center. You get off at 3:07 pm.",
+    "You need to be home by 4:00 pm, and you're at Vet Center at 3:07 pm.",
+  ]
 }

@@ -3,7 +3,7 @@ import ./clock { Time }
 import ./question { Question }
 import ./timetable { Cell }
 import ./town { Stop }
-import ./trip { Change, Leg, Ride, Trip }
+import ./trip { Change, Errand, Homeward, Leg, Ride, Trip }
 
 pub data Beat { time: Time, text: Text }
 
@@ -16,10 +16,23 @@ pub fn tell(question: Question, trip: Trip) -> Story {
   story
 }
 
+fn Story.set_out(edit self, homeward: Homeward, stop: Stop) {
+  @add(homeward.ends, "Your appointment ends, and you start for home.")
+  @add(
+    homeward.ready(),
+    "You reach the stop at {stop.label}, {clock.span(homeward.minutes)} later.",
+  )
+}
+
 // This and the steps below return whether the trip is still going to plan.
 fn Story.travel(edit self, question: Question, trip: Trip) -> Bool {
   errand = question.errand
+  if errand.homeward is some(homeward) { @set_out(homeward, errand.from) }
   if not @wait(question, trip.first, errand.first_leg()) { return false }
+  if errand.homeward is some(homeward) and not @catch_first_bus(homeward.ready(), trip.first.on) {
+    return false
+  }
+
   if not @board(question, trip.first) { return false }
   if not @ride(question, trip.first, errand.first_leg()) { return false }
 
@@ -30,13 +43,13 @@ fn Story.travel(edit self, question: Question, trip: Trip) -> Bool {
     if not @ride(question, second, leg) { return false }
   }
 
-  @arrive(trip.arrives(), errand.deadline)
+  @arrive(trip.arrives(), errand)
 }
 
 fn Story.wait(edit self, question: Question, ride: Ride, leg: Leg) -> Bool {
   (on, day) = (ride.on, question.errand.day)
 
-  // The second bus may be due before the first one is in.
+  // The bus may be due before the rider is at the stop.
   now = max(on.time, @beats.last()?.time else on.time)
   if on.stop != leg.from {
     return @give_up(
@@ -54,6 +67,11 @@ fn Story.wait(edit self, question: Question, ride: Ride, leg: Leg) -> Bool {
   }
 
   true
+}
+
+fn Story.catch_first_bus(edit self, ready: Time, on: Cell) -> Bool {
+  if on.time >= ready { return true }
+  @give_up(ready, "You've missed the {clock.text(on.time)} bus by {clock.span(ready - on.time)}.")
 }
 
 fn Story.change_buses(edit self, arrived: Time, next: Cell, change: Change) -> Bool {
@@ -128,9 +146,13 @@ fn Story.get_off(edit self, reached: Cell, planned: Cell, leg: Leg) -> Bool {
   true
 }
 
-fn Story.arrive(edit self, time: Time, deadline: Time) -> Bool {
+fn Story.arrive(edit self, time: Time, errand: Errand) -> Bool {
+  (deadline, is_home) = (errand.deadline, errand.homeward is not none)
   if time > deadline {
-    return @give_up(time, "You're {clock.span(time - deadline)} late.")
+    return @give_up(
+      time,
+      "You're {if is_home { "home " } else { "" }}{clock.span(time - deadline)} late.",
+    )
   }
 
   spare = if time == deadline {
@@ -139,7 +161,12 @@ fn Story.arrive(edit self, time: Time, deadline: Time) -> Bool {
     "with {clock.span(deadline - time)} to spare"
   }
 
-  @add(deadline, "Your appointment starts. You made it {spare}.")
+  if is_home {
+    @add(time, "You're home {spare}.")
+  } else {
+    @add(deadline, "Your appointment starts. You made it {spare}.")
+  }
+
   true
 }
 

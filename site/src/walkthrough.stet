@@ -1,9 +1,17 @@
-// A worked answer. It goes backward from the deadline, as someone who's good at timetables would.
+// A worked answer. It goes backward from the deadline, as someone who's good at timetables would,
+// but a trip home goes forward from the end of the appointment.
+import ./advice
 import ./clock { Time }
 import ./question { Question }
-import ./trip { Ride }
+import ./timetable { Cell }
+import ./trip { Homeward, Ride }
 
 pub fn steps(question: Question) -> List<Text> {
+  homeward = question.errand.homeward else return work_back(question)
+  work_forward(question, homeward)
+}
+
+fn work_back(question: Question) -> List<Text> {
   (errand, answer) = (question.errand, question.best)
   second = answer.second else return find_ride(question, answer.first, errand.deadline)
   change = errand.change else panic("a trip with two buses has a change")
@@ -21,24 +29,65 @@ fn find_ride(question: Question, ride: Ride, limit: Time) -> List<Text> {
   })
 
   var found: List<Text> = [
-    "Find the {on.line.route.label()} table headed “{on.service.label}” and “{question.tables[on.place.table].heading()}”. It has {on.stop.label} to the left of {off.stop.label}.",
+    find_table(question, ride),
     "Go down the {off.stop.label} column. The last time that isn't after {clock.text(limit)} is {clock.text(in_time[in_time.size - 1].time)}.",
   ]
-  for cell in in_time.reversed() {
-    note = cell.footnote else continue
-    outcome = if cell == off {
-      "That doesn't affect you."
-    } else {
-      "That rules it out, so move up a line."
-    }
-
-    found.push(
-      "The {clock.text(cell.time)} line is marked {note.letter}: “{note.exception.text()}” {outcome}"
-    )
-  }
-
+  found.append(read_footnotes(in_time.reversed(), off, "up"))
   found.push(
     "Follow the {clock.text(off.time)} line left to {on.stop.label}. You get on at {clock.text(on.time)}."
   )
   found
+}
+
+fn work_forward(question: Question, homeward: Homeward) -> List<Text> {
+  (errand, answer) = (question.errand, question.best)
+  var found = [advice.ready_sum(homeward)] + catch_ride(question, answer.first, homeward.ready())
+  if (answer.second, errand.change) is (some(second), some(change)) {
+    ready = answer.first.off.time + change.minutes
+    found.push(
+      "Add {clock.span(change.minutes)} for the change. You're ready to leave {change.stop.label} at {clock.text(ready)}."
+    )
+    found.append(catch_ride(question, second, ready))
+  }
+
+  found.push(
+    "You need to be home by {clock.text(errand.deadline)}, and you're at {errand.to.label} at {clock.text(answer.arrives())}."
+  )
+  found
+}
+
+fn catch_ride(question: Question, ride: Ride, ready: Time) -> List<Text> {
+  (on, off) = (ride.on, ride.off)
+  in_reach = question.cells.filter(cell => {
+    cell.place.table == on.place.table and cell.stop == on.stop and ready <= cell.time <= on.time
+  })
+
+  var found: List<Text> = [
+    find_table(question, ride),
+    "Go down the {on.stop.label} column. The first time that isn't before {clock.text(ready)} is {clock.text(in_reach[0].time)}.",
+  ]
+  found.append(read_footnotes(in_reach, on, "down"))
+  found.push(
+    "Follow the {clock.text(on.time)} line right to {off.stop.label}. You get off at {clock.text(off.time)}."
+  )
+  found
+}
+
+fn find_table(question: Question, ride: Ride) -> Text {
+  (on, off) = (ride.on, ride.off)
+  "Find the {on.line.route.label()} table headed “{on.service.label}” and “{question.tables[on.place.table].heading()}”. It has {on.stop.label} to the left of {off.stop.label}."
+}
+
+// `passed` has the times that are looked at, going up or down a column as far as `taken`.
+fn read_footnotes(passed: [Cell], taken: Cell, way: Str) -> List<Text> {
+  passed.filter_map(cell => {
+    note = try cell.footnote
+    outcome = if cell == taken {
+      "That doesn't affect you."
+    } else {
+      "That rules it out, so move {way} a line."
+    }
+
+    "The {clock.text(cell.time)} line is marked {note.letter}: “{note.exception.text()}” {outcome}"
+  })
 }
