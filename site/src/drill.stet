@@ -20,7 +20,7 @@ pub type Drill { pub readonly progress: Progress, setting: Setting, is_counted: 
     if not skips_a_review(old self) { not skips_a_review(self) }
   }
 
-pub Drill is Json
+pub Drill is Json { is_saved = true }
 
 pub fn Drill.new(seed: Int) -> Drill {
   claim every skill: Skill { result.progress.track(skill) == progress.Track {} }
@@ -33,7 +33,7 @@ pub fn Drill.new(seed: Int) -> Drill {
   }
 }
 
-// The question in hand. A finished lesson's review asks for the best trip, since an early bus
+// The question in hand. A finished lesson's review asks for the best trip, since a safe bus
 // would get round the skill. That's settled here, and not in `begin`, so that it also holds for a
 // review that was saved as taking any trip.
 pub fn Drill.in_hand(self) -> Setting {
@@ -60,7 +60,7 @@ pub fn Drill.begin(edit self, lesson: Lesson, seed: Int) {
 
   if not @progress.is_open(lesson) { return }
 
-  // A lesson's first question takes any trip. The others ask for the best, since an early bus
+  // A lesson's first question takes any trip. The others ask for the best, since a safe bus
   // avoids most traps.
   wants_best = @progress.right_answers(lesson) % progress.goal != 0
   @setting = Setting { lesson, wants_best, seed }
@@ -182,13 +182,13 @@ spec fn shows_mix_up(verdict: Verdict, skill: Skill) -> Bool {
     :day => reports(verdict, :wrong_day)
     :footnote => reports(verdict, :skipped_footnote)
     :transfer => reports(verdict, :tight_change)
+    :home => reports(verdict, :too_soon)
     :reading => {
       reports(verdict, :wrong_route)
         or reports(verdict, :wrong_start)
         or reports(verdict, :wrong_end)
         or reports(verdict, :slipped_line)
         or reports(verdict, :late)
-        or reports(verdict, :too_soon)
     }
   }
 }

@@ -5,11 +5,11 @@ fn slips(drill: Drill) -> List<Int> { Skill.all.map(skill => drill.progress.trac
 test "each kind of mistake in a trip is counted once, under its own name" {
   var drill = Drill(1)
   expect drill.record(verdict.judge(direct(:monday, 900), one_bus(west, 924, 910)))
-  expect slips(drill) == [1, 1, 0, 1, 0]
+  expect slips(drill) == [1, 1, 0, 1, 0, 0]
 
   drill.advance(2)
   expect drill.record(verdict.judge(direct(:sunday, 900), one_bus(east, 806, 914)))
-  expect slips(drill) == [2, 1, 1, 1, 0]
+  expect slips(drill) == [2, 1, 1, 1, 0, 0]
 }
 
 test "a trip that works but isn't the latest is neither right nor a slip" {

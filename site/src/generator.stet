@@ -6,59 +6,125 @@ import ./printer { Order, pick }
 import ./question { Question }
 import ./timetable { Service }
 import ./town { Line, Route, Stop }
-import ./trip { Change, Errand, Leg }
+import ./trip { Change, Errand, Homeward, Leg }
+
+// Where a trip goes, and on which lines. With no change, the first line is also the last.
+data Journey { from: Stop, to: Stop, change: Change?, first_line: Line, last_line: Line }
 
 // The same seed always gives the same question.
 pub fn question_for(lesson: Lesson, wants_best: Bool, seed: Int) -> Question {
   claim result.errand.wants_best == wants_best
+  claim (result.errand.homeward is not none) == (lesson.skill == :home)
 
   var rng = random.new(seed)
+
+  // This is settled once, since a draft with a change is much likelier to be refused.
+  has_change = lesson.uses(:transfer) and (lesson.skill != :home or rng.chance(0.5))
   loop {
-    if draft(lesson, wants_best, edit rng) is some(question) { return question }
+    drafted = if lesson.skill == :home {
+      draft_home(lesson, wants_best, has_change, edit rng)
+    } else {
+      draft(lesson, wants_best, has_change, edit rng)
+    }
+
+    if drafted is some(made) { return made }
   }
 }
 
-fn draft(lesson: Lesson, wants_best: Bool, edit rng: Rng) -> Question? {
+fn draft(lesson: Lesson, wants_best: Bool, has_change: Bool, edit rng: Rng) -> Question? {
   services = choose_services(lesson, edit rng)
-  service = pick(services, edit rng)
-  day = pick(Day.all.filter(it => service.covers(it)), edit rng)
+  day = choose_day(services, edit rng)
 
   // Appointments are on the quarter hour, from 10:30 am to 4:30 pm.
   deadline: Time = 15 * rng.between(42, 66)
   arrival = deadline - rng.between(0, 14)
+  Journey { from, to, change, first_line, last_line } =
+    try choose_journey(lesson, has_change, edit rng)
+  errand = Errand { from, to, change, day, deadline, wants_best }
 
   // The last bus is planned first, since it has to fit the deadline.
-  line = choose_line(Route.all, edit rng)
-  if not lesson.uses(:transfer) {
-    from = pick(line.stops(), edit rng)
-    leg = Leg { from, to: try stop_after(from, line, lesson, edit rng) }
-    tables = printer.print(Order { line, leg, day, services, arrival }, lesson, edit rng)
-    return Question.of(Errand { from, to: leg.to, day, deadline, wants_best }, tables)
+  leg = errand.second_leg() else errand.first_leg()
+  last = Order { line: last_line, leg, day, services, arrival }
+  via = change else return Question.of(errand, printer.print(last, lesson, edit rng))
+  first = Order {
+    ..last,
+    line: first_line,
+    leg: errand.first_leg(),
+    arrival: arrival - last_line.minutes_between(via.stop, to) - tempting_gap(via, edit rng),
   }
 
-  feeder = choose_line(Route.all, edit rng)
+  Question.of(
+    errand,
+    printer.print(first, lesson, edit rng) + printer.print(last, lesson, edit rng),
+  )
+}
+
+// A trip home is planned forward, and its deadline is chosen last.
+fn draft_home(lesson: Lesson, wants_best: Bool, has_change: Bool, edit rng: Rng) -> Question? {
+  services = choose_services(lesson, edit rng)
+  day = choose_day(services, edit rng)
+
+  // Appointments end from 9:30 am to 4:00 pm.
+  homeward = Homeward { ends: 5 * rng.between(114, 192), minutes: pick([5, 10, 15], edit rng) }
+  Journey { from, to, change, first_line, last_line } =
+    try choose_journey(lesson, has_change, edit rng)
+  unhurried = Errand { from, to, change, day, deadline: 24 * 60 - 1, homeward, wants_best }
+
+  leg = unhurried.first_leg()
+  arrival = tempting_start(homeward, edit rng) + first_line.minutes_between(from, leg.to)
+  first = Order { line: first_line, leg, day, services, arrival }
+  var tables = printer.print(first, lesson, edit rng)
+  if change is some(via) {
+    to_the_change = try Question.of(Errand { ..unhurried, to: via.stop, change: none }, tables)
+    leaves = to_the_change.best.arrives() + tempting_gap(via, edit rng)
+
+    // The second route's tables can run on for nearly six hours, and must end before midnight.
+    if leaves > 18 * 60 { return none }
+    last = Order {
+      ..first,
+      line: last_line,
+      leg: Leg { from: via.stop, to },
+      arrival: leaves + last_line.minutes_between(via.stop, to),
+    }
+
+    tables.append(printer.print(last, lesson, edit rng))
+  }
+
+  // "Home by" is on the quarter hour, and usually leaves time for a later bus too.
+  trips = question.workable_trips(unhurried, timetable.cells(tables))
+  var arrivals = Set.of(trips.map(it => it.arrives())).keys().sorted()
+  arrivals.truncate(pick([1, 2, 2, 2, 3, 3], edit rng))
+  deadline: Time = 15 * (try arrivals.last()).ceil_div(15)
+  Question.of(Errand { ..unhurried, deadline }, tables)
+}
+
+fn choose_journey(lesson: Lesson, has_change: Bool, edit rng: Rng) -> Journey? {
+  last_line = choose_line(Route.all, edit rng)
+  if not has_change {
+    from = pick(last_line.stops(), edit rng)
+    to = try stop_after(from, last_line, lesson, edit rng)
+    return Journey { from, to, change: none, first_line: last_line, last_line }
+  }
+
+  first_line = choose_line(Route.all, edit rng)
   change = Change {
-    stop: try town.crossing(feeder.route, line.route),
+    stop: try town.crossing(first_line.route, last_line.route),
     minutes: pick([5, 8, 10], edit rng),
   }
 
-  from = try stop_after(change.stop, feeder.opposite(), lesson, edit rng)
-  to = try stop_after(change.stop, line, lesson, edit rng)
-  second = Order { line, leg: Leg { from: change.stop, to }, day, services, arrival }
-  first = Order {
-    ..second,
-    line: feeder,
-    leg: Leg { from, to: change.stop },
-    arrival: arrival - line.minutes_between(change.stop, to) - tempting_gap(change, edit rng),
-  }
-
-  tables = printer.print(first, lesson, edit rng) + printer.print(second, lesson, edit rng)
-  Question.of(Errand { from, to, change, day, deadline, wants_best }, tables)
+  from = try stop_after(change.stop, first_line.opposite(), lesson, edit rng)
+  to = try stop_after(change.stop, last_line, lesson, edit rng)
+  Journey { from, to, change, first_line, last_line }
 }
 
 fn choose_services(lesson: Lesson, edit rng: Rng) -> List<Service> {
   if not lesson.uses(:day) { return [:every_day] }
   if rng.chance(0.7) { [:weekdays, :weekends] } else { [:except_sundays, :sundays] }
+}
+
+fn choose_day(services: [Service], edit rng: Rng) -> Day {
+  service = pick(services, edit rng)
+  pick(Day.all.filter(it => service.covers(it)), edit rng)
 }
 
 fn choose_line(routes: [Route], edit rng: Rng) -> Line {
@@ -76,4 +142,14 @@ fn stop_after(stop: Stop, line: Line, lesson: Lesson, edit rng: Rng) -> Stop? {
 // minutes have to be counted.
 fn tempting_gap(change: Change, edit rng: Rng) -> Int {
   if rng.chance(0.75) { rng.between(1, change.minutes - 1) } else { change.minutes + rng.below(2) }
+}
+
+// When the first bus after the appointment leaves. Half the time that's too soon, and otherwise
+// it's only just late enough, so that the sum has to be done.
+fn tempting_start(homeward: Homeward, edit rng: Rng) -> Int {
+  if rng.chance(0.5) {
+    homeward.ends + rng.between(1, homeward.minutes - 1)
+  } else {
+    homeward.ready() + rng.between(0, 4)
+  }
 }

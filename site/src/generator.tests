@@ -20,12 +20,15 @@ fn features_shown(question: Question) -> List<Skill> {
     :footnote => tables.any(table => table.buses.any(bus => bus.footnote is not none))
     :transfer =>
       question.errand.change is not none or tables.any(it => it.line.route != tables[0].line.route)
+    :home => question.errand.homeward is not none
   })
 }
 
 test "a question shows its lesson's features, and no others" (lesson: Lesson, seed: Int) {
-  expect features_shown(question_for(lesson, false, seed))
-    == Skill.all.filter(it => lesson.uses(it))
+  asked = question_for(lesson, false, seed)
+  is_one_bus_home = lesson.skill == :home and asked.errand.change is none
+  expect features_shown(asked)
+    == Skill.all.filter(it => lesson.uses(it) and not (it == :transfer and is_one_bus_home))
 }
 
 test "a table is the size that its lesson says, and its times run in order" (
@@ -140,6 +143,36 @@ test "ignoring the time for a change usually gives the wrong answer, but not alw
   })
 
   expect 60 <= fooled <= 90
+}
+
+test "on the way home, no line is usually the answer, and the first bus is often too soon" {
+  set_time_limit(120s)
+  size = each(TableSize.small, TableSize.full)
+  var times_right = Map<Int, Int>(), too_soon = 0, on_the_dot = 0, with_change = 0, with_choice = 0
+  for seed in 0..1000 {
+    asked = question_for(Lesson { skill: :home, size }, true, seed)
+    homeward = asked.errand.homeward else panic("this isn't a trip home")
+    expect homeward.minutes is 5 | 10 | 15
+    (start, ready) = (asked.best.first.on, homeward.ends + homeward.minutes)
+    trips = question.workable_trips(asked.errand, asked.cells)
+    answers = trips.filter(it => verdict.judge(asked, it) == :accepted)
+    for row in Set.of(answers.map(it => it.first.on.place.row)) {
+      times_right.get_or_insert(row, 0) += 1
+    }
+
+    departures = asked.tables[start.place.table].buses.map(it => it.times[start.place.column])
+    if departures.filter(it => it >= homeward.ends)[0] < ready { too_soon += 1 }
+    if start.time == ready { on_the_dot += 1 }
+    if asked.errand.change is not none { with_change += 1 }
+    if answers.size < trips.size { with_choice += 1 }
+  }
+
+  expect times_right.filter((_, count) => count > 500).is_empty()
+  expect 400 <= too_soon <= 600 and on_the_dot >= 50
+  expect if size == :small { with_change == 0 } else { 450 <= with_change <= 550 }
+
+  // Otherwise the last bus that's in time would be the answer, as in the other lessons.
+  expect with_choice >= 500
 }
 
 test "a slip is never blamed on a feature that the table doesn't have" (lesson: Lesson, seed: Int) {

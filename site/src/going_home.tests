@@ -1,6 +1,8 @@
 // Trips home on tables that are written out by hand. Every time is in the afternoon.
 import ./advice
 import ./clock
+import ./drill { Drill }
+import ./lesson { Lesson, Skill, TableSize }
 import ./question { Question }
 import ./samples { at, bus }
 import ./story
@@ -232,4 +234,56 @@ test "with a change, the worked answer takes the first bus that can be caught, a
     "Follow the 2:58 pm line right to Vet Center. You get off at 3:07 pm.",
     "You need to be home by 4:00 pm, and you're at Vet Center at 3:07 pm.",
   ]
+}
+
+// The drill of someone who has just come to this lesson, with no mix-up on the way.
+fn drill_at(size: TableSize) -> Drill {
+  var drill = Drill(1)
+  while drill.in_hand().lesson != (Lesson { skill: :home, size }) {
+    _ = drill.record(:accepted)
+    drill.advance(1)
+  }
+
+  drill
+}
+
+fn record(edit drill: Drill, asked: Question, times: [Int]) {
+  expect drill.record(judge(asked, tapped(asked, times)))
+  drill.advance(1)
+}
+
+fn slips(drill: Drill) -> List<Int> { Skill.all.map(skill => drill.progress.track(skill).slips) }
+
+fn in_hand(drill: Drill) -> (Text, Bool) {
+  (drill.in_hand().lesson.title(), drill.in_hand().wants_best)
+}
+
+test "leaving too soon adds to its own count alone, and brings back the small table" {
+  size = each(TableSize.small, TableSize.full)
+  var drill = drill_at(size)
+  record(edit drill, from_clinic(), [1445, 1501])
+  expect slips(drill) == [0, 0, 0, 0, 0, 1]
+  expect in_hand(drill) == ("Getting home, small table", size == :full)
+}
+
+test "a trip that could be home sooner changes no count, and clears no review" {
+  var drill = drill_at(:full)
+  record(edit drill, from_clinic(), [1445, 1501])
+  waiting = drill.progress
+  record(edit drill, from_clinic(wants_best: true), [1525, 1541])
+  expect drill.progress == waiting and in_hand(drill) == ("Getting home, small table", true)
+}
+
+test "after leaving too soon for too tight a change, the full table waits for both reviews" {
+  var drill = drill_at(:full)
+  full = drill.in_hand().lesson
+  record(edit drill, from_city_hall(10), [1402, 1410, 1418, 1427])
+  expect slips(drill) == [0, 0, 0, 0, 1, 1]
+  for review in ["Transfers, small table", "Getting home, small table"] {
+    expect in_hand(drill) == (review, true) and not drill.progress.is_open(full)
+    expect drill.record(:accepted)
+    drill.advance(1)
+  }
+
+  expect drill.in_hand().lesson == full
 }

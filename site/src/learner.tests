@@ -7,7 +7,7 @@ import ./lesson { Lesson, Skill, TableSize }
 import ./picks { Picks }
 
 // Opens the page for someone who has finished every earlier lesson. The question asks for the
-// latest trip if they have some right answers in this one.
+// best trip if they have some right answers in this one.
 pub fn open_lesson(skill: Skill, size: TableSize, seed: Int, right_answers: Int = 0) -> BrowserTab {
   wanted = Lesson { skill, size }
   var drill = Drill(seed)
@@ -51,7 +51,7 @@ pub fn slips(tab: BrowserTab) -> List<Int> {
   Skill.all.map(skill => progress.track(skill).slips)
 }
 
-// Gives the latest trip, which suits any question.
+// Gives the best trip, which suits any question.
 pub fn answer_rightly(tab: BrowserTab) {
   setting = saved_drill(tab).in_hand()
   asked = generator.question_for(setting.lesson, setting.wants_best, setting.seed)

@@ -2,13 +2,14 @@
 import json { Json }
 import ./verdict { Mistake }
 
-// These are taught in this order. Each one after `reading` is a feature that a timetable may have.
+// These are taught in this order. Each one after `reading` is a feature that a question may have.
 pub table Skill | title: Str        | slip: Str {
   reading       | "Lines and times" | "Wrong line, stop or time"
   direction     | "Direction"       | "Wrong direction"
   day           | "Days"            | "Wrong day"
   footnote      | "Footnotes"       | "Skipped footnote"
   transfer      | "Transfers"       | "Too tight a change"
+  home          | "Getting home"    | "Left too soon"
 }
 
 pub Skill is Json
@@ -18,7 +19,8 @@ pub table skill_behind(mistake: Mistake) -> Skill {
   :wrong_day        => :day
   :skipped_footnote => :footnote
   :tight_change     => :transfer
-  :wrong_route or :wrong_start or :wrong_end or :slipped_line or :late or :too_soon => :reading
+  :too_soon         => :home
+  :wrong_route or :wrong_start or :wrong_end or :slipped_line or :late => :reading
 }
 
 pub type TableSize = small | full
@@ -42,9 +44,11 @@ pub fn Lesson.uses(self, skill: Skill) -> Bool {
     (:day, :small) => skill is :reading | :day
     (:day, :full) => skill is :reading | :direction | :day
     (:footnote, :small) => skill is :reading | :footnote
-    (:footnote, :full) => skill is not :transfer
+    (:footnote, :full) => skill is not :transfer | :home
     (:transfer, :small) => skill is :reading | :transfer
-    (:transfer, :full) => true
+    (:transfer, :full) => skill is not :home
+    (:home, :small) => skill is :reading | :home
+    (:home, :full) => true
   }
 
   skill == :reading or skill == @skill or (@size == :full and Int(skill) < Int(@skill))

@@ -44,6 +44,7 @@ table introduction(skill: Skill) -> Str {
   :day       => "Buses keep different times on different days. Before you look at any times, find the table whose black heading includes your day."
   :footnote  => "A letter beside a line means that bus is different. Read its note under the table. Some notes rule the bus out for you, and some don't matter."
   :transfer  => "This trip takes two buses. Find the second one first. Then count back the minutes for the change, and find a first bus that's in by then."
+  :home      => "Going home, you work forward. Take the time your appointment ends, and add the minutes to reach the stop. You can catch a bus that leaves then or later."
 }
 
 table checklist(skill: Skill) -> Str {
@@ -52,4 +53,5 @@ table checklist(skill: Skill) -> Str {
   :day       => "Check two headings before any times: the day, and then the direction."
   :footnote  => "Check the day and the direction. Once you've found a bus, look for a letter beside it."
   :transfer  => "For each bus, check the day, the direction and any letter. Then count the minutes between the two."
+  :home      => "First work out when you can be at the stop. Then check the day, the direction and any letter. If there's a change, count its minutes too."
 }

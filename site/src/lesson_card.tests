@@ -50,7 +50,7 @@ fn open_after_a_tight_change() -> BrowserTab {
     "12:48 pm at Library, Route 7",
     "12:56 pm at Elm Street",
   ])
-  expect slips(tab) == [0, 0, 0, 0, 1]
+  expect slips(tab) == [0, 0, 0, 0, 1, 0]
   tab
 }
 

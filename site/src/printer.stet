@@ -56,7 +56,13 @@ fn print_table(
   is_quiet = service is :weekends | :sundays
   count = if lesson.size == :small { 4 } else if is_quiet { 5 } else { 8 }
   spacing = 5 * if is_quiet { rng.between(9, 12) } else { rng.between(4, 8) }
-  tempting = rng.between(count / 4, count - 2)
+
+  // A trip home is worked out down the table from the tempting bus, and any other trip up from it.
+  tempting = if lesson.skill == :home {
+    rng.between(0, count / 2)
+  } else {
+    rng.between(count / 4, count - 2)
+  }
 
   // Buses are a multiple of five minutes apart, so this keeps another day's table from sharing a
   // time with the right one. A wrong day then always means a bus that doesn't come.

@@ -25,7 +25,30 @@ pub type Progress { tracks: List<Track> } where tracks.size == Skill.all.size
     }
   }
 
-pub Progress is Json
+pub Progress is Json {
+  version = 2
+  fn upgrade(take old: ProgressV1) -> Progress { with_getting_home(old) }
+}
+
+// This is what was saved before Getting home was taught. Its skills were begun in order too.
+type ProgressV1 { tracks: List<Track> }
+  where tracks.size == 5
+    and [1, 2, 3, 4].all(
+      it => tracks[it].right_on_small == 0 or tracks[it - 1].right_on_small >= goal
+    )
+
+pub ProgressV1 is Json
+
+fn with_getting_home(saved: ProgressV1) -> Progress {
+  // Every count and every waiting review stays with its skill, and the new skill starts at zero.
+  claim every index, skill in [Skill.reading, :direction, :day, :footnote, :transfer] {
+    result.track(skill) == saved.tracks[index]
+  }
+
+  claim result.track(:home) == Track {}
+
+  Progress { tracks: saved.tracks + [Track {}] }
+}
 
 pub fn Progress.new() -> Progress { Progress { tracks: List.filled(Skill.all.size, Track {}) } }
 

@@ -13,7 +13,7 @@ fn after_finishing(count: Size) -> Progress {
 
 test "right answers lead through each skill's small table and then its full one, three times each" {
   var progress = Progress(), current = lesson.first
-  for skill in [Skill.reading, :direction, :day, :footnote, :transfer] {
+  for skill in [Skill.reading, :direction, :day, :footnote, :transfer, :home] {
     for expected in [small(skill), full(skill)] {
       for _ in 0..3 {
         expect current == expected and not progress.has_finished_all()
@@ -47,10 +47,19 @@ test "each slip on a full table is reviewed on its own small table before going 
 }
 
 test "after the course, practice goes first to the feature with the most slips" {
-  var progress = after_finishing(10)
+  var progress = after_finishing(12)
   progress.record_slip(:footnote)
   progress.record_right(small(:footnote))
   expect progress.next_lesson(small(:footnote)) == full(:footnote)
   progress.record_right(full(:footnote))
   expect progress.next_lesson(full(:footnote)) == full(:direction)
+}
+
+test "practice after the course goes round every full table but the first, and so includes going home" {
+  var progress = after_finishing(12), current = full(:home)
+  for skill in [Skill.direction, :day, :footnote, :transfer, :home, :direction] {
+    current = progress.next_lesson(current)
+    expect current == full(skill)
+    progress.record_right(current)
+  }
 }

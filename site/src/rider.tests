@@ -30,6 +30,11 @@ fn is_barred(bus: Bus, day: Day, on: Stop, off: Stop) -> Bool {
     or note == "Does not drop off at {off.label}."
 }
 
+// Whether a bus leaves while the rider is still in their appointment, or on the way to the stop.
+fn has_gone(time: Int, question: Question) -> Bool {
+  question.errand.homeward is some(homeward) and time - homeward.minutes < homeward.ends
+}
+
 // Each pair of times between which a bus really carries people. The rider may get off anywhere.
 fn real_rides(question: Question) -> List<Ride> {
   day = question.errand.day
@@ -55,7 +60,7 @@ fn real_rides(question: Question) -> List<Ride> {
 fn real_trips(question: Question) -> List<Trip> {
   errand = question.errand
   rides = real_rides(question)
-  firsts = rides.filter(it => it.on.stop == errand.from)
+  firsts = rides.filter(it => it.on.stop == errand.from and not has_gone(it.on.time, question))
   lasts = rides.filter(it => it.off.stop == errand.to and it.off.time <= errand.deadline)
   change = errand.change else return firsts.filter(it => lasts.has(it)).map(first => Trip { first })
   firsts.flat_map(first => {
@@ -64,6 +69,8 @@ fn real_trips(question: Question) -> List<Trip> {
       .map(second => Trip { first, second })
   })
 }
+
+fn arrival(trip: Trip) -> Int { trip.second?.off.time else trip.first.off.time }
 
 test "the trips that are accepted are those that a rider could really make" (
   lesson: Lesson,
@@ -76,8 +83,10 @@ test "the trips that are accepted are those that a rider could really make" (
   expect real.size == question.workable_trips(asked.errand, asked.cells).size
   for trip in real {
     is_latest = real.all(other => other.first.on.time <= trip.first.on.time)
+    is_home_first = real.all(other => arrival(other) >= arrival(trip))
+    is_best = if lesson.skill == :home { is_home_first } else { is_latest }
     expect verdict.judge(asked, trip)
-      == if is_latest or not wants_best { :accepted } else { :not_best }
+      == if is_best or not wants_best { :accepted } else { :not_best }
   }
 }
 
@@ -118,6 +127,10 @@ fn real_mistakes(question: Question, trip: Trip) -> List<(Mistake, Ride)> {
   (errand, first, last) = (question.errand, trip.first, trip.second else trip.first)
   via = errand.change?.stop else errand.to
   var found = real_slips(question, first, errand.from, via).map(it => (it, first))
+  if first.on.stop == errand.from and has_gone(first.on.time, question) {
+    found.insert(0, (:too_soon, first))
+  }
+
   if errand.change is some(change) {
     is_at_change = first.off.stop == via and last.on.stop == via
     if is_at_change and first.off.time + change.minutes > last.on.time {
@@ -154,7 +167,7 @@ test "a trip is given the mistakes that a rider really made" (lesson: Lesson, se
 }
 
 test "the muddled trips try every kind of mistake" {
-  hardest = Lesson { skill: :transfer, size: :full }
-  seen = [1, 2, 3, 4, 5].flat_map(seed => compare_mistakes(hardest, seed))
-  expect Mistake.all.filter(it => not seen.has(it)) == [:too_soon]
+  hardest = Lesson { skill: :home, size: :full }
+  seen = [1, 2, 3, 4, 5, 6, 7, 8].flat_map(seed => compare_mistakes(hardest, seed))
+  expect Mistake.all.filter(it => not seen.has(it)) == []
 }

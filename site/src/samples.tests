@@ -90,7 +90,7 @@ pub fn two_buses(on: Int, off: Int, on_again: Int, off_again: Int) -> Trip {
   Trip { first: ride((east, on), (east, off)), second: ride((south, on_again), (south, off_again)) }
 }
 
-// The latest trip with some of its times swapped for others. Wholly random taps would seldom get
+// The best trip with some of its times swapped for others. Wholly random taps would seldom get
 // past the first stop.
 pub fn muddled_trip(asked: Question, edit rng: Rng) -> Trip {
   Trip {

@@ -89,6 +89,10 @@ test "a story ends well just when its trip works, and its clock never runs back"
     planned = muddled_trip(question, edit rng)
     told = tell(question, planned)
     expect told.ends_well == planned.works(question.errand)
+    if planned.leaves_too_soon(question.errand) {
+      expect told.path.size == 1 and not told.beats.any(it => it.text.contains("You get on"))
+    }
+
     times = told.beats.map(beat => beat.time)
     expect not times.is_empty() and times == times.sorted()
   }
@@ -101,7 +105,10 @@ test "a good bus comes and goes the right way, whichever table the arrival is in
   question = generator.question_for(lesson, false, seed)
   good = question.best.first
   for off in question.cells.filter(it => it.stop == good.off.stop and it != good.off) {
-    told = lines(question, Trip { ..question.best, first: Ride { on: good.on, off } })
+    whole = lines(question, Trip { ..question.best, first: Ride { on: good.on, off } })
+
+    // A trip home begins with the end of the appointment, and the way to the stop.
+    told = whole[if lesson.skill == :home { 2 } else { 0 }..]
     expect told.size == 2 and told[0].contains("You get on")
     expect told[1].starts_with("{clock.text(good.off.time)}: You reach {off.stop.label}.")
   }

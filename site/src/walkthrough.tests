@@ -24,9 +24,26 @@ test "with a change, it finds the last bus first and counts back" {
   ]
 }
 
+fn expect_no_earlier_bus(question: Question, ride: Ride, ready: Int) {
+  for bus in question.tables[ride.on.place.table].buses[..ride.on.place.row] {
+    if bus.times[ride.on.place.column] < ready { continue }
+    expect bus.footnote is some(note)
+      and note.exception.rules_out(question.errand.day, ride.on.stop, ride.off.stop)
+  }
+}
+
 test "it never passes over a bus without a footnote that rules it out" (lesson: Lesson, seed: Int) {
   question = generator.question_for(lesson, false, seed)
   (errand, answer) = (question.errand, question.best)
+  if errand.homeward is some(homeward) {
+    expect_no_earlier_bus(question, answer.first, homeward.ends + homeward.minutes)
+    if (answer.second, errand.change) is (some(second), some(change)) {
+      expect_no_earlier_bus(question, second, answer.first.off.time + change.minutes)
+    }
+
+    return
+  }
+
   var limits: List<(Ride, Int)> = [(answer.second else answer.first, errand.deadline)]
   if (answer.second, errand.change) is (some(second), some(change)) {
     limits.push((answer.first, second.on.time - change.minutes))
