@@ -28,11 +28,16 @@
 }
 
 /* A time that's reached by the keyboard mustn't be hidden behind the trip slip. */
-html { scroll-padding-block: 1rem 12rem }
+html { --slip-room: 12rem; scroll-padding-block: 1rem var(--slip-room) }
 
 /* On a phone, the slip's steps wrap, and so does its news of a time that was moved. */
 @media (width < 36rem) and (height >= 28rem) {
-  html { scroll-padding-bottom: 17rem }
+  html { --slip-room: 17rem }
+}
+
+/* On the way home, it has more to repeat. */
+@media (width < 56rem) and (height >= 28rem) {
+  html:has(.slip.homeward) { scroll-padding-bottom: calc(var(--slip-room) + 2rem) }
 }
 
 body { display: flex; flex-direction: column; min-height: 100dvh; background: var(--desk) }

@@ -61,6 +61,22 @@ test "a time that the keys reach stays clear of the slip while it says what a ta
   }
 }
 
+test "a time that the keys reach stays clear of the longer slip for a trip home" {
+  set_time_limit(120s)
+  (width, height) = each((580, 480), (320, 568))
+  tab = open_lesson(:home, :full, 5, right_answers: 1)
+  tab.resize(width, height)
+  tap(tab, ["1:22 pm at Post Office", "2:22 pm at Library", "1:07 pm at River Park"])
+  expect tab.has_text(css(".prompt"), "1:22 pm moved to step 2")
+  tab.focus(css("#time-0-0-0"))
+  for key in List.filled(7, "down") + List.filled(7, "up") {
+    tab.press(key)
+    time = tab.bounding_box(css(".time:focus"))
+    expect time.y + time.height <= tab.bounding_box(css(".slip")).y
+    expect time.y >= 0.0 and not is_focus_under_the_stops(tab)
+  }
+}
+
 test "the largest question fits a phone, and its slip repeats the errand" {
   set_time_limit(120s)
   tab = open_lesson(:transfer, :full, 5, right_answers: 1)

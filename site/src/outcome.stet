@@ -10,7 +10,13 @@ import ./story { Beat }
 import ./voice { ReadAloud }
 import ./walkthrough
 
-const leave_later = "Nothing was misread. This question asks for the latest trip, so look further down for a bus that still works."
+live is_homeward = session.asked.errand.homeward is not none
+
+live how_to_do_better = if @is_homeward {
+  "Nothing was misread. This question asks for the earliest trip home, so look further up for a bus that you can still catch."
+} else {
+  "Nothing was misread. This question asks for the latest trip, so look further down for a bus that still works."
+}
 
 pub view Outcome() {
   match session.stage {
@@ -41,7 +47,7 @@ view Checked(answer: Answer) {
     />
     <div class="account">
       <Timeline beats={@beats}/>
-      if answer.verdict is :not_best { <p class="finding">{leave_later}</p> }
+      if answer.verdict is :not_best { <p class="finding">{@how_to_do_better}</p> }
       if not @findings.is_empty() {
         <div class="findings">
           for index, given in @findings key index { <Finding given={given}/> }
@@ -59,7 +65,9 @@ view WorkedAnswer() {
   <section class="outcome" aria-label="Worked answer">
     <Heading
       icon={icons.lightbulb}
-      title="Work back from the appointment"
+      title={
+        if @is_homeward { "Work forward to get home" } else { "Work back from the appointment" }
+      }
       spoken={@steps.join(" ")}
     />
     <ol class="working">
@@ -128,6 +136,7 @@ view Way(is_main: Bool = false, children: view(), on.choose) {
 fn headline(answer: Answer) -> Str {
   match answer.verdict {
     :accepted => "You made it."
+    :not_best if @is_homeward => "That works, but you could be home sooner."
     :not_best => "That works, but you could leave later."
     :misread(_) => "Not this time."
   }
@@ -137,7 +146,7 @@ fn spoken(answer: Answer, beats: [Beat], findings: [Advice]) -> Text {
   var parts: List<Text> = [headline(answer)]
   parts.append(beats.map(beat => "{clock.text(beat.time)}. {beat.text}"))
   parts.append(findings.map(given => "{given.title}. {given.text}"))
-  if answer.verdict is :not_best { parts.push(leave_later) }
+  if answer.verdict is :not_best { parts.push(@how_to_do_better) }
   parts.join(" ")
 }
 

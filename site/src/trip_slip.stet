@@ -8,13 +8,15 @@ import ./trip { Errand }
 
 pub view TripSlip() {
   live steps = picks.steps(session.asked.errand)
+  live is_homeward = session.asked.errand.homeward is not none
+  live trip_name = if @is_homeward { "trip home" } else { "trip" }
 
-  <section class="slip" aria-label="Your trip" tabindex="-1">
+  <section class="slip" class.homeward={@is_homeward} aria-label="Your {@trip_name}" tabindex="-1">
     <p class="reminder" aria-hidden="true">{reminder(session.asked.errand)}</p>
     <p class="prompt" role="status">
       // Two tables can print the same time, and the key has the same news read out again.
       if news(@steps) is some(said) { <mark key={session.last_tap}>{said}</mark> " " }
-      {prompt(@steps)}
+      {prompt(@steps, @trip_name)}
     </p>
     <ol>
       for slot, step in @steps key slot {
@@ -44,7 +46,7 @@ view StepRow(slot: Size, step: Step, cell: Cell?) {
     <span class="step-words">
       <span class="verb">"{step.verb} "</span>
       if cell is some(tapped) { <b>"{clock.text(tapped.time)} "</b> }
-      <small>"at {step.stop.label}"</small>
+      <small>"at {stop_name(step)}"</small>
     </span>
     if cell is not none {
       <button
@@ -69,21 +71,34 @@ fn news(steps: [Step]) -> Text? {
   }
 }
 
-fn prompt(steps: [Step]) -> Text {
+fn stop_name(step: Step) -> Text {
+  errand = session.asked.errand
+  is_home = errand.homeward is not none and step.stop == errand.to
+  if is_home { "{step.stop.label} (home)" } else { step.stop.label }
+}
+
+fn prompt(steps: [Step], trip_name: Str) -> Text {
   if session.chosen.next_empty() is some(slot) {
-    return "Tap the time you {steps[slot].verb.lower_ascii()} at {steps[slot].stop.label}."
+    return "Tap the time you {steps[slot].verb.lower_ascii()} at {stop_name(steps[slot])}."
   }
 
   if session.last_tap == :no_room {
     return "Your trip is full. To change a time, first tap it again."
   }
 
-  "That's the whole trip. Ready to check?"
+  "That's the whole {trip_name}. Ready to check?"
 }
 
 // On a phone the appointment card scrolls away, so the slip repeats what's easy to forget.
 fn reminder(errand: Errand) -> Text {
+  goal = "to {errand.to.label} by {clock.text(errand.deadline)} on {errand.day.label}."
+  if errand.homeward is some(homeward) {
+    trip_wanted = if errand.wants_best { "Earliest trip" } else { "Any trip" }
+    change = errand.change.map(it => ", and {it.minutes} to change") else ""
+    return "{trip_wanted} home {goal} Appointment ends {clock.text(homeward.ends)}. Allow {homeward.minutes} minutes to reach the stop{change}."
+  }
+
   trip_wanted = if errand.wants_best { "Latest trip" } else { "Any trip" }
   change = errand.change.map(it => " Allow {it.minutes} minutes to change.") else ""
-  "{trip_wanted} to {errand.to.label} by {clock.text(errand.deadline)} on {errand.day.label}.{change}"
+  "{trip_wanted} {goal}{change}"
 }

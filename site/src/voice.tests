@@ -1,5 +1,5 @@
 import test_tabs { BrowserTab, css, open_tab, wait }
-import ./learner { answer }
+import ./learner { answer, open_lesson }
 
 // A reading has finished by the twentieth time that it's asked, which is after about five seconds.
 // As in a browser, a hush ends whichever reading there is.
@@ -40,6 +40,17 @@ test "a result is read with its advice, and the voice stops when the learner mov
   tab.click("Next question")
   expect Voice.hush.calls.size == 1
   expect Voice.say.calls[0].args.text.contains("You're 19 minutes late. Too late. This bus reaches")
+}
+
+test "a trip home is read without its sum, until the answer is explained" {
+  tab = open_lesson(:home, :small, 5)
+  tab.click("Listen to the question")
+  expect Voice.say.calls[0].args.text
+    == "It's Friday, and you're at Elm Street. Your appointment ends at 1:45 pm, and you need 15 minutes to reach the stop. You need to be home at Legion Hall by 3:00 pm. Find any bus you can catch that gets you home on time."
+  answer(tab, ["1:51 pm", "2:05 pm"])
+  tab.click("Listen to the explanation")
+  said = Voice.say.calls[1].args.text
+  expect said.contains("you start for home") and said.contains("you're ready at 2:00 pm")
 }
 
 fn buttons(tab: BrowserTab) -> List<Text> {
