@@ -27,8 +27,14 @@
   :root { --margin: 0.5rem }
 }
 
-/* A time that's reached by the keyboard mustn't be hidden behind the trip slip. */
-html { --slip-room: 12rem; scroll-padding-block: 1rem var(--slip-room) }
+/* A time that's reached by the keyboard mustn't be hidden behind the route bar or the trip slip. */
+html {
+  --route-bar: 0rem;
+  --slip-room: 12rem;
+  scroll-padding-block: calc(var(--route-bar) + 1rem) var(--slip-room);
+}
+
+html:has(.route-bar) { --route-bar: 3rem }
 
 /* On a phone, the slip's steps wrap, and so does its news of a time that was moved. */
 @media (width < 36rem) and (height >= 28rem) {

@@ -44,7 +44,7 @@ main, .screen { display: flex; flex: 1; flex-direction: column; margin: 0; paddi
   padding: 1rem var(--margin) 1.5rem;
 }
 
-.pocket, .papers { display: grid; grid-template-columns: minmax(0, 1fr); gap: 1rem }
+.pocket, .papers { display: flex; flex-direction: column; gap: 1rem }
 
 /* The question stays in view beside a long timetable. */
 .pocket { position: sticky; top: 0.75rem }

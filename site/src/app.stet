@@ -6,7 +6,7 @@ import widgets/tabs
 import ./appointment { AppointmentCard }
 import ./course_line { CourseLine }
 import ./drill
-import ./leaflet { Leaflets }
+import ./leaflet { Leaflets, RouteBar }
 import ./lesson_card { LessonCard }
 import ./outcome { Outcome }
 import ./record { Record }
@@ -70,6 +70,7 @@ view Practice() {
       <TownMap question={session.asked} traveled={session.told?.path}/>
     </div>
     <div class="papers">
+      if session.asked.errand.change is not none { <RouteBar question={session.asked}/> }
       if @is_choosing {
         <LessonCard
           lesson={session.setting.lesson}

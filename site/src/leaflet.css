@@ -3,6 +3,32 @@
 /* Two small tables on different routes are easiest to compare side by side. */
 .pair { grid-template-columns: repeat(auto-fit, minmax(min(100%, 22rem), 1fr)) }
 
+/* The bar rides along the top of the window, however long the timetable is. */
+.route-bar {
+  position: sticky;
+  top: 0;
+  z-index: 3;
+  display: flex;
+  align-items: center;
+  gap: 0.5rem;
+  height: var(--route-bar);
+  margin: -0.6rem -0.5rem;
+  padding-inline: 0.75rem;
+  background: var(--desk);
+  font-size: 1rem;
+  white-space: nowrap;
+}
+
+.route-bar button {
+  flex: 0 1 9rem;
+  height: 2.5rem;
+  border-radius: var(--radius);
+  background: var(--route);
+  color: #fff;
+  font-weight: 700;
+  text-align: center;
+}
+
 /* A leaflet is ink on paper, even when the rest of the page is dark. */
 .leaflet {
   overflow: clip;
@@ -128,9 +154,14 @@ th.letter { font-size: 0.8rem; font-weight: 400 }
 }
 
 @media (width < 56rem) {
+  .route-bar { order: -4 }
   .tables { padding: 0.75rem 0.4rem }
-  .leaflet th { position: sticky; top: 0; z-index: 2; background: var(--paper) }
+  .leaflet th { position: sticky; top: var(--route-bar); z-index: 2; background: var(--paper) }
 
   /* A time that's reached by the keyboard mustn't be hidden behind those names. */
   .time { scroll-margin-top: 3rem }
+}
+
+@media print {
+  .route-bar { display: none }
 }

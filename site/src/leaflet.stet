@@ -9,7 +9,7 @@ import ./town { Route }
 
 pub view Leaflets(question: Question, chosen: Picks, is_locked: Bool, on.tap: Cell) {
   <div class="leaflets" class.pair={question.tables.size == 2}>
-    for route in Set.of(question.tables.map(table => table.line.route)) {
+    for route in routes(question) {
       <section class="leaflet light route-{route.name}" aria-label="{route.label()} timetable">
         <Banner route={route}/>
         <div class="tables">
@@ -28,6 +28,31 @@ pub view Leaflets(question: Question, chosen: Picks, is_locked: Bool, on.tap: Ce
     }
   </div>
 }
+
+// Each button goes to a route's name, and not to a table, so it gives away no day or direction.
+pub view RouteBar(question: Question) {
+  <nav class="route-bar" aria-label="Routes">
+    <span aria-hidden="true">"Jump to"</span>
+    for route in routes(question) {
+      <button
+        class="plain route-{route.name}"
+        aria-label="Jump to {route.label()}"
+        on.click={
+          Window.focus(banner_id(route))
+          Window.scroll_to(banner_id(route))
+        }
+      >
+        {route.label()}
+      </button>
+    }
+  </nav>
+}
+
+fn routes(question: Question) -> Set<Route> {
+  Set.of(question.tables.map(table => table.line.route))
+}
+
+fn banner_id(route: Route) -> HtmlName { "route-{route.number}" }
 
 // The Tab key stops once in each table, and the arrow keys move among its times.
 view TappableTable(tables: List<Table>, index: Size, chosen: Picks, is_locked: Bool, on.tap: Cell) {
@@ -87,7 +112,7 @@ pub view Clippings(question: Question, ringed: List<Cell>, skill: Skill) {
 
 view Banner(route: Route) {
   <header>
-    <h2>
+    <h2 id={banner_id(route)} tabindex="-1">
       <span class="route-number"><small>"Route "</small>"{route.number}"</span>" {route.title}"
     </h2>
     <p>"{town.name} Transit"</p>

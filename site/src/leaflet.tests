@@ -1,5 +1,5 @@
 import test_tabs { BrowserTab, css, open_tab }
-import ./learner { open_lesson, tap }
+import ./learner { is_in_sight, open_lesson, tap }
 
 with test_tabs
 
@@ -38,10 +38,11 @@ test "wherever the keys go, the time is in the window and nothing covers it" {
   (down, up) = (List.filled(7, "down"), List.filled(7, "up"))
   there = down + ["tab"] + down + ["tab", "tab"]
   back = ["shift+tab", "shift+tab"] + up + ["shift+tab"] + up
+  route_bar = tab.bounding_box(css(".route-bar"))
   for key in there + back {
     tab.press(key)
     time = tab.bounding_box(css(".time:focus"))
-    expect time.y >= 0.0 and not is_focus_under_the_stops(tab)
+    expect time.y >= route_bar.height and not is_focus_under_the_stops(tab)
     expect time.y + time.height <= min(tab.bounding_box(css(".slip")).y, F64(height))
   }
 }
@@ -105,4 +106,42 @@ test "a screen reader hears each time with its stop, its headings and its letter
   tab = open_lesson(:footnote, :small, 5)
   expect tab.is_visible("2:04 pm at Elm Street, Route 7 Northbound, Every day, note B")
   expect tab.is_visible("1:22 pm at Library, Route 7 Northbound, Every day")
+}
+
+test "only a question with two routes offers jumps, which name nothing but the routes" {
+  expect open_lesson(:transfer, :full, 5).texts(css(".route-bar")) == ["Jump to Route 4 Route 7"]
+  expect open_lesson(:home, :full, 0).count(css(".route-bar")) == 0
+}
+
+// Turns the wheel as far as it goes, and then presses where the button is, without scrolling to it.
+fn jump_from_the_end(tab: BrowserTab, wheel: F64, route: Str, height: Int) {
+  tab.scroll_by(css(".route-bar"), 0.0, wheel)
+  expect not is_in_sight(tab, css(".leaflet h2", showing: route), height)
+  button = tab.bounding_box("Jump to {route}")
+  expect 0.0 <= button.y and button.y + button.height <= F64(height)
+  tab.click("Jump to {route}")
+  name = css(".leaflet h2:focus")
+  expect tab.texts(name)[0].starts_with(route) and is_in_sight(tab, name, height)
+  expect not tab.overflows_horizontally(css("html"))
+}
+
+test "one press reaches either route from either end of the page, before and after an answer" {
+  set_time_limit(120s)
+  (width, height) = each((390, 740), (1280, 800), (740, 360))
+  tab = open_lesson(:home, :full, 5)
+  tab.resize(width, height)
+  tap(tab, [
+    "1:07 pm at River Park",
+    "1:16 pm at Market Square, Route 12",
+    "2:09 pm at Market Square",
+  ])
+  jump_from_the_end(tab, 10_000.0, "Route 12", height)
+  jump_from_the_end(tab, -10_000.0, "Route 7", height)
+  expect tab.texts(css(".slip b")) == ["1:07 pm", "1:16 pm", "2:09 pm"]
+
+  learner.answer(tab, ["2:22 pm at Library"])
+  expect is_in_sight(tab, css("#outcome"), height)
+  jump_from_the_end(tab, 10_000.0, "Route 12", height)
+  jump_from_the_end(tab, -10_000.0, "Route 7", height)
+  expect tab.texts(css("#outcome")) == ["You made it."]
 }

@@ -36,6 +36,13 @@ pub fn saved_drill(tab: BrowserTab) -> Drill {
   json.try_decode<Drill>(tab.stored(:local, "drill") else "") else panic("nothing is saved")
 }
 
+// Whether all of the target is in a window of this height, and clear of the bars along its edges.
+pub fn is_in_sight(tab: BrowserTab, target: Str, height: Int) -> Bool {
+  box = tab.bounding_box(target)
+  bars = tab.bounding_boxes(css(".route-bar, .slip"))
+  0.0 <= box.y and box.y + box.height <= F64(height) and not bars.any(bar => bar.overlaps(box))
+}
+
 // Another tab begins a question in the first lesson, and this one doesn't hear of it, as happens
 // while a tab is frozen. Returns what the other tab saved.
 pub fn move_on_unheard(tab: BrowserTab) -> Drill {
