@@ -1,6 +1,7 @@
 .outcome {
   --tone: var(--primary-text);
-  display: grid;
+  display: flex;
+  flex-direction: column;
   gap: 0.9rem;
   padding: 1rem 1.25rem;
   border-top: 5px solid var(--tone);
@@ -70,7 +71,22 @@ h3 { color: var(--tone); font-size: 1.1rem }
 .working li { margin: 0 }
 .working li::marker { font-weight: 700 }
 
-footer { display: flex; flex-wrap: wrap; align-items: center; gap: 0.5rem }
+/* The buttons ride along the bottom of the window, however long the result is. */
+footer {
+  position: sticky;
+  bottom: 0;
+  z-index: 2;
+  display: flex;
+  flex-wrap: wrap;
+  align-items: center;
+  gap: 0.5rem;
+  margin: -0.3rem -1.25rem -1rem;
+  padding: 0.6rem 1.25rem;
+  border-top: 1px solid var(--border);
+  border-radius: 0 0 var(--radius) var(--radius);
+  background: var(--sheet);
+}
+
 footer button { min-height: 2.75rem; font-size: 1rem }
 .tally { margin-inline-start: 0.4rem }
 
@@ -79,4 +95,8 @@ footer button { min-height: 2.75rem; font-size: 1rem }
   .outcome { order: -2 }
   h2 { font-size: 1.2rem; scroll-margin-top: 1rem }
   footer button { flex: 1 1 auto }
+}
+
+@media print {
+  footer { position: static }
 }

@@ -1,7 +1,7 @@
 // The slip's buttons and the result's take each other's place, so the second half of a double click
 // can land on one that wasn't there for the first.
 import test_tabs { BoundingBox, BrowserTab, css, open_tab }
-import ./learner { answer, answer_rightly, open_lesson, saved_drill, tap }
+import ./learner { answer, answer_rightly, is_in_sight, open_lesson, saved_drill, tap }
 
 with test_tabs
 
@@ -52,62 +52,83 @@ test "the buttons that ignore a double click still work from the keyboard" {
   expect tab.texts(css(".prompt")) == ["Tap the time you get on at Union Depot."]
 }
 
+test "the buttons of a long result are in sight without scrolling, and hide none of its end" {
+  set_time_limit(120s)
+  (width, height) = each((390, 740), (1280, 800), (320, 568), (740, 360))
+  tab = open_lesson(:home, :full, 5)
+  tab.resize(width, height)
+  answer(tab, [
+    "12:29 pm at River Park",
+    "12:38 pm at Market Square, Route 12",
+    "2:54 pm at Market Square, Route 7 Northbound, Saturday",
+    "3:07 pm at Library, Route 7 Northbound, Saturday",
+  ])
+  expect tab.texts(css(".finding h3")) == ["Left too soon", "Wrong day", "Too late"]
+  for target in [css("#outcome"), "Try this one again", "Show me how", "Next question"] {
+    expect is_in_sight(tab, target, height)
+  }
+
+  expect not tab.overflows_horizontally(css("html"))
+
+  (last, buttons) = (css(".finding:last-child .ringed"), css(".outcome footer"))
+  expect not is_in_sight(tab, last, height)
+  tab.scroll_by(css(".route-bar"), 0.0, tab.bounding_box(last).y - F64(height) / 2.0)
+  expect is_in_sight(tab, last, height) and is_in_sight(tab, "Try this one again", height)
+  expect not tab.bounding_box(last).overlaps(tab.bounding_box(buttons))
+
+  tab.click("Show me how")
+  expect is_in_sight(tab, "Try it myself", height)
+}
+
 // The rest make real double clicks, in Chromium. They use a trip with a change, since a shorter
 // result would need a window so short that the slip no longer sticks to its bottom.
 const good_change: [Str] = ["3:46 pm", "3:54 pm", "4:18 pm", "4:27 pm"]
 const tight_change: [Str] = ["4:06 pm", "4:14 pm", "4:18 pm", "4:27 pm"]
 
-// Opens a phone on which `result_button` will appear level with `slip_button`, and taps the times.
-// The slip is at the bottom of the window, so a rehearsal shows how tall that has to be.
-fn open_lined_up(times: [Str], slip_button: Str, result_button: Str) -> BrowserTab {
-  rehearsal = open_lesson(:transfer, :small, 5)
-  rehearsal.resize(360, 740)
-  tap(rehearsal, times)
-  slip_top = rehearsal.bounding_box(slip_button).y
-  rehearsal.click(slip_button)
-  gap = slip_top - rehearsal.bounding_box(result_button).y
-  rehearsal.close()
-
+// In this window the result is too long to fit, so its buttons are in one row along the bottom,
+// level with the slip's.
+fn open_lined_up(times: [Str]) -> BrowserTab {
   tab = open_lesson(:transfer, :small, 5)
-  tab.resize(360, 740 - gap.to_int_clamped(-740, 740))
+  tab.resize(600, 450)
   tap(tab, times)
   tab
 }
 
 // Fails unless `second` ends up under the pointer and is still there, so a new layout can't leave
-// these tests with nothing to try.
-fn double_click_onto(tab: BrowserTab, first: Str, second: Str) {
+// these tests with nothing to try. `across` is how far along `first` the pointer is.
+fn double_click_onto(tab: BrowserTab, first: Str, second: Str, across: F64 = 0.5) {
   pressed = tab.bounding_box(first)
-  (x, y) = (pressed.x + pressed.width / 2.0, pressed.y + pressed.height / 2.0)
+  (x, y) = (pressed.x + pressed.width * across, pressed.y + pressed.height / 2.0)
+  tab.point_at(first, x - pressed.x, y - pressed.y)
   tab.double_click(first)
   expect tab.bounding_box(second).overlaps(BoundingBox { x, y, width: 1.0, height: 1.0 })
 }
 
 test "a double click on Check my trip leaves a right answer on the screen" {
   set_time_limit(120s)
-  tab = open_lined_up(good_change, "Check my trip", "Next question")
-  double_click_onto(tab, "Check my trip", "Next question")
+  tab = open_lined_up(good_change)
+  double_click_onto(tab, "Check my trip", "Next question", across: 0.05)
   expect tab.texts(css("#outcome")) == ["You made it."]
 }
 
 test "a double click on Check my trip leaves a mistake's explanation on the screen" {
   set_time_limit(120s)
-  underneath = each("Show me how", "Next question")
-  tab = open_lined_up(tight_change, "Check my trip", underneath)
-  double_click_onto(tab, "Check my trip", underneath)
+  (underneath, across) = each(("Show me how", 0.1), ("Next question", 0.6))
+  tab = open_lined_up(tight_change)
+  double_click_onto(tab, "Check my trip", underneath, across: across)
   expect tab.texts(css("#outcome")) == ["Not this time."]
 }
 
 test "a double click on Show me how leaves the worked answer on the screen" {
   set_time_limit(120s)
-  tab = open_lined_up([], "Show me how", "Try it myself")
-  double_click_onto(tab, "Show me how", "Try it myself")
+  tab = open_lined_up([])
+  double_click_onto(tab, "Show me how", "Try it myself", across: 0.25)
   expect tab.texts(css("#outcome")) == ["Work back from the appointment"]
 }
 
 test "a double click on Try this one again doesn't show the answer" {
   set_time_limit(120s)
-  tab = open_lined_up(tight_change, "Check my trip", "Try this one again")
+  tab = open_lined_up(tight_change)
   tab.click("Check my trip")
   double_click_onto(tab, "Try this one again", "Show me how")
   expect tab.texts(css(".prompt")) == ["Tap the time you get on at Food Bank."]
