@@ -14,7 +14,7 @@ There are six skills: lines and times, direction, days, footnotes, transfers and
 
 ## Rules where the brief is silent
 
-- Three right answers finish a lesson, and they needn't be in a row. The first of each three takes any trip, unless it's a finished lesson's review, and the other two ask for the latest.
+- Three right answers finish a lesson, and they needn't be in a row. The first of each three takes any trip, unless it's a finished lesson's review, and the other two ask for the latest, or for the earliest when getting home (below).
 - Arriving at the deadline is on time, and a change of exactly the stated minutes is enough.
 - "The latest" is the trip that leaves last. Any connection that works from that bus is accepted. An earlier trip that works is neither a right answer nor a mix-up.
 - A question says where to change, and a trip has one bus or two, as the question says.
@@ -26,7 +26,7 @@ There are six skills: lines and times, direction, days, footnotes, transfers and
 - In the two footnote lessons, either letter may rule its bus out, and either may be harmless. So the latest bus may be on A's line, on B's or on one with no letter. None of these habits is right more than half the time: taking a given letter's line or the one above it, the last line that's on time or the one above it, or the last unlettered line that's on time.
 - Both times of a ride are read against their tables' headings. Either one in a table for another day is "Wrong day", and either one in the right route's table for the way back is "Wrong direction". Each is given once for a ride, and rings the heading at fault, or the getting-on one if both are. Neither comes with "Two different lines" for that ride. The story follows the bus that the rider got on.
 - A footnote is read only on the line where the rider gets on, and against the stops that the question needs, even if another column was tapped.
-- A wrong stop, route or line, and a late arrival, are counted together as a fifth kind of mix-up.
+- A wrong stop, route or line, and a late arrival, are counted together as one more kind of mix-up.
 - **Listen** stops the page's other reading, and starts its own at once.
 - A question with a change has a button for each route, which stays at the top of the window before and after an answer. It goes to the route's name, and never to one of its tables, so it gives away no day or direction. The taps are kept.
 - The result's buttons stay at the foot of the window for as long as the result runs on below it.
@@ -46,15 +46,17 @@ There are six skills: lines and times, direction, days, footnotes, transfers and
 
 | Rule | Proved | Only tested |
 |-|-|-|
-| Any trip that meets the deadline and the transfer time is accepted, unless the question asks for the latest. | A trip is accepted just when it works and, if that's asked, no workable trip leaves later. An accepted trip starts and ends at the right stops, is on time, uses tables for that day and leaves enough time to change. Tapping each time of a workable trip once, in any order, gives that trip, if each ride is between two stops of its route and the second route misses the trip's start. (verdict.stet, trip.stet, picks.stet) | That the printed words of headings and footnotes mean what the rulebook says, by comparing with a separate model of a rider. That the generated tables meet that condition on routes, and that their stops and times run in order. Changing one tapped trip into another. |
+| Any trip that meets the deadline, the transfer time and any ready time is accepted, unless the question asks for the latest or the earliest. | A trip is accepted just when it works and, if that's asked, no workable trip leaves later or, on the way home, arrives sooner. An accepted trip starts and ends at the right stops, is on time, uses tables for that day and leaves enough time to change. Tapping each time of a workable trip once, in any order, gives that trip, if each ride is between two stops of its route and the second route misses the trip's start. (verdict.stet, trip.stet, picks.stet) | That the printed words of headings and footnotes mean what the rulebook says, by comparing with a separate model of a rider. That the generated tables meet that condition on routes, and that their stops and times run in order. Changing one tapped trip into another. |
+| A trip home is never accepted, or shown as the answer, if its bus leaves before the rider can reach the stop. | An accepted trip home leaves at or after the appointment's end plus the minutes to reach the stop. So does the answer that each question holds, and no workable trip is home before it. The Getting home lessons, and no others, ask for trips home. (verdict.stet, question.stet, generator.stet) | That the card prints that end and those minutes, and that **Show me how** describes and marks the answer that the question holds. That the story keeps the rider off a bus that leaves too soon. |
 | Every question has a workable trip. | A question can't exist without one, and a draft is only refused if it has none. The times that are searched are exactly those in its tables. (question.stet, timetable.stet) | That the generator always comes up with a question, and that the page draws those tables. |
-| Wrong direction, wrong day, a skipped footnote and too tight a change are tracked separately. | A failed trip is given each mistake that the rulebook finds in it, and no other, within the limits below. A wrong day or direction is blamed just when one of the ride's times is under such a heading, and never along with two different lines, given that a table has one pair of headings and lists its stops in its buses' order. The day or footnote of the bus that the rider gets on is blamed just when that bus would be no use even with the right columns. In a counted answer, each kind of mistake adds one to its own count and to no other, even if it was made on both buses. (verdict.stet, drill.stet) | That the model of a rider names the same mistakes, once each and in the same order. That the generated tables list their stops in that order. Which heading is ringed. |
+| Wrong direction, wrong day, a skipped footnote, too tight a change and leaving too soon are tracked separately. | A failed trip is given each mistake that the rulebook finds in it, and no other, within the limits below. Leaving too soon is blamed just when the first getting-on time is under the starting stop and before the ready time. A wrong day or direction is blamed just when one of the ride's times is under such a heading, and never along with two different lines, given that a table has one pair of headings and lists its stops in its buses' order. The day or footnote of the bus that the rider gets on is blamed just when that bus would be no use even with the right columns. In a counted answer, each kind of mistake adds one to its own count and to no other, even if it was made on both buses. (verdict.stet, drill.stet) | That the model of a rider names the same mistakes, once each and in the same order. That the generated tables list their stops in that order. Which heading is ringed. |
 | No tap vanishes without a word. | A time that fits no step is kept while any step is empty, unless it's taken back. A tap reports any other time that leaves its step as moved, dropped or replaced, by the rule above. (picks.stet) | Which step a time belongs to, and that the page shows that report in its status line. It hasn't been heard through a real screen reader. |
 | Only the first answer to a question counts. | Only an accepted trip adds a right answer, and it adds one, to the lesson in hand. No answer takes one away. A second answer, or one given after the answer was shown, changes nothing. Showing an answer, moving on and choosing a lesson leave progress alone. The page only counts verdicts that the judge gave. (drill.stet, app.stet) | That the page judges the tapped trip against the question on the screen, and that **Show me how** stops that question from counting. That a tab which has fallen behind can't answer, or give away, another tab's new question. |
 | Each is practiced on a small table before a full one. | The lesson in hand is never a full one until the small lessons of all the features that it uses are finished. (lesson.stet, progress.stet, drill.stet) | That a lesson's tables are the size that it says. |
 | A mix-up brings back its small table. | A counted mix-up in a feature of the lesson in hand calls for a review, which only a counted right answer on that skill's small table clears. Until then, moving on gives the small table of the earliest skill that's due, and no full table that uses the skill can be begun or counted. (progress.stet, drill.stet) | That a mistake is never blamed on a feature that the lesson doesn't have. |
-| Only the latest trip clears a finished skill's review. | Whatever was saved, such a review is only cleared by an accepted answer to a question that asks for the latest trip. A new question asks for the latest just when it's such a review, or the second or third of its three. Answering a question or showing its answer doesn't change what it asks. (drill.stet, generator.stet) | That the page prints and judges the question in hand, and says what it asks. |
-| Only one unfamiliar feature is introduced at a time. | The lesson in hand has at most one feature whose small lesson isn't finished, and nobody begins a skill before finishing the earlier small lessons. Nor is anyone held back: with no review waiting, the next lesson is an unfinished one for as long as there is one. (lesson.stet, progress.stet, drill.stet) | That a lesson's tables show its features and no others. Which unfinished lesson comes next, and what's practiced after the course. |
+| Only the latest trip, or the earliest trip home, clears a finished skill's review. | Whatever was saved, such a review is only cleared by an accepted answer to a question that asks for that trip. A new question asks for it just when it's such a review, or the second or third of its three. Answering a question or showing its answer doesn't change what it asks. (drill.stet, generator.stet) | That the page prints and judges the question in hand, and says what it asks. |
+| Only one unfamiliar feature is introduced at a time. | The lesson in hand has at most one feature whose small lesson isn't finished, and nobody begins a skill before finishing the earlier small lessons. Nor is anyone held back: with no review waiting, the next lesson is an unfinished one for as long as there is one. (lesson.stet, progress.stet, drill.stet) | That a lesson's tables show its features and no others, though a full trip home may have no change. Which unfinished lesson comes next, and what's practiced after the course. |
+| Nobody loses saved progress. | Upgrading a save from before Getting home keeps each old skill's counts and review, and starts the new one at zero. (progress.stet) | That the page reads such a save, and opens on its question. That the ten old lessons print and judge the same questions, by checksums over 50 of each. |
 
 ### Where the proofs stop
 
@@ -65,6 +67,7 @@ There are six skills: lines and times, direction, days, footnotes, transfers and
   - A change is only too tight if both of its times are under the stop for the change, and a trip is only late if it ends at the right stop.
   - A ride is given only the first of these that applies: wrong direction, wrong route, wrong starting stop, wrong ending stop, two different lines.
 - **Starting over.** It's proved that the page only starts over after the learner has confirmed it, and that nothing else makes a fresh course in place of a save that can be read. The only other things that can save are checking a trip, showing an answer, moving on and choosing a lesson. That those four build on the newest save, and don't put back an older copy, is only tested.
+- **Going back.** The version from before Getting home can't read a save that this one has written. So don't roll back, and reload any tab that's been open since before the update. Such a tab would start the course afresh, and at its next save put the real one aside under the key "drill.unread".
 - **Panics.** A claim about a function covers the calls that return, and it isn't proved that the page never panics. The claims in app.stet also rely on Stet's experimental model of a page.
 
 ### Checked as it runs
@@ -73,7 +76,7 @@ A save that can't be read, or that skips ahead in the course, is refused as it's
 
 ### Only tested
 
-The story, the advice, the worked answers, the map, saving, and all that the page draws are only tested. So is how often each habit finds the answer in a footnote lesson, which is counted over 1,000 questions of each size. So is ignoring the second half of a double click on a time, on the result's buttons and on **Show me how**, and keeping a time in sight when the keys move to it. Reading aloud is tested with a fake voice, and hasn't been heard through a real one.
+The story, the advice, the worked answers, the map, saving, and all that the page draws are only tested. So is how often each habit finds the answer in a footnote lesson, and how the earliest trips home are spread over the lines and how often the first bus is too soon, each counted over 1,000 questions of each size. So are jumping to a route and keeping the result's buttons in sight. So is ignoring the second half of a double click on a time, on the result's buttons and on **Show me how**, and keeping a time in sight when the keys move to it. Reading aloud is tested with a fake voice, and hasn't been heard through a real one.
 
 ## The code
 
@@ -88,4 +91,4 @@ It's in site/src. Each view has its style sheet beside it.
 | The state | session |
 | The views | app, appointment, leaflet, trip_slip, outcome, town_map, lesson_card, course_line, record, rider_pass, voice |
 
-The page uses Stet's look, icons, tabs, dialog and list_keys, and extra/data_table for the progress table. The timetables leave out extra/data_table. They have to look and read like paper, with a two-part caption and footnotes, and its sorting, searching and cards would remove the very thing that's being practiced. Footnotes leave out tooltips for the same reason.
+The page uses Stet's look, icons, tabs, dialog and list_keys, and extra/data_table for the progress table. The timetables leave out extra/data_table. They have to look and read like paper, with a two-part caption and footnotes, and its sorting, searching and cards would remove the very thing that's being practiced. Footnotes leave out tooltips for the same reason. The buttons for the routes leave out tabs, which would hide one route while the learner counts the minutes to the other.
