@@ -42,6 +42,15 @@ There are six skills: lines and times, direction, days, footnotes, transfers and
 - **Show me how** works forward: the sum, the first bus that can be caught, any footnote, any change, and then the arrival. It shows the earliest trip, and of several, the one that leaves first.
 - A save from before this skill keeps every count, every waiting review and the question in hand, with Getting home at zero. Someone who had "Ready to ride" earns it again by finishing the two new lessons. Practice after the course includes the full one.
 
+### Checking in early
+
+- **Progress** has a switch, "Check in 15 minutes early". It starts off, for old saves too, and is kept between visits. **Start over** turns it off.
+- While it's on, the card for a trip to an appointment gives "Appointment" and, 15 minutes sooner, "Check in by". The check-in time is the deadline: arriving exactly then is on time, arriving after it is "Too late", and the latest trip is the latest that makes it. The slip, the story, the findings, **Show me how** and **Listen** go by it, and call it that. Trips home don't change.
+- The switch takes effect at once, in every open tab. The question in hand keeps its appointment time, its timetables and its taps. One that's been answered or shown stays as it was asked, even when it's tried again.
+- **One exception to "at once".** A footnote or transfer question that was begun with the switch off may have no trip that makes check-in. Every question must have a workable trip, so that one keeps "Arrive by", and check-in starts with the next. Whenever a trip to an appointment doesn't follow the switch, a line under the switch says so.
+- A question that's begun with the switch on has its timetables planned around the check-in time. So it always has a trip that makes check-in, and its footnotes and changes matter as often as they do with the switch off.
+- Using the switch changes no count, clears no review, and never lets a question count twice.
+
 ## The rules that it keeps
 
 | Rule | Proved | Only tested |
