@@ -4,7 +4,7 @@ import ./clock
 import ./drill { Drill }
 import ./lesson { Lesson, Skill, TableSize }
 import ./question { Question }
-import ./samples { at, bus }
+import ./samples { at, bus, findings, printed, tapped }
 import ./story
 import ./timetable { Cell, Table }
 import ./town { Line }
@@ -99,24 +99,6 @@ fn from_city_hall(minutes_to_change: Int) -> Question {
   }
 
   Question.of(errand, two_routes) else panic("the sample has no answer")
-}
-
-fn printed(asked: Question, time: Int) -> Cell {
-  [cell] = asked.cells.filter(it => it.time == at(time)) else panic("that isn't printed just once")
-  cell
-}
-
-fn tapped(asked: Question, times: [Int]) -> Trip {
-  cells = times.map(time => printed(asked, time))
-  Trip {
-    first: Ride { on: cells[0], off: cells[1] },
-    second: cells.get(2).map(on => Ride { on, off: cells[3] }),
-  }
-}
-
-fn findings(asked: Question, times: [Int]) -> List<advice.Advice> {
-  planned = tapped(asked, times)
-  verdict.faults(asked.errand, planned).map(fault => advice.about(fault, asked, planned))
 }
 
 fn result(asked: Question, times: [Int]) -> Text {

@@ -1,10 +1,12 @@
 // Timetables that are written out by hand, so that the tests' answers can be checked by eye.
 import random { Rng }
+import ./advice
 import ./clock { Day, Time }
 import ./question { Question }
-import ./timetable { Bus, Exception, Footnote, Place, Service, Table }
+import ./timetable { Bus, Cell, Exception, Footnote, Place, Service, Table }
 import ./town { Line }
 import ./trip { Change, Errand, Ride, Trip }
+import ./verdict
 
 pub const east = 0
 pub const west = 1
@@ -76,7 +78,7 @@ fn ask(errand: Errand) -> Question {
 // The ride between two printed times, each of which is given by its table and its time.
 pub fn ride(on: (Int, Int), off: (Int, Int)) -> Ride { Ride { on: cell(on), off: cell(off) } }
 
-pub fn cell(wanted: (Int, Int)) -> timetable.Cell {
+pub fn cell(wanted: (Int, Int)) -> Cell {
   timetable.cells(tables())
       .first_where(it => it.place.table == wanted.0 and it.time == at(wanted.1))
     else panic("that time isn't printed")
@@ -88,6 +90,24 @@ pub fn one_bus(table: Int, on: Int, off: Int) -> Trip {
 
 pub fn two_buses(on: Int, off: Int, on_again: Int, off_again: Int) -> Trip {
   Trip { first: ride((east, on), (east, off)), second: ride((south, on_again), (south, off_again)) }
+}
+
+pub fn printed(asked: Question, time: Int) -> Cell {
+  [cell] = asked.cells.filter(it => it.time == at(time)) else panic("that isn't printed just once")
+  cell
+}
+
+pub fn tapped(asked: Question, times: [Int]) -> Trip {
+  cells = times.map(time => printed(asked, time))
+  Trip {
+    first: Ride { on: cells[0], off: cells[1] },
+    second: cells.get(2).map(on => Ride { on, off: cells[3] }),
+  }
+}
+
+pub fn findings(asked: Question, times: [Int]) -> List<advice.Advice> {
+  planned = tapped(asked, times)
+  verdict.faults(asked.errand, planned).map(fault => advice.about(fault, asked, planned))
 }
 
 // The best trip with some of its times swapped for others. Wholly random taps would seldom get

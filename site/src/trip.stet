@@ -13,12 +13,14 @@ pub data Homeward { ends: Time, minutes: Int } where 0 < minutes < 24 * 60 - end
 pub fn Homeward.ready(self) -> Time { @ends + @minutes }
 
 // The best trip to an appointment leaves last, and the best trip home arrives first.
+// `appointment` is its starting time, and is only given if the deadline is for checking in.
 pub data Errand {
   from: Stop,
   to: Stop,
   change: Change? = none,
   day: Day,
   deadline: Time,
+  appointment: Time? = none,
   homeward: Homeward? = none,
   wants_best: Bool = false,
 }

@@ -1,0 +1,40 @@
+// Has a question go by the time for checking in, over the same timetables.
+import ./question { Question }
+import ./rulebook
+import ./trip { Errand, Trip }
+
+pub const minutes_early = 15
+
+// Every question must have a workable trip, so if none would make check-in, it stays as it is.
+pub fn add_to(plain: Question) -> Question {
+  require plain.errand.deadline >= minutes_early
+
+  // The ticket's number is written out, so that these claims don't rest on `minutes_early`.
+  spec starts = plain.errand.deadline
+  spec can_check_in = plain.errand.homeward is none and any trip: Trip {
+    rulebook.is_printed(trip, plain.cells)
+      and rulebook.gets_there(trip, plain.errand)
+      and (trip.second else trip.first).off.time <= starts - 15
+  }
+
+  claim if can_check_in {
+    result.errand.appointment == starts and result.errand.deadline == starts - 15
+  } else {
+    result == plain
+  }
+
+  // Nothing else about the question changes.
+  claim result.tables == plain.tables
+  claim plain.errand
+    == Errand { ..result.errand, deadline: starts, appointment: plain.errand.appointment }
+
+  errand = plain.errand
+  if errand.homeward is not none { return plain }
+  early = Errand {
+    ..errand,
+    deadline: errand.deadline - minutes_early,
+    appointment: errand.deadline,
+  }
+
+  Question.of(early, plain.tables) else plain
+}
