@@ -49,7 +49,6 @@ fn explain(fault: Fault, question: Question, trip: Trip) -> Text {
   (on, off, errand) = (fault.ride.on, fault.ride.off, question.errand)
   (from, to) = (fault.leg.from.label, fault.leg.to.label)
   blamed = time_at_fault(fault, errand.day)
-  goal = if errand.homeward is none { "there" } else { "home" }
   match fault.mistake {
     :too_soon => explain_start(on, errand)
     :wrong_direction => "In this table {to} comes before {from}, so its buses go the other way. Use the {blamed.line.opposite().heading()} table, where {from} is to the left of {to}."
@@ -60,8 +59,14 @@ fn explain(fault: Fault, question: Question, trip: Trip) -> Text {
     :wrong_day => "This table is headed “{blamed.service.label}”, and your appointment is on {errand.day.label}. Read the black heading first."
     :skipped_footnote => explain_footnote(on, errand.day)
     :tight_change => explain_change(trip.first.off, on, errand)
-    :late => "This bus reaches {to} at {clock.text(off.time)}, and you need to be {goal} by {clock.text(errand.deadline)}. Look higher up the column."
+    :late => "This bus reaches {to} at {clock.text(off.time)}, and {deadline_clause(errand)}. Look higher up the column."
   }
+}
+
+fn deadline_clause(errand: Errand) -> Text {
+  deadline = clock.text(errand.deadline)
+  if errand.appointment is not none { return "your check-in time is {deadline}" }
+  "you need to be {if errand.homeward is none { "there" } else { "home" }} by {deadline}"
 }
 
 fn explain_start(on: Cell, errand: Errand) -> Text {

@@ -1,10 +1,13 @@
+import ./clock
 import ./generator
 import ./lesson { Lesson, TableSize }
 import ./samples { at, bus, findings, tapped }
+import ./story
 import ./timetable { Table }
 import ./town { Line }
 import ./trip { Change }
 import ./verdict
+import ./walkthrough
 
 // Everyone's first question, from Union Depot to the VA Clinic for an 11:15 am checkup.
 fn checkup(wants_best: Bool = false) -> Question {
@@ -89,4 +92,35 @@ test "a question stays as it is if no trip would make check-in" {
 test "a trip home has no check-in" (size: TableSize, seed: Int) {
   asked = generator.question_for(Lesson { skill: :home, size }, false, seed)
   expect add_to(asked) == asked
+}
+
+fn ending(asked: Question, times: [Int]) -> Text? {
+  story.tell(asked, tapped(asked, times)).beats.last().map(it => "{clock.text(it.time)} {it.text}")
+}
+
+test "the story counts the minutes to the check-in time" {
+  asked = add_to(checkup())
+  expect ending(asked, [1046, 1054])
+    == "11:00 am It's your check-in time. You made it with 6 minutes to spare."
+  expect ending(add_to(checkup_with([1044, 1052, 1100])), [1052, 1100])
+    == "11:00 am It's your check-in time. You made it on the dot."
+  expect ending(asked, [1106, 1114]) == "11:14 am You're 14 minutes late for check-in."
+  expect ending(asked, [1126, 1134]) == "11:34 am You're 34 minutes late for check-in."
+}
+
+test "a late trip's finding gives the check-in time" {
+  expect findings(add_to(checkup()), [1106, 1114]).map(it => it.text) == [
+    "This bus reaches VA Clinic at 11:14 am, and your check-in time is 11:00 am. Look higher up the column.",
+  ]
+}
+
+test "a worked answer goes back from the check-in time" {
+  expect walkthrough.steps(add_to(checkup())) == [
+    "Start from your check-in time, 11:00 am. That's 15 minutes before your 11:15 am appointment.",
+    "Find the Route 4 table headed “Every day” and “Eastbound to VA Clinic”. It has Union Depot to the left of VA Clinic.",
+    "Go down the VA Clinic column. The last time that isn't after 11:00 am is 10:54 am.",
+    "Follow the 10:54 am line left to Union Depot. You get on at 10:46 am.",
+  ]
+  expect walkthrough.steps(add_to(counseling()))[2]
+    == "Go down the Vet Center column. The last time that isn't after 3:15 pm is 3:07 pm."
 }

@@ -148,10 +148,12 @@ fn Story.get_off(edit self, reached: Cell, planned: Cell, leg: Leg) -> Bool {
 
 fn Story.arrive(edit self, time: Time, errand: Errand) -> Bool {
   (deadline, is_home) = (errand.deadline, errand.homeward is not none)
+  checks_in = errand.appointment is not none
   if time > deadline {
+    late = if checks_in { "late for check-in" } else { "late" }
     return @give_up(
       time,
-      "You're {if is_home { "home " } else { "" }}{clock.span(time - deadline)} late.",
+      "You're {if is_home { "home " } else { "" }}{clock.span(time - deadline)} {late}.",
     )
   }
 
@@ -163,6 +165,8 @@ fn Story.arrive(edit self, time: Time, errand: Errand) -> Bool {
 
   if is_home {
     @add(time, "You're home {spare}.")
+  } else if checks_in {
+    @add(deadline, "It's your check-in time. You made it {spare}.")
   } else {
     @add(deadline, "Your appointment starts. You made it {spare}.")
   }

@@ -4,11 +4,19 @@ import ./advice
 import ./clock { Time }
 import ./question { Question }
 import ./timetable { Cell }
-import ./trip { Homeward, Ride }
+import ./trip { Errand, Homeward, Ride }
 
 pub fn steps(question: Question) -> List<Text> {
-  homeward = question.errand.homeward else return work_back(question)
+  homeward =
+    question.errand.homeward else return find_check_in(question.errand) + work_back(question)
   work_forward(question, homeward)
+}
+
+fn find_check_in(errand: Errand) -> List<Text> {
+  starts = errand.appointment else return []
+  [
+    "Start from your check-in time, {clock.text(errand.deadline)}. That's {clock.span(starts - errand.deadline)} before your {clock.text(starts)} appointment.",
+  ]
 }
 
 fn work_back(question: Question) -> List<Text> {
