@@ -38,3 +38,12 @@ pub fn add_to(plain: Question) -> Question {
 
   Question.of(early, plain.tables) else plain
 }
+
+// Starts the appointment later, so that check-in falls on the deadline that the tables were planned
+// for. Its answer is then the planned one, and each footnote and change matters just as much.
+pub fn make_room_in(planned: Question) -> Question {
+  errand = planned.errand
+  if errand.homeward is not none { return planned }
+  later = Errand { ..errand, deadline: errand.deadline + minutes_early }
+  Question.of(later, planned.tables) else panic("a later deadline ruled out a trip")
+}

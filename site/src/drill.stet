@@ -1,16 +1,37 @@
-// All that's kept between visits: the learner's progress, and the question in hand.
+// All that's kept between visits: the learner's progress, the switch, and the question in hand.
 import json { Json }
+import ./check_in
+import ./generator
 import ./lesson { Lesson, Skill, skill_behind }
 import ./progress { Progress }
+import ./question { Question }
 import ./verdict { Mistake, Verdict }
 
-// This is all that it takes to print a question again.
-pub data Setting { lesson: Lesson, wants_best: Bool, seed: Int }
+// This is all that it takes to print a question again. `is_planned_for_check_in` is settled as the
+// question is begun, and `wants_check_in` follows the switch until it's answered or shown.
+pub data Setting {
+  lesson: Lesson,
+  wants_best: Bool,
+  seed: Int,
+  is_planned_for_check_in: Bool = false,
+  wants_check_in: Bool = false,
+}
 
 pub Setting is Json { wants_best as "wants_latest" }
 
+pub fn Setting.question(self) -> Question {
+  var asked = generator.question_for(@lesson, @wants_best, @seed)
+  if @is_planned_for_check_in { asked = check_in.make_room_in(asked) }
+  if @wants_check_in { check_in.add_to(asked) } else { asked }
+}
+
 // `is_counted` is true once the question has been answered, or its answer has been shown.
-pub type Drill { pub readonly progress: Progress, setting: Setting, is_counted: Bool }
+pub type Drill {
+  pub readonly progress: Progress,
+  setting: Setting,
+  is_counted: Bool,
+  pub readonly checks_in_early: Bool = false,
+}
   // The question in hand is always from a lesson that the learner is ready for.
   claim @progress.has_reached(@setting.lesson)
   // An answer is the only thing that changes progress, so a review can't be skipped.
@@ -24,7 +45,7 @@ pub Drill is Json { is_saved = true }
 
 pub fn Drill.new(seed: Int) -> Drill {
   claim every skill: Skill { result.progress.track(skill) == progress.Track {} }
-  claim not result.is_counted
+  claim not result.is_counted and not result.checks_in_early
 
   Drill {
     progress: Progress(),
@@ -38,12 +59,29 @@ pub fn Drill.new(seed: Int) -> Drill {
 // review that was saved as taking any trip.
 pub fn Drill.in_hand(self) -> Setting {
   claim result.lesson == @setting.lesson and result.seed == @setting.seed
+  claim if not @is_counted { result.wants_check_in == @checks_in_early }
 
+  if @is_counted { return @setting }
   lesson = @setting.lesson
   is_review = lesson.size == :small
     and @progress.has_finished(lesson)
     and @progress.track(lesson.skill).needs_review
-  Setting { ..@setting, wants_best: @setting.wants_best or (is_review and not @is_counted) }
+  Setting {
+    ..@setting,
+    wants_best: @setting.wants_best or is_review,
+    wants_check_in: @checks_in_early,
+  }
+}
+
+pub fn Drill.set_check_in(edit self, is_on: Bool) {
+  // This changes no count, clears no review, and doesn't let a question count again.
+  claim identical(self, Drill { ..old self, checks_in_early: is_on })
+
+  // It takes effect at once, but a question that's been answered or shown stays as it was asked.
+  spec held = (old self).in_hand()
+  claim @in_hand() == if @is_counted { held } else { Setting { ..held, wants_check_in: is_on } }
+
+  @checks_in_early = is_on
 }
 
 // Does nothing if the lesson isn't open.
@@ -63,7 +101,7 @@ pub fn Drill.begin(edit self, lesson: Lesson, seed: Int) {
   // A lesson's first question takes any trip. The others ask for the best, since a safe bus
   // avoids most traps.
   wants_best = @progress.right_answers(lesson) % progress.goal != 0
-  @setting = Setting { lesson, wants_best, seed }
+  @setting = Setting { lesson, wants_best, seed, is_planned_for_check_in: @checks_in_early }
   @is_counted = false
 }
 

@@ -81,3 +81,46 @@ test "a save from before Getting home is read, unless it skips ahead" {
   expect json.try_decode<Drill>(saved.replace(`{}]`, `{"right_on_small":1}]`)) is none
   expect json.try_decode<Drill>(saved.replace(`"reading"`, `"home"`)) is none
 }
+
+test "the switch changes the question in hand until it's answered, and then the next one" {
+  var drill = Drill(43)
+  drill.set_check_in(true)
+  expect drill.in_hand().question().errand.deadline == samples.at(1100)
+  drill.set_check_in(false)
+  expect drill == Drill(43)
+
+  drill.set_check_in(true)
+  expect drill.record(:accepted)
+  drill.set_check_in(false)
+  expect drill.in_hand().question().errand.deadline == samples.at(1100)
+  expect not drill.record(:accepted) and json.try_decode<Drill>(json.encode(drill)) == drill
+  drill.advance(7)
+  expect drill.in_hand().question() == generator.question_for(lesson.first, true, 7)
+}
+
+test "the switch leaves a question's appointment time and timetables alone" (setting: Setting) {
+  off = Setting { ..setting, wants_check_in: false }.question()
+  on = Setting { ..setting, wants_check_in: true }.question()
+  expect on.tables == off.tables and off.errand.appointment is none
+  expect (on.errand.appointment else on.errand.deadline) == off.errand.deadline
+}
+
+// So the odds that generator.tests counts for footnotes and changes hold with the switch on too.
+test "a question that's begun with the switch on has the deadline that its tables were planned for" (
+  lesson: Lesson,
+  seed: Int,
+) {
+  var drill = Drill(seed)
+  drill.set_check_in(true)
+  drill.advance(seed)
+  while drill.in_hand().lesson != lesson {
+    expect drill.record(:accepted)
+    drill.advance(seed)
+  }
+
+  (asked, planned) = (drill.in_hand().question(), generator.question_for(lesson, false, seed))
+  expect asked.tables == planned.tables and asked.best == planned.best
+  var errand = copy planned.errand
+  if lesson.skill != :home { errand.appointment = errand.deadline + 15 }
+  expect asked.errand == errand
+}

@@ -2,7 +2,7 @@
 // order of the columns, where the rules and the rulebook read the data behind them.
 import random
 import ./clock { Day }
-import ./generator { question_for }
+import ./drill { Setting }
 import ./lesson { Lesson }
 import ./question { Question }
 import ./samples { muddled_trip }
@@ -35,6 +35,14 @@ fn has_gone(time: Int, question: Question) -> Bool {
   question.errand.homeward is some(homeward) and time - homeward.minutes < homeward.ends
 }
 
+// Whether the rider gets in with less than 15 minutes to check in, or else after the card's time.
+fn is_late(time: Int, question: Question) -> Bool {
+  match question.errand.appointment {
+    some(starts) => starts - time < 15
+    none => time > question.errand.deadline
+  }
+}
+
 // Each pair of times between which a bus really carries people. The rider may get off anywhere.
 fn real_rides(question: Question) -> List<Ride> {
   day = question.errand.day
@@ -61,7 +69,7 @@ fn real_trips(question: Question) -> List<Trip> {
   errand = question.errand
   rides = real_rides(question)
   firsts = rides.filter(it => it.on.stop == errand.from and not has_gone(it.on.time, question))
-  lasts = rides.filter(it => it.off.stop == errand.to and it.off.time <= errand.deadline)
+  lasts = rides.filter(it => it.off.stop == errand.to and not is_late(it.off.time, question))
   change = errand.change else return firsts.filter(it => lasts.has(it)).map(first => Trip { first })
   firsts.flat_map(first => {
     lasts
@@ -72,12 +80,9 @@ fn real_trips(question: Question) -> List<Trip> {
 
 fn arrival(trip: Trip) -> Int { trip.second?.off.time else trip.first.off.time }
 
-test "the trips that are accepted are those that a rider could really make" (
-  lesson: Lesson,
-  wants_best: Bool,
-  seed: Int,
-) {
-  asked = question_for(lesson, wants_best, seed)
+test "the trips that are accepted are those that a rider could really make" (setting: Setting) {
+  Setting { lesson, wants_best, .. } = setting
+  asked = setting.question()
   real = real_trips(asked)
   expect real.has(asked.best)
   expect real.size == question.workable_trips(asked.errand, asked.cells).size
@@ -140,14 +145,14 @@ fn real_mistakes(question: Question, trip: Trip) -> List<(Mistake, Ride)> {
     found.append(real_slips(question, last, via, errand.to).map(it => (it, last)))
   }
 
-  if last.off.stop == errand.to and last.off.time > errand.deadline { found.push((:late, last)) }
+  if last.off.stop == errand.to and is_late(last.off.time, question) { found.push((:late, last)) }
   found
 }
 
 // Compares the judge with the model on some muddled trips, and returns the mistakes that came up.
-fn compare_mistakes(lesson: Lesson, seed: Int) -> List<Mistake> {
-  asked = question_for(lesson, false, seed)
-  var rng = random.new(seed), seen = List<Mistake>()
+fn compare_mistakes(setting: Setting) -> List<Mistake> {
+  asked = setting.question()
+  var rng = random.new(setting.seed), seen = List<Mistake>()
   for _ in 0..50 {
     planned = muddled_trip(asked, edit rng)
     given: List<(Mistake, Ride)> = match verdict.judge(asked, planned) {
@@ -162,12 +167,15 @@ fn compare_mistakes(lesson: Lesson, seed: Int) -> List<Mistake> {
   seen
 }
 
-test "a trip is given the mistakes that a rider really made" (lesson: Lesson, seed: Int) {
-  _ = compare_mistakes(lesson, seed)
+test "a trip is given the mistakes that a rider really made" (setting: Setting) {
+  _ = compare_mistakes(setting)
 }
 
 test "the muddled trips try every kind of mistake" {
   hardest = Lesson { skill: :home, size: :full }
-  seen = [1, 2, 3, 4, 5, 6, 7, 8].flat_map(seed => compare_mistakes(hardest, seed))
+  seen = [1, 2, 3, 4, 5, 6, 7, 8].flat_map(seed => {
+    compare_mistakes(Setting { lesson: hardest, wants_best: false, seed })
+  })
+
   expect Mistake.all.filter(it => not seen.has(it)) == []
 }

@@ -1,3 +1,4 @@
+import ./drill { Setting }
 import ./generator
 import ./lesson { Lesson, TableSize }
 import ./samples { direct, with_change }
@@ -32,8 +33,8 @@ fn expect_no_earlier_bus(question: Question, ride: Ride, ready: Int) {
   }
 }
 
-test "it never passes over a bus without a footnote that rules it out" (lesson: Lesson, seed: Int) {
-  question = generator.question_for(lesson, false, seed)
+test "it never passes over a bus without a footnote that rules it out" (setting: Setting) {
+  question = setting.question()
   (errand, answer) = (question.errand, question.best)
   if errand.homeward is some(homeward) {
     expect_no_earlier_bus(question, answer.first, homeward.ends + homeward.minutes)
