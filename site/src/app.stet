@@ -31,6 +31,7 @@ claim never uses Storage.set except [
   session.show_answer,
   session.next_question,
   session.practice,
+  session.set_check_in,
   session.start_over,
 ]
 

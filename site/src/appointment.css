@@ -12,6 +12,8 @@ h2 { margin-top: -0.5rem; font-size: 1.5rem; line-height: 1.2 }
 
 dl { display: grid; grid-template-columns: 1fr 1fr; gap: 0.35rem 0.75rem; margin: 0 }
 dl > div { display: block; padding-top: 0.3rem; border-top: 1px solid var(--border) }
+/* With a check-in time, the day has its own row, so that the two times and the two stops pair up. */
+dl > div:first-child:nth-last-child(odd) { grid-column: 1 / -1 }
 dt { color: var(--muted-foreground); font-size: 0.85rem; line-height: 1.2 }
 dd { margin: 0; font-size: 1.2rem; font-weight: 700; line-height: 1.3 }
 

@@ -36,6 +36,16 @@ fn occasion(errand: Errand) -> Str {
 
 // The time that the rider is ready is left for the learner to work out.
 fn details(errand: Errand) -> List<(Text, Text)> {
+  if errand.appointment is some(starts) {
+    return [
+      ("Day", errand.day.label),
+      ("Appointment", clock.text(starts)),
+      ("Check in by", clock.text(errand.deadline)),
+      ("From", errand.from.label),
+      ("To", errand.to.label),
+    ]
+  }
+
   homeward = errand.homeward else return [
     ("Day", errand.day.label),
     ("Arrive by", clock.text(errand.deadline)),
@@ -58,6 +68,8 @@ fn spoken(errand: Errand) -> Text {
     it => "Change buses at {it.stop.label}, and allow at least {clock.span(it.minutes)}. "
   )
   plan = match errand.homeward {
+    none if errand.appointment is some(starts) =>
+      "Your appointment is at {clock.text(starts)}. You need to check in at"
     none => "You need to be at"
     some(homeward) => "Your appointment ends at {clock.text(homeward.ends)}, and you need {clock.span(homeward.minutes)} to reach the stop. You need to be home at"
   }

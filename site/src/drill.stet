@@ -20,9 +20,9 @@ pub data Setting {
 pub Setting is Json { wants_best as "wants_latest" }
 
 pub fn Setting.question(self) -> Question {
-  var asked = generator.question_for(@lesson, @wants_best, @seed)
-  if @is_planned_for_check_in { asked = check_in.make_room_in(asked) }
-  if @wants_check_in { check_in.add_to(asked) } else { asked }
+  planned = generator.question_for(@lesson, @wants_best, @seed)
+  plain = if @is_planned_for_check_in { check_in.make_room_in(planned) } else { planned }
+  if @wants_check_in { check_in.add_to(plain) } else { plain }
 }
 
 // `is_counted` is true once the question has been answered, or its answer has been shown.

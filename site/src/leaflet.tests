@@ -78,6 +78,23 @@ test "a time that the keys reach stays clear of the longer slip for a trip home"
   }
 }
 
+test "a time that the keys reach stays clear of the slip with a check-in time" {
+  set_time_limit(120s)
+  (width, height) = each((580, 480), (320, 568))
+  tab = open_lesson(:transfer, :full, 5, right_answers: 1, checks_in_early: true)
+  tab.resize(width, height)
+  tap(tab, ["12:07 pm at Union Depot", "12:56 pm at Elm Street", "12:26 pm at VA Clinic"])
+  expect tab.texts(css(".reminder"))
+    == ["Latest trip to Elm Street for check-in by 2:00 pm on Saturday. Allow 5 minutes to change."]
+  tab.focus(css("#time-0-0-0"))
+  for key in List.filled(7, "down") + List.filled(7, "up") {
+    tab.press(key)
+    time = tab.bounding_box(css(".time:focus"))
+    expect time.y + time.height <= tab.bounding_box(css(".slip")).y
+    expect time.y >= 0.0 and not is_focus_under_the_stops(tab)
+  }
+}
+
 test "the largest question fits a phone, and its slip repeats the errand" {
   set_time_limit(120s)
   tab = open_lesson(:transfer, :full, 5, right_answers: 1)

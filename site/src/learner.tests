@@ -8,9 +8,10 @@ import ./picks { Picks }
 
 // Opens the page for someone who has finished every earlier lesson. The question asks for the
 // best trip if they have some right answers in this one.
-pub fn open_lesson(skill: Skill, size: TableSize, seed: Int, right_answers: Int = 0) -> BrowserTab {
+pub fn open_lesson(skill: Skill, size: TableSize, seed: Int, right_answers: Int = 0, checks_in_early: Bool = false) -> BrowserTab {
   wanted = Lesson { skill, size }
   var drill = Drill(seed)
+  drill.set_check_in(checks_in_early)
   while drill.in_hand().lesson != wanted or drill.progress.right_answers(wanted) < right_answers {
     _ = drill.record(:accepted)
     drill.advance(seed)
@@ -30,6 +31,13 @@ pub fn tap(tab: BrowserTab, times: [Str]) {
 pub fn answer(tab: BrowserTab, times: [Str]) {
   tap(tab, times)
   tab.click("Check my trip")
+}
+
+pub const check_in_switch = "Check in 15 minutes early"
+
+// Turns the switch on or off, and comes back to the question.
+pub fn flip_check_in(tab: BrowserTab) {
+  for control in ["Progress", check_in_switch, "Practice"] { tab.click(control) }
 }
 
 pub fn saved_drill(tab: BrowserTab) -> Drill {

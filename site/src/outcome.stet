@@ -61,13 +61,12 @@ view Checked(answer: Answer) {
 
 view WorkedAnswer() {
   live steps = walkthrough.steps(session.asked)
+  live goal = if session.asked.errand.appointment is none { "appointment" } else { "check-in time" }
 
   <section class="outcome" aria-label="Worked answer">
     <Heading
       icon={icons.lightbulb}
-      title={
-        if @is_homeward { "Work forward to get home" } else { "Work back from the appointment" }
-      }
+      title={if @is_homeward { "Work forward to get home" } else { "Work back from the {@goal}" }}
       spoken={@steps.join(" ")}
     />
     <ol class="working">

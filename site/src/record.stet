@@ -2,6 +2,8 @@
 import fields
 import extra/data_table
 import widgets/dialog
+import ./check_in
+import ./clock
 import ./lesson { Lesson, Skill }
 import ./lesson_card { Punches }
 import ./rider_pass { RiderPass }
@@ -39,6 +41,7 @@ pub view Record() {
         }
       </data_table.Table>
     </section>
+    <CheckInSwitch/>
     <footer>
       <p>
         "This is kept only in this browser. If someone else is going to practice here, they can start over."
@@ -47,6 +50,33 @@ pub view Record() {
     </footer>
     <dialog.ConfirmDialog/>
   </div>
+}
+
+view CheckInSwitch() {
+  live errand = session.asked.errand
+  live is_put_off =
+    @errand.homeward is none and (@errand.appointment is not none) != session.checks_in_early
+
+  <section class="check-in">
+    <label>
+      <input
+        type="checkbox"
+        role="switch"
+        aria-describedby="about-check-in"
+        checked={session.checks_in_early}
+        on.change={session.set_check_in(checked)}
+      />
+      "Check in {clock.span(check_in.minutes_early)} early"
+    </label>
+    <p id="about-check-in">
+      "Clinics ask you to arrive before your appointment starts. With this on, the card gives a check-in time, and you need to be there by then. "
+      <b role="status">
+        if @is_put_off {
+          "The question you're on stays as it was asked. The change starts with the next one."
+        }
+      </b>
+    </p>
+  </section>
 }
 
 view LessonCell(lesson: Lesson) {

@@ -1,7 +1,6 @@
 // The page's state. The drill is saved in the browser, and the taps last until the page is closed.
 import storage
 import ./drill { Drill }
-import ./generator
 import ./lesson { Lesson }
 import ./picks { Effect, Picks }
 import ./story
@@ -25,8 +24,9 @@ pub table Screen | title: Str {
 live saved = storage.slot("drill", Drill(first_seed), on.outside_change: clear_answer())
 
 pub live progress = @saved.value.progress
+pub live checks_in_early = @saved.value.checks_in_early
 pub live setting = @saved.value.in_hand()
-pub live asked = generator.question_for(@setting.lesson, @setting.wants_best, @setting.seed)
+pub live asked = @setting.question()
 
 pub var screen = Screen.practice
 pub var stage = Stage.choosing
@@ -94,6 +94,8 @@ pub fn practice(lesson: Lesson) {
   @saved.change(it => it.begin(lesson, seed))
   face_question()
 }
+
+pub fn set_check_in(is_on: Bool) { @saved.change(it => it.set_check_in(is_on)) }
 
 pub fn start_over() {
   @saved.set(Drill(first_seed))

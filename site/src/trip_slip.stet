@@ -91,7 +91,8 @@ fn prompt(steps: [Step], trip_name: Str) -> Text {
 
 // On a phone the appointment card scrolls away, so the slip repeats what's easy to forget.
 fn reminder(errand: Errand) -> Text {
-  goal = "to {errand.to.label} by {clock.text(errand.deadline)} on {errand.day.label}."
+  purpose = if errand.appointment is none { "" } else { " for check-in" }
+  goal = "to {errand.to.label}{purpose} by {clock.text(errand.deadline)} on {errand.day.label}."
   if errand.homeward is some(homeward) {
     trip_wanted = if errand.wants_best { "Earliest trip" } else { "Any trip" }
     change = errand.change.map(it => ", and {it.minutes} to change") else ""

@@ -1,5 +1,5 @@
 import test_tabs { BrowserTab, css, open_tab, wait }
-import ./learner { answer, open_lesson }
+import ./learner { answer, flip_check_in, open_lesson }
 
 // A reading has finished by the twentieth time that it's asked, which is after about five seconds.
 // As in a browser, a hush ends whichever reading there is.
@@ -51,6 +51,22 @@ test "a trip home is read without its sum, until the answer is explained" {
   tab.click("Listen to the explanation")
   said = Voice.say.calls[1].args.text
   expect said.contains("you start for home") and said.contains("you're ready at 2:00 pm")
+}
+
+test "with the switch on, the question, the result and the worked answer are read by check-in" {
+  tab = open_tab("/")
+  flip_check_in(tab)
+  tab.click("Listen to the question")
+  expect Voice.say.calls[0].args.text
+    == "It's Monday, and you're at Union Depot. Your appointment is at 11:15 am. You need to check in at VA Clinic by 11:00 am. Find any bus that gets you there on time."
+  answer(tab, ["11:06 am", "11:14 am"])
+  tab.click("Listen to the explanation")
+  said = Voice.say.calls[1].args.text
+  expect said.contains("14 minutes late for check-in")
+    and said.contains("check-in time is 11:00 am")
+  tab.click("Show me how")
+  tab.click("Listen to the explanation")
+  expect Voice.say.calls[2].args.text.starts_with("Start from your check-in time, 11:00 am.")
 }
 
 fn buttons(tab: BrowserTab) -> List<Text> {

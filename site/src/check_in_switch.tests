@@ -1,0 +1,171 @@
+// The check-in switch on the page. The first question is for an 11:15 am checkup.
+import test_tabs { BrowserTab, css, open_tab }
+import ./learner { answer, check_in_switch, flip_check_in, open_lesson, saved_drill, slips, tap }
+
+with test_tabs
+
+const plain_times: List<Text> = ["Arrive by 11:15 am"]
+const check_in_times: List<Text> = ["Appointment 11:15 am", "Check in by 11:00 am"]
+
+// What the card gives between the day and the two stops.
+fn times(tab: BrowserTab) -> List<Text> {
+  details = tab.texts(css(".appointment dl > div"))
+  details[1..details.size - 2]
+}
+
+fn tables(tab: BrowserTab) -> List<Text> { tab.texts(css(".leaflet")) }
+
+// Whether the switch is on, and whether the page says that the question in hand doesn't follow it.
+fn look_at_switch(tab: BrowserTab) -> Text {
+  tab.click("Progress")
+  state = if tab.is_checked(check_in_switch) { "on" } else { "off" }
+  is_put_off = tab.has_text(css(".check-in"), "The change starts with the next one.")
+  tab.click("Practice")
+  if is_put_off { "{state} from the next question" } else { state }
+}
+
+test "the switch gives the card a check-in time over the same lines, and either early bus makes it" {
+  tab = open_tab("/")
+  printed = tables(tab)
+  expect look_at_switch(tab) == "off" and times(tab) == plain_times
+  flip_check_in(tab)
+  expect look_at_switch(tab) == "on" and times(tab) == check_in_times and tables(tab) == printed
+  tab.resize(390, 740)
+  expect tab.texts(css(".reminder"))
+    == ["Any trip to VA Clinic for check-in by 11:00 am on Monday."]
+
+  (on, off, spare) = each(("10:26 am", "10:34 am", 26), ("10:46 am", "10:54 am", 6))
+  answer(tab, [on, off])
+  expect tab.texts(css("#outcome, .timeline li:last-child, .tally")) == [
+    "You made it.",
+    "11:00 am It's your check-in time. You made it with {spare} minutes to spare.",
+    "That's 1 of 3 for this lesson.",
+  ]
+}
+
+test "the taps are kept, and a trip that misses check-in is too late" {
+  tab = open_tab("/")
+  tap(tab, ["11:06 am", "11:14 am"])
+  flip_check_in(tab)
+  expect tab.texts(css(".time[aria-pressed=true]")) == ["11:06 am", "11:14 am"]
+  tab.click("Check my trip")
+  expect tab.texts(css(".timeline li:last-child, .finding :is(h3, p), .ringed")) == [
+    "11:14 am You're 14 minutes late for check-in.",
+    "Too late",
+    "This bus reaches VA Clinic at 11:14 am, and your check-in time is 11:00 am. Look higher up the column.",
+    "11:14 am",
+  ]
+  expect slips(tab) == [1, 0, 0, 0, 0, 0]
+}
+
+test "the same taps are accepted if the switch is turned off again first" {
+  tab = open_tab("/")
+  tap(tab, ["11:06 am", "11:14 am"])
+  flip_check_in(tab)
+  flip_check_in(tab)
+  tab.click("Check my trip")
+  expect tab.texts(css("#outcome, .tally")) == ["You made it.", "That's 1 of 3 for this lesson."]
+}
+
+test "the latest bus, and the one that's shown, is the latest that makes check-in" {
+  tab = open_lesson(:reading, :small, 43, right_answers: 1)
+  flip_check_in(tab)
+  answer(tab, ["10:26 am", "10:34 am"])
+  expect tab.texts(css("#outcome")) == ["That works, but you could leave later."]
+  tab.click("Show me how")
+  expect tab.texts(css("#outcome")) == ["Work back from the check-in time"]
+  expect tab.has_text(css(".working"), "The last time that isn't after 11:00 am is 10:54 am.")
+  expect tab.texts(css(".time[aria-pressed=true]")) == ["10:46 am", "10:54 am"]
+  tab.click("Try it myself")
+  answer(tab, ["10:46 am", "10:54 am"])
+  expect tab.texts(css("#outcome")) == ["You made it."]
+}
+
+test "an answered question stays as it was asked, and the next one has a check-in time" {
+  tab = open_tab("/")
+  answer(tab, ["11:06 am", "11:14 am"])
+  flip_check_in(tab)
+  expect look_at_switch(tab) == "on from the next question" and times(tab) == plain_times
+  expect tab.texts(css("#outcome, .tally")) == ["You made it.", "That's 1 of 3 for this lesson."]
+  tab.click("Next question")
+  expect look_at_switch(tab) == "on" and tab.is_visible("Check in by")
+
+  (appointment, printed) = (times(tab)[0], tables(tab))
+  flip_check_in(tab)
+  expect times(tab) == [appointment.replace("Appointment", "Arrive by")] and tables(tab) == printed
+}
+
+test "a shown question keeps its check-in time once the switch is off, and still doesn't count" {
+  tab = open_tab("/")
+  flip_check_in(tab)
+  tab.click("Show me how")
+  flip_check_in(tab)
+  tab.reload()
+  expect look_at_switch(tab) == "off from the next question" and times(tab) == check_in_times
+  answer(tab, ["11:06 am", "11:14 am"])
+  expect tab.texts(css(".finding h3")) == ["Too late"] and slips(tab) == [0, 0, 0, 0, 0, 0]
+  tab.click("Try this one again")
+  answer(tab, ["10:46 am", "10:54 am"])
+  expect tab.texts(css(".tally")) == ["That one was for practice. The next one counts."]
+}
+
+test "the switch outlasts a reload, and starting over turns it off" {
+  tab = open_tab("/")
+  flip_check_in(tab)
+  tab.reload()
+  expect look_at_switch(tab) == "on" and times(tab) == check_in_times
+  for button in ["Progress", "Start over", "Erase my progress"] { tab.click(button) }
+  expect look_at_switch(tab) == "off" and times(tab) == plain_times
+}
+
+test "a question with no trip that makes check-in stays as it was asked, and the page says so" {
+  // A footnote rules out the only bus before the 3:30 pm.
+  tab = open_lesson(:footnote, :small, 6)
+  tap(tab, ["3:30 pm", "3:43 pm"])
+  before = tab.screen()
+  flip_check_in(tab)
+  expect look_at_switch(tab) == "on from the next question"
+  expect times(tab) == ["Arrive by 3:45 pm"] and tab.screen() == before
+  tab.click("Check my trip")
+  expect tab.texts(css("#outcome, .tally")) == ["You made it.", "That's 1 of 3 for this lesson."]
+  tab.click("Next question")
+  expect tab.is_visible("Check in by")
+}
+
+test "a trip home has the same card, tables and answer either way" {
+  tab = open_lesson(:home, :small, 2)
+  before = tab.screen()
+  flip_check_in(tab)
+  expect look_at_switch(tab) == "on" and tab.screen() == before
+  answer(tab, ["11:23 am", "11:31 am"])
+  expect tab.texts(css("#outcome, .timeline li:last-child"))
+    == ["You made it.", "11:31 am You're home with 14 minutes to spare."]
+}
+
+test "a save from before the switch opens with it off, and keeps its question, counts and reviews" {
+  untouched = `{"right_on_small":0,"right_on_full":0,"slips":0,"needs_review":false}`
+  tracks = [
+    `{"right_on_small":4,"right_on_full":3,"slips":1,"needs_review":false}`,
+    `{"right_on_small":3,"right_on_full":2,"slips":2,"needs_review":true}`,
+    `{"right_on_small":1,"right_on_full":0,"slips":0,"needs_review":false}`,
+    untouched,
+    untouched,
+    untouched,
+  ]
+  setting = `{"lesson":{"skill":"reading","size":"small"},"wants_latest":true,"seed":43}`
+  progress = `{"stet_version":2,"tracks":[` + tracks.join(",") + `]}`
+  save = `{"progress":` + progress + `,"setting":` + setting + `,"is_counted":false}`
+  tab = open_tab("/")
+  tab.store(:local, "drill", save)
+  tab.reload()
+  expect look_at_switch(tab) == "off" and times(tab) == plain_times
+  expect tab.texts(css(".ask")) == ["Find the latest bus that gets you there on time."]
+  tab.click("Progress")
+  expect tab.texts(css(".slips b")) == ["1", "2", "0", "0", "0", "0"]
+  expect tab.texts(css(".lesson-cell"))[2..5]
+    == ["3 of 3 Practice", "2 of 3 After a review", "1 of 3 Practice"]
+
+  before = saved_drill(tab).progress
+  tab.click(check_in_switch)
+  expect saved_drill(tab).checks_in_early and saved_drill(tab).progress == before
+}
