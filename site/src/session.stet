@@ -20,8 +20,7 @@ pub table Screen | title: Str {
   record         | "Progress"
 }
 
-// Another tab may have moved on to a new question, which the taps here wouldn't fit.
-live saved = storage.slot("drill", Drill(first_seed), on.outside_change: clear_answer())
+live saved = storage.slot("drill", Drill(first_seed), on.outside_change: follow_other_tab())
 
 pub live progress = @saved.value.progress
 pub live checks_in_early = @saved.value.checks_in_early
@@ -42,12 +41,16 @@ pub live chosen = @tapped else Picks(@asked.errand)
 
 pub var last_tap: Effect? = none
 
+// What was saved when the taps or the result here last changed.
+var answering: Drill? = none
+
 pub fn switch_to(screen: Screen) { @screen = screen }
 
 pub fn tap(cell: Cell) {
   var changed = @chosen
   @last_tap = changed.tap(cell, @asked.errand)
   @tapped = changed
+  @answering = @saved.value
 }
 
 pub fn take_back(slot: Size) {
@@ -102,11 +105,20 @@ pub fn start_over() {
   face_question()
 }
 
+// Another tab may have moved on to a new question, which the taps here wouldn't fit. They're kept
+// if it has only used the switch.
+fn follow_other_tab() {
+  var switched = copy (@answering else return)
+  switched.set_check_in(@checks_in_early)
+  if switched != @saved.value { clear_answer() }
+}
+
 fn clear_answer() { (@stage, @tapped, @last_tap) = (:choosing, none, none) }
 
 fn new_seed() -> Int { Random.below(1_000_000_000) }
 
 fn face_outcome() {
+  @answering = @saved.value
   Window.focus("outcome")
   Window.scroll_to("outcome")
 }

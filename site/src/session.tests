@@ -1,6 +1,6 @@
 import json
-import test_tabs { css, open_tab }
-import ./learner { move_on_unheard, open_lesson, saved_drill }
+import test_tabs { css, open_tab, wait }
+import ./learner { flip_check_in, move_on_unheard, open_lesson, saved_drill }
 
 with test_tabs
 
@@ -46,4 +46,37 @@ test "a tab that didn't hear another's answer keeps it on the way to a new quest
   for button in buttons { tab.click(button) }
   expect saved_drill(tab).in_hand() != answered.in_hand()
   expect saved_drill(tab).progress == answered.progress
+}
+
+test "another tab's switch takes effect here, and keeps the taps and then the result" {
+  (one, other) = (open_tab("/"), open_tab("/"))
+  learner.tap(one, ["11:06 am", "11:14 am"])
+  flip_check_in(other)
+  wait(1s)
+  expect one.is_visible("Check in by") and one.texts(css(".slip b")) == ["11:06 am", "11:14 am"]
+  one.click("Check my trip")
+  flip_check_in(other)
+  wait(1s)
+  expect one.is_visible("Check in by") and one.texts(css(".finding h3")) == ["Too late"]
+}
+
+test "a tab that didn't hear of the switch brings up the new card before it judges or shows" {
+  tab = open_tab("/")
+  learner.tap(tab, ["11:06 am", "11:14 am"])
+  var switched = Drill(first_seed)
+  switched.set_check_in(true)
+  tab.store(:local, "drill", json.encode(switched), is_heard: false)
+  tab.click(each("Check my trip", "Show me how"))
+  expect saved_drill(tab) == switched and tab.is_visible("Check in by")
+  expect tab.texts(css(".slip b")) == ["11:06 am", "11:14 am"]
+}
+
+test "the switch in a tab that has fallen behind keeps the newer save, and drops its own taps" {
+  tab = open_lesson(:transfer, :small, 5)
+  learner.tap(tab, ["4:06 pm"])
+  var moved_on = move_on_unheard(tab)
+  flip_check_in(tab)
+  moved_on.set_check_in(true)
+  expect saved_drill(tab) == moved_on
+  expect tab.count(css(".slip li")) == 2 and tab.count(css(".slip .filled")) == 0
 }
