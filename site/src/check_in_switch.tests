@@ -169,3 +169,16 @@ test "a save from before the switch opens with it off, and keeps its question, c
   tab.click(check_in_switch)
   expect saved_drill(tab).checks_in_early and saved_drill(tab).progress == before
 }
+
+test "the course can be finished with the switch on, and only its trips home have no check-in" {
+  set_time_limit(120s)
+  tab = open_tab("/")
+  flip_check_in(tab)
+  for done in 0..36 {
+    if done > 0 { tab.click("Next question") }
+    expect tab.is_visible("Check in by") == (done < 30)
+    learner.answer_rightly(tab)
+  }
+
+  expect tab.is_visible("Ready to ride")
+}

@@ -5,6 +5,7 @@ import ./generator
 import ./lesson { Lesson, Skill, skill_behind }
 import ./progress { Progress }
 import ./question { Question }
+import ./trip { Trip }
 import ./verdict { Mistake, Verdict }
 
 // This is all that it takes to print a question again. `is_planned_for_check_in` is settled as the
@@ -20,6 +21,35 @@ pub data Setting {
 pub Setting is Json { wants_best as "wants_latest" }
 
 pub fn Setting.question(self) -> Question {
+  spec drafted = generator.question_for(@lesson, @wants_best, @seed)
+  spec is_home = @lesson.skill == :home
+  claim result.errand.wants_best == @wants_best and (result.errand.homeward is not none) == is_home
+
+  // Neither the timetables nor the appointment's time depend on `wants_check_in`.
+  claim result.tables == drafted.tables
+  claim (result.errand.appointment else result.errand.deadline)
+    == drafted.errand.deadline + if @is_planned_for_check_in and not is_home { 15 } else { 0 }
+
+  // A check-in time is 15 minutes early, and the trip that's shown as the answer makes it.
+  claim if result.errand.appointment is some(starts) {
+    @wants_check_in
+      and result.errand.deadline == starts - 15
+      and result.best.arrives() <= starts - 15
+  }
+
+  // It's only left out of a question that wasn't planned for it, and has no trip that would make
+  // it.
+  claim if @wants_check_in and not is_home and result.errand.appointment is none {
+    not @is_planned_for_check_in and every other: Trip {
+      if other.is_among(result.cells) and other.works(result.errand) {
+        other.arrives() > result.errand.deadline - 15
+      }
+    }
+  }
+
+  // A trip home, and a question that the switch was never on for, are as the generator made them.
+  claim if is_home or not (@is_planned_for_check_in or @wants_check_in) { result == drafted }
+
   planned = generator.question_for(@lesson, @wants_best, @seed)
   plain = if @is_planned_for_check_in { check_in.make_room_in(planned) } else { planned }
   if @wants_check_in { check_in.add_to(plain) } else { plain }
@@ -36,6 +66,8 @@ pub type Drill {
   claim @progress.has_reached(@setting.lesson)
   // An answer is the only thing that changes progress, so a review can't be skipped.
   claim every method except [record] { @progress == old @progress }
+  // Nothing but the switch turns check-in on or off.
+  claim every method except [set_check_in] { @checks_in_early == old @checks_in_early }
   // No answer counts on a full table while a skill that it uses is waiting for its review.
   claim every method {
     if not skips_a_review(old self) { not skips_a_review(self) }
@@ -199,12 +231,14 @@ fn Drill.close_question(edit self) {
   @is_counted = true
 }
 
-// The best trip is asked for in the second and third of each three, and in a finished review.
+// The best trip is asked for in the second and third of each three, and in a finished review. A
+// new question is planned for check-in just when the switch is on.
 spec fn asks_as_it_should(drill: Drill) -> Bool {
-  Setting { lesson, wants_best, .. } = drill.in_hand()
+  Setting { lesson, wants_best, is_planned_for_check_in, .. } = drill.in_hand()
   right = drill.progress.right_answers(lesson)
   is_waiting = lesson.size == :small and drill.progress.track(lesson.skill).needs_review
   wants_best == (right % 3 != 0 or (right >= 3 and is_waiting))
+    and is_planned_for_check_in == drill.checks_in_early
 }
 
 spec fn skips_a_review(drill: Drill) -> Bool {

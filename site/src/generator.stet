@@ -15,6 +15,7 @@ data Journey { from: Stop, to: Stop, change: Change?, first_line: Line, last_lin
 pub fn question_for(lesson: Lesson, wants_best: Bool, seed: Int) -> Question {
   claim result.errand.wants_best == wants_best
   claim (result.errand.homeward is not none) == (lesson.skill == :home)
+  claim result.errand.appointment is none
 
   var rng = random.new(seed)
 

@@ -2,13 +2,18 @@
 import json
 import test_tabs { BrowserTab, css, open_blank_tab }
 import ./drill { Drill }
-import ./generator
 import ./lesson { Lesson, Skill, TableSize }
 import ./picks { Picks }
 
 // Opens the page for someone who has finished every earlier lesson. The question asks for the
 // best trip if they have some right answers in this one.
-pub fn open_lesson(skill: Skill, size: TableSize, seed: Int, right_answers: Int = 0, checks_in_early: Bool = false) -> BrowserTab {
+pub fn open_lesson(
+  skill: Skill,
+  size: TableSize,
+  seed: Int,
+  right_answers: Int = 0,
+  checks_in_early: Bool = false,
+) -> BrowserTab {
   wanted = Lesson { skill, size }
   var drill = Drill(seed)
   drill.set_check_in(checks_in_early)
@@ -68,8 +73,7 @@ pub fn slips(tab: BrowserTab) -> List<Int> {
 
 // Gives the best trip, which suits any question.
 pub fn answer_rightly(tab: BrowserTab) {
-  setting = saved_drill(tab).in_hand()
-  asked = generator.question_for(setting.lesson, setting.wants_best, setting.seed)
+  asked = saved_drill(tab).in_hand().question()
   for cell in Picks.of(asked.best).slots.filter_map(slot => slot) { tab.click(cell.label()) }
   tab.click("Check my trip")
 }
