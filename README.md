@@ -10,7 +10,7 @@ A patient drill in reading printed bus timetables, for residents of a veterans' 
 
 Read the appointment card, and tap the times where you get on and off, in any order. A second tap takes a time back, and the arrow keys move around a table. **Check my trip** plays the trip out in plain words and on the town's map. If it goes wrong, the page cuts out the line that was misread and rings the heading, time or footnote. **Show me how** works the question through, and **Listen** reads aloud with the browser's voice. Nothing is timed.
 
-There are six skills: lines and times, direction, days, footnotes, transfers and getting home. Each has a lesson on small tables and then one on full tables, and finishing all twelve earns "Ready to ride". **Progress** shows the right answers and mix-ups in each, and opens any lesson that's been reached. It's kept in the browser, for one learner at a time.
+There are six skills: lines and times, direction, days, footnotes, transfers and getting home. Each has a lesson on small tables and then one on full tables, and finishing all twelve earns "Ready to ride". **Progress** shows the right answers and mix-ups in each, opens any lesson that's been reached, and has the switch for checking in early. It's kept in the browser, for one learner at a time.
 
 ## Rules where the brief is silent
 
@@ -48,7 +48,7 @@ There are six skills: lines and times, direction, days, footnotes, transfers and
 - While it's on, the card for a trip to an appointment gives "Appointment" and, 15 minutes sooner, "Check in by". The check-in time is the deadline: arriving exactly then is on time, arriving after it is "Too late", and the latest trip is the latest that makes it. The slip, the story, the findings, **Show me how** and **Listen** go by it, and call it that. Trips home don't change.
 - The switch takes effect at once, in every open tab. The question in hand keeps its appointment time, its timetables and its taps. One that's been answered or shown stays as it was asked, even when it's tried again.
 - **One exception to "at once".** A footnote or transfer question that was begun with the switch off may have no trip that makes check-in. Every question must have a workable trip, so that one keeps "Arrive by", and check-in starts with the next. Whenever a trip to an appointment doesn't follow the switch, a line under the switch says so.
-- A question that's begun with the switch on has its timetables planned around the check-in time. So it always has a trip that makes check-in, and its footnotes and changes matter as often as they do with the switch off.
+- A question that's begun with the switch on has its timetables planned around the check-in time. So it always has a trip that makes check-in, and its footnotes and changes matter as often as they do with the switch off. Those odds aren't promised for the one question that's in hand when the switch is used.
 - Using the switch changes no count, clears no review, and never lets a question count twice.
 
 ## The rules that it keeps
@@ -57,6 +57,8 @@ There are six skills: lines and times, direction, days, footnotes, transfers and
 |-|-|-|
 | Any trip that meets the deadline, the transfer time and any ready time is accepted, unless the question asks for the latest or the earliest. | A trip is accepted just when it works and, if that's asked, no workable trip leaves later or, on the way home, arrives sooner. An accepted trip starts and ends at the right stops, is on time, uses tables for that day and leaves enough time to change. Tapping each time of a workable trip once, in any order, gives that trip, if each ride is between two stops of its route and the second route misses the trip's start. (verdict.stet, trip.stet, picks.stet) | That the printed words of headings and footnotes mean what the rulebook says, by comparing with a separate model of a rider. That the generated tables meet that condition on routes, and that their stops and times run in order. Changing one tapped trip into another. |
 | A trip home is never accepted, or shown as the answer, if its bus leaves before the rider can reach the stop. | An accepted trip home leaves at or after the appointment's end plus the minutes to reach the stop. So does the answer that each question holds, and no workable trip is home before it. The Getting home lessons, and no others, ask for trips home. (verdict.stet, question.stet, generator.stet) | That the card prints that end and those minutes, and that **Show me how** describes and marks the answer that the question holds. That the story keeps the rider off a bus that leaves too soon. |
+| A trip is never accepted, or shown as the answer, if it arrives after the check-in time on its card. | A question's check-in time is its deadline, and is 15 minutes before its appointment. An accepted trip arrives by the deadline, and so does the answer that the question holds. Until it's answered or shown, a question has a check-in time just when the switch is on, unless it's a trip home, or was begun with the switch off and has no trip that would make check-in. (check_in.stet, drill.stet, verdict.stet) | That the card prints those two times, and that the slip, the story, the findings, **Show me how** and **Listen** give the check-in time. That a question begun with the switch on has the answer that its tables were planned for. |
+| Using the switch changes no count, clears no review, and never lets a question count twice. | It changes nothing else that's saved, and a fresh course has it off. The question in hand keeps its timetables and its appointment time. A trip home, or a question that's been answered or shown, doesn't change at all. (drill.stet) | That the taps and the result stay, in other tabs too. That the switch outlasts a reload, and that a save from before it opens with it off and loses nothing. |
 | Every question has a workable trip. | A question can't exist without one, and a draft is only refused if it has none. The times that are searched are exactly those in its tables. (question.stet, timetable.stet) | That the generator always comes up with a question, and that the page draws those tables. |
 | Wrong direction, wrong day, a skipped footnote, too tight a change and leaving too soon are tracked separately. | A failed trip is given each mistake that the rulebook finds in it, and no other, within the limits below. Leaving too soon is blamed just when the first getting-on time is under the starting stop and before the ready time. A wrong day or direction is blamed just when one of the ride's times is under such a heading, and never along with two different lines, given that a table has one pair of headings and lists its stops in its buses' order. The day or footnote of the bus that the rider gets on is blamed just when that bus would be no use even with the right columns. In a counted answer, each kind of mistake adds one to its own count and to no other, even if it was made on both buses. (verdict.stet, drill.stet) | That the model of a rider names the same mistakes, once each and in the same order. That the generated tables list their stops in that order. Which heading is ringed. |
 | No tap vanishes without a word. | A time that fits no step is kept while any step is empty, unless it's taken back. A tap reports any other time that leaves its step as moved, dropped or replaced, by the rule above. (picks.stet) | Which step a time belongs to, and that the page shows that report in its status line. It hasn't been heard through a real screen reader. |
@@ -75,7 +77,7 @@ There are six skills: lines and times, direction, days, footnotes, transfers and
   - Footnotes are ignored in a table for the wrong day, and a ride with a wrong day isn't also given two different lines.
   - A change is only too tight if both of its times are under the stop for the change, and a trip is only late if it ends at the right stop.
   - A ride is given only the first of these that applies: wrong direction, wrong route, wrong starting stop, wrong ending stop, two different lines.
-- **Starting over.** It's proved that the page only starts over after the learner has confirmed it, and that nothing else makes a fresh course in place of a save that can be read. The only other things that can save are checking a trip, showing an answer, moving on and choosing a lesson. That those four build on the newest save, and don't put back an older copy, is only tested.
+- **Starting over.** It's proved that the page only starts over after the learner has confirmed it, and that nothing else makes a fresh course in place of a save that can be read. The only other things that can save are checking a trip, showing an answer, moving on, choosing a lesson and using the check-in switch. That those five build on the newest save, and don't put back an older copy, is only tested.
 - **Going back.** The version from before Getting home can't read a save that this one has written. So don't roll back, and reload any tab that's been open since before the update. Such a tab would start the course afresh, and at its next save put the real one aside under the key "drill.unread".
 - **Panics.** A claim about a function covers the calls that return, and it isn't proved that the page never panics. The claims in app.stet also rely on Stet's experimental model of a page.
 
@@ -93,7 +95,7 @@ It's in site/src. Each view has its style sheet beside it.
 
 | Part | Files |
 |-|-|
-| The rules | clock, town, timetable, trip, question, verdict, lesson, progress, drill, picks |
+| The rules | clock, town, timetable, trip, question, check_in, verdict, lesson, progress, drill, picks |
 | What the claims on the judge are stated in | rulebook |
 | Making up questions | generator, printer |
 | The words | story, advice, walkthrough |
