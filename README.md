@@ -53,32 +53,71 @@ There are six skills: lines and times, direction, days, footnotes, transfers and
 
 ## The rules that it keeps
 
-| Rule | Proved | Only tested |
-|-|-|-|
-| Any trip that meets the deadline, the transfer time and any ready time is accepted, unless the question asks for the latest or the earliest. | A trip is accepted just when it works and, if that's asked, no workable trip leaves later or, on the way home, arrives sooner. An accepted trip starts and ends at the right stops, is on time, uses tables for that day and leaves enough time to change. Tapping each time of a workable trip once, in any order, gives that trip, if each ride is between two stops of its route and the second route misses the trip's start. (verdict.stet, trip.stet, picks.stet) | That the printed words of headings and footnotes mean what the rulebook says, by comparing with a separate model of a rider. That the generated tables meet that condition on routes, and that their stops and times run in order. Changing one tapped trip into another. |
-| A trip home is never accepted, or shown as the answer, if its bus leaves before the rider can reach the stop. | An accepted trip home leaves at or after the appointment's end plus the minutes to reach the stop. So does the answer that each question holds, and no workable trip is home before it. The Getting home lessons, and no others, ask for trips home. (verdict.stet, question.stet, generator.stet) | That the card prints that end and those minutes, and that **Show me how** describes and marks the answer that the question holds. That the story keeps the rider off a bus that leaves too soon. |
-| A trip is never accepted, or shown as the answer, if it arrives after the check-in time on its card. | A question's check-in time is its deadline, and is 15 minutes before its appointment. An accepted trip arrives by the deadline, and so does the answer that the question holds. Until it's answered or shown, a question has a check-in time just when the switch is on, unless it's a trip home, or was begun with the switch off and has no trip that would make check-in. (check_in.stet, drill.stet, verdict.stet) | That the card prints those two times, and that the slip, the story, the findings, **Show me how** and **Listen** give the check-in time. That a question begun with the switch on has the answer that its tables were planned for. |
-| Using the switch changes no count, clears no review, and never lets a question count twice. | It changes nothing else that's saved, and a fresh course has it off. The question in hand keeps its timetables and its appointment time. A trip home, or a question that's been answered or shown, doesn't change at all. (drill.stet) | That the taps and the result stay, in other tabs too. That the switch outlasts a reload, and that a save from before it opens with it off and loses nothing. |
-| Every question has a workable trip. | A question can't exist without one, and a draft is only refused if it has none. The times that are searched are exactly those in its tables. (question.stet, timetable.stet) | That the generator always comes up with a question, and that the page draws those tables. |
-| Wrong direction, wrong day, a skipped footnote, too tight a change and leaving too soon are tracked separately. | A failed trip is given each mistake that the rulebook finds in it, and no other, within the limits below. Leaving too soon is blamed just when the first getting-on time is under the starting stop and before the ready time. A wrong day or direction is blamed just when one of the ride's times is under such a heading, and never along with two different lines, given that a table has one pair of headings and lists its stops in its buses' order. The day or footnote of the bus that the rider gets on is blamed just when that bus would be no use even with the right columns. In a counted answer, each kind of mistake adds one to its own count and to no other, even if it was made on both buses. (verdict.stet, drill.stet) | That the model of a rider names the same mistakes, once each and in the same order. That the generated tables list their stops in that order. Which heading is ringed. |
-| No tap vanishes without a word. | A time that fits no step is kept while any step is empty, unless it's taken back. A tap reports any other time that leaves its step as moved, dropped or replaced, by the rule above. (picks.stet) | Which step a time belongs to, and that the page shows that report in its status line. It hasn't been heard through a real screen reader. |
-| Only the first answer to a question counts. | Only an accepted trip adds a right answer, and it adds one, to the lesson in hand. No answer takes one away. A second answer, or one given after the answer was shown, changes nothing. Showing an answer, moving on and choosing a lesson leave progress alone. The page only counts verdicts that the judge gave. (drill.stet, app.stet) | That the page judges the tapped trip against the question on the screen, and that **Show me how** stops that question from counting. That a tab which has fallen behind can't answer, or give away, another tab's new question. |
-| Each is practiced on a small table before a full one. | The lesson in hand is never a full one until the small lessons of all the features that it uses are finished. (lesson.stet, progress.stet, drill.stet) | That a lesson's tables are the size that it says. |
-| A mix-up brings back its small table. | A counted mix-up in a feature of the lesson in hand calls for a review, which only a counted right answer on that skill's small table clears. Until then, moving on gives the small table of the earliest skill that's due, and no full table that uses the skill can be begun or counted. (progress.stet, drill.stet) | That a mistake is never blamed on a feature that the lesson doesn't have. |
-| Only the latest trip, or the earliest trip home, clears a finished skill's review. | Whatever was saved, such a review is only cleared by an accepted answer to a question that asks for that trip. A new question asks for it just when it's such a review, or the second or third of its three. Answering a question or showing its answer doesn't change what it asks. (drill.stet, generator.stet) | That the page prints and judges the question in hand, and says what it asks. |
-| Only one unfamiliar feature is introduced at a time. | The lesson in hand has at most one feature whose small lesson isn't finished, and nobody begins a skill before finishing the earlier small lessons. Nor is anyone held back: with no review waiting, the next lesson is an unfinished one for as long as there is one. (lesson.stet, progress.stet, drill.stet) | That a lesson's tables show its features and no others, though a full trip home may have no change. Which unfinished lesson comes next, and what's practiced after the course. |
-| Nobody loses saved progress. | Upgrading a save from before Getting home keeps each old skill's counts and review, and starts the new one at zero. (progress.stet) | That the page reads such a save, and opens on its question. That the ten old lessons print and judge the same questions, by checksums over 50 of each. |
+Nearly all of the proofs are about the rules behind the page, and not about the page itself. So one gap is shared by every rule below: **it's only tested that the page shows the question in hand, judges the tapped trip against it, and has each button and the switch do its own job and no more.**
+
+**Any trip that works is accepted, unless the question asks for the latest or the earliest.** (verdict.stet, trip.stet, picks.stet)
+- Proved: a trip is accepted just when it works and, if the question asks, is the latest or the earliest. An accepted trip starts and ends at the right stops, is on time, uses that day's tables and leaves enough time to change. Its times can be tapped in any order.
+- Only tested: that the printed headings and footnotes mean what the judge takes them to mean. That the tables are sensible, which the proof about tapping relies on: their stops are on their route, their times run in order, and the second route misses the trip's start. Changing one tapped trip into another.
+
+**Every question has a workable trip.** (question.stet, timetable.stet)
+- Proved: each question holds an answer that works and is in its tables. No workable trip leaves later than that one or, on the way home, arrives sooner.
+- Only tested: that the page always manages to make up a question, and that **Show me how** describes and marks that answer.
+
+**A trip home is never accepted, or shown as the answer, if its bus leaves before the rider can reach the stop.** (verdict.stet, question.stet, generator.stet)
+- Proved: an accepted trip home, and the question's own answer, leave no sooner than the appointment's end plus the minutes to reach the stop. Only the Getting home lessons ask for trips home, and they always do.
+- Only tested: that the story keeps the rider off a bus that leaves too soon.
+
+**A trip is never accepted, or shown as the answer, if it arrives after the check-in time on its card.** (check_in.stet, drill.stet, verdict.stet)
+- Proved: the check-in time is 15 minutes before the appointment. An accepted trip makes it, and so does the question's own answer. Until it's answered or shown, a trip to an appointment has a check-in time just when the switch is on, apart from the one exception to "at once" above.
+- Only tested: that the card, the slip, the story, the findings, **Show me how** and **Listen** give that time. That a question begun with the switch on has the answer that its tables were planned for.
+
+**Using the switch changes no count, clears no review, and never lets a question count twice.** (drill.stet)
+- Proved: changing the setting changes nothing else that's saved, and a fresh course has it off. The question in hand keeps its timetables and its appointment time. A trip home, or a question that's been answered or shown, doesn't change at all.
+- Only tested: that the taps and the result stay, in other tabs too. That the switch outlasts a reload, and is off for an older save.
+
+**Wrong direction, wrong day, a skipped footnote, too tight a change and leaving too soon are tracked separately.** (verdict.stet, drill.stet)
+- Proved: a failed trip is given the mistakes that were made and no others, though one can hide another (below). In an answer that counts, each of the five adds one to its own count, even if it was made on both buses. Any other mistakes add one between them to a sixth count.
+- Only tested: that each mistake is listed once for a ride, in the right order, with the right heading ringed. That each table lists its stops in the order that its buses reach them, which blaming the right heading relies on.
+
+**No tap vanishes without a word.** (picks.stet)
+- Proved: when a tap pushes another time out of its step, it reports that time as moved, dropped or replaced, by the rule above. A time that's already on the slip but fits no step stays there while any step is empty, unless it's taken back.
+- Only tested: that such a time gets onto the slip in the first place, and which step a time belongs to. That the slip shows the report, which hasn't been heard through a real screen reader.
+- One exception: a tap that the browser takes for the second half of a double click is ignored, even if it lands on the next time over.
+
+**Only the first answer to a question counts.** (drill.stet, app.stet)
+- Proved: only an accepted trip adds a right answer, and it adds one, to the lesson in hand. No answer takes one away. A second answer, or one given after the answer was shown, changes nothing. Showing an answer, moving on and choosing a lesson change no count. The page only counts verdicts that the judge gave.
+- Only tested: that a tab which has fallen behind can't answer, or give away, another tab's new question.
+
+**Each skill is practiced on a small table before a full one.** (lesson.stet, progress.stet, drill.stet)
+- Proved: a full lesson can't be begun until the small lessons of all its features are finished.
+- Only tested: that a lesson's tables are the size that it says.
+
+**A mix-up brings back its small table.** (progress.stet, drill.stet)
+- Proved: a counted mix-up in one of the lesson's features calls for a review, and only a counted right answer on that skill's small table clears it. Until then, moving on gives the earliest review that's waiting, and no full table that uses the skill can be begun or counted.
+- Only tested: that a mistake is never blamed on a feature that the lesson doesn't have.
+
+**Only the latest trip, or the earliest trip home, clears a finished skill's review.** (drill.stet, generator.stet)
+- Proved: such a review is only cleared by an accepted answer to a question that asks for that trip, even in an old save. The only other new questions that ask for it are the second and third of each three. Answering a question, or showing its answer, doesn't change what it asks.
+
+**Only one unfamiliar feature is introduced at a time.** (lesson.stet, progress.stet, drill.stet)
+- Proved: the lesson in hand has at most one feature whose small lesson isn't finished, and nobody begins a skill before finishing the earlier small lessons. With no review waiting, the lesson that's picked to come next is an unfinished one, for as long as there is one.
+- Only tested: that **Next question** goes on to that lesson, so that nobody is held back. Which unfinished lesson it is, and what's practiced after the course. That a lesson's tables show its features and no others, though a full trip home may have no change.
+
+**Nobody loses saved progress.** (progress.stet)
+- Proved: only that upgrading a save from before Getting home keeps each old skill's counts and review, and starts the new skill at zero. See also "Starting over", below.
+- Only tested: saving and loading, and that an older save opens on the same question. That the ten old lessons print and judge the questions that they used to, by checksums over 50 of each.
+- One exception: if a save can't be read, the course starts afresh, and the page doesn't say so. See "Going back" and "Checked as it runs".
 
 ### Where the proofs stop
 
-- **The rulebook is taken on trust.** rulebook.stet says what makes a trip work and what each mistake is. It calls none of the judge's code, and shares only the types and the town's lists of stops.
+- **The rulebook is taken on trust.** rulebook.stet says what makes a trip work and what each mistake is, and the judge is proved to agree with it. Tests also compare the judge with a separate model of a rider. The rulebook calls none of the judge's code, and shares only the types and the town's lists of stops.
 - **One mistake can hide another, in four ways.** The trip is refused in each of them.
   - A footnote on the line where the rider gets off isn't read, unless they got on that line too.
   - Footnotes are ignored in a table for the wrong day, and a ride with a wrong day isn't also given two different lines.
   - A change is only too tight if both of its times are under the stop for the change, and a trip is only late if it ends at the right stop.
   - A ride is given only the first of these that applies: wrong direction, wrong route, wrong starting stop, wrong ending stop, two different lines.
 - **Starting over.** It's proved that the page only starts over after the learner has confirmed it, and that nothing else makes a fresh course in place of a save that can be read. The only other things that can save are checking a trip, showing an answer, moving on, choosing a lesson and using the check-in switch. That those five build on the newest save, and don't put back an older copy, is only tested.
-- **Going back.** The version from before Getting home can't read a save that this one has written. So don't roll back, and reload any tab that's been open since before the update. Such a tab would start the course afresh, and at its next save put the real one aside under the key "drill.unread".
+- **Going back.** The version from before Getting home can't read a save that this one has written. So don't roll back, and reload any tab that's been open since before the update. Such a tab would start the course afresh, and at its next save put the real one aside under the key "drill.unread". A tab from before the check-in switch keeps the counts, but turns the switch off when it saves.
 - **Panics.** A claim about a function covers the calls that return, and it isn't proved that the page never panics. The claims in app.stet also rely on Stet's experimental model of a page.
 
 ### Checked as it runs
