@@ -34,3 +34,37 @@ Three slips were planted in a scratch copy, and every claim was still proved. No
 - A tapped time that fits no step is refused, though a step is empty.
 - With no review waiting, Next question repeats the lesson in hand forever.
 - The page's handler for the switch also begins the same question afresh, so that it counts twice.
+
+## 2027-01-09, at 08d295b: one bug, with large text on a phone
+
+### Bug
+
+**With large text on a phone, a full table's times are printed over one another.**
+
+- **Input.** Use a window of 390 by 740 pixels, with the browser's text at 200% (32 pixels). Open full Getting home with seed 11 (City Hall to Job Center on Friday), and look at its first table. Zooming to 200% does the same, which was tried as a window 195 pixels wide.
+- **Right answer.** Line B reads 10:31, 10:38, 10:44, 10:52 and 11:00, each under its stop's name, even if that takes scrolling. Reading those times is the whole exercise, and someone who enlarges the text does it in order to read them.
+- **What it did.** Each time runs 28 pixels into the next, so their digits are drawn on top of each other. The last column loses its final digit ("11:0", "11:4"), and the stops' names are cut to "Cou", "Libr" and "Dep". The page scrolls sideways, but the table gets no wider.
+- **How far it goes.** At 150%, the line runs together as "10:3110:3810:4410:5211:00", and Check my trip runs off the window's edge. At 125%, nothing overlaps. It's worst from 10:00 to 12:59, and in tables with a Note column, but at 200% it also shows in the second lesson (full Lines and times, seed 5).
+
+### What was tried
+
+This review looked where the one above didn't. All but the second item were on the released page, in Chromium.
+
+- The sentences on the way to an answer, in 1,200 questions and about 4,100 trips. A separate reader worked each question from the printed tables, and agreed with every step of Show me how. The story's minutes and their order, the findings' sums, the ringed times and what Listen is given for the card were right too.
+- 600,000 questions, with the switch on and off, were made without a panic.
+- Coming Back to the page after another tab had moved on, storage cleared from another tab, a save that fails and later works, a killed browser, and canceling Start over.
+- The keyboard, a held Enter, dark mode, high contrast, large text, printing, Arabic and German settings, plain http in a subfolder, and opening the page as a file.
+- The gaps that README.md names. A footnote on the getting-off line, and a late or tight time under the wrong stop, are hidden as it says, and the trip is refused. A save edited to skip a review is accepted.
+
+No real voice, screen reader or phone was tried.
+
+### For the owner to decide
+
+The worst is first.
+
+1. **With the switch on, ignoring the check-in time usually gives the right answer.** In 1,000 new questions for the latest trip, working back from "Appointment" got "You made it." 830 times, and in all 198 on weekend or Sunday tables. In small Lines and times (seed 1), check-in is 2:00 pm for a 2:15 pm appointment, and buses arrive at 1:55 and 2:25, so either time gives the 1:55. Every verdict is right, but the habit that the ticket wants to break is seldom caught. Should a bus arrive between the two times more often?
+2. **The released page doesn't open as a file.** Opening site/dist/index.html gives only "This page doesn't run from a file. Put it on a web server." SPEC.md says "with no server", and README.md doesn't say that the folder has to be hosted.
+3. **An answer can be lost without a word if the browser is killed.** Killed 2 seconds after "You made it.", it reopened at 0 of 3. After 10 or 30 seconds the answer was kept. README.md doesn't list this under "Nobody loses saved progress".
+4. **A ride in the table for the way back is also judged as if it could be taken.** In full Transfers (seed 1005), tap 11:46 and 11:32, and then 8:53 and 8:32, in the weekend tables that go the wrong way. Beside "Wrong direction" come "A skipped footnote" and "Too tight a change", which says "You get off at 11:32 am", 14 minutes before getting on. README.md's rules allow it. Should those two count, and call for reviews of their own?
+5. **On paper, a route's name can be parted from its tables.** In full Transfers (seed 5), "Route 7" is on page 3 and its tables start on page 4. The tables don't name their route.
+6. **In a browser with no speech support at all, Listen says "Something went wrong."** The button then stays at "Stop". Practice goes on.
