@@ -27,6 +27,14 @@
   :root { --margin: 0.5rem }
 }
 
+/* No phone is this narrow until its text is enlarged, which makes a rem larger. */
+@media (width < 20rem) {
+  :root { --margin: 0.25rem }
+
+  button { max-width: 100%; white-space: normal }
+  dialog.confirm { padding: 0.75rem }
+}
+
 /* A time that's reached by the keyboard mustn't be hidden behind the route bar or the trip slip. */
 html {
   --route-bar: 0rem;
@@ -44,6 +52,10 @@ html:has(.route-bar) { --route-bar: 3rem }
 /* On the way home, it has more to repeat. */
 @media (width < 56rem) and (height >= 28rem) {
   html:has(.slip.homeward) { scroll-padding-bottom: calc(var(--slip-room) + 2rem) }
+}
+
+@media (height < 28rem) {
+  html { --slip-room: 5rem }
 }
 
 body { display: flex; flex-direction: column; min-height: 100dvh; background: var(--desk) }

@@ -58,6 +58,11 @@ main, .screen { display: flex; flex: 1; flex-direction: column; margin: 0; paddi
   .pocket, .papers { display: contents }
 }
 
+@media (width < 20rem) {
+  .masthead { flex-wrap: wrap; gap: 0; padding-bottom: 0.3rem }
+  .masthead :global([role=tab]) { padding: 0 0.3rem }
+}
+
 /* On paper, a question is a worksheet. */
 @media print {
   .masthead { display: none }

@@ -35,3 +35,9 @@ dd { margin: 0; font-size: 1.2rem; font-weight: 700; line-height: 1.3 }
   .change, .ask { font-size: 0.95rem }
   .ask { padding: 0.4rem 0.6rem }
 }
+
+@media (width < 20rem) {
+  .appointment { padding-inline: 0.6rem }
+  header { flex-wrap: wrap }
+  dl { grid-template-columns: repeat(auto-fit, minmax(7rem, 1fr)) }
+}

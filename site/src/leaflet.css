@@ -129,6 +129,7 @@ th.letter { font-size: 0.8rem; font-weight: 400 }
 }
 
 .footnote { margin-top: 0.3rem; padding-inline: 0.6rem; font-size: 1rem; line-height: 1.3 }
+.scroller + .footnote { margin-top: calc(0.85 * var(--font-size)) }
 .footnote b { margin-inline-end: 0.5rem }
 
 .time:disabled { opacity: 1; cursor: default }
@@ -147,12 +148,6 @@ th.letter { font-size: 0.8rem; font-weight: 400 }
   font-weight: 700;
 }
 
-/* On a phone, a full table only has room for "am" and "pm" under the digits. */
-@container (width < 24rem) {
-  tr:has(td:nth-child(5)) .time { line-height: 1 }
-  tr:has(td:nth-child(5)) .time small { display: block }
-}
-
 @media (width < 56rem) {
   .route-bar { order: -4 }
   .tables { padding: 0.75rem 0.4rem }
@@ -160,6 +155,72 @@ th.letter { font-size: 0.8rem; font-weight: 400 }
 
   /* A time that's reached by the keyboard mustn't be hidden behind those names. */
   .time { scroll-margin-top: 3rem }
+}
+
+/* On a phone, a full table only has room for "am" and "pm" under the digits. */
+@container (width < 24rem) {
+  .full .time { line-height: 1 }
+  .full .time small { display: block }
+}
+
+/* With large text, the same goes for a small table. */
+@container (width < 15rem) {
+  .time { line-height: 1 }
+  .time small { display: block }
+}
+
+/* The longest name, "Hospital", needs the whole of its column. */
+@container (width < 19.5rem) {
+  .full th { padding-inline: 0 }
+}
+
+/* A table that's too narrow for its names and times takes 3.75rem for each stop, and scrolls
+   sideways under its headings. That comes sooner if it's full, or has a column of letters. */
+.more-stops { display: none; margin-bottom: 0.3rem; font-size: 0.85rem; font-weight: 700; text-align: center }
+.clipping .timetable { display: flex; flex-direction: column }
+.clipping .more-stops { order: 1; margin-block: 0.3rem 0 }
+
+@container (width < 18.15rem) {
+  /* The scroll-padding brings in a half-hidden time when the keys reach it. */
+  .scroller { overflow-x: auto; margin: -0.3rem; padding: 0.3rem; scroll-padding-inline: min(3.75rem, 48%) }
+  .scroller :is(.days, .heading) { position: sticky; left: 0; width: 100cqi }
+  .leaflet th { position: static }
+
+  .full.lettered table { min-width: 21.05rem }
+  .full.lettered .more-stops { display: block }
+}
+
+@container (width < 15.85rem) {
+  .full table { min-width: 18.75rem }
+  .full .more-stops { display: block }
+}
+
+@container (width < 12.5rem) {
+  .lettered table { min-width: 13.55rem }
+  .lettered .more-stops { display: block }
+}
+
+@container (width < 10.2rem) {
+  table { min-width: 11.25rem }
+  .more-stops { display: block }
+}
+
+@media (width < 20rem) {
+  .route-bar { gap: 0.25rem; margin-inline: calc(-1 * var(--margin)); padding-inline: var(--margin) }
+  .route-bar span { display: none }
+  .route-bar button { flex: 1 1 auto }
+  header, h2 { flex-wrap: wrap; row-gap: 0.2rem }
+  header { padding-inline: 0.6rem }
+  .clipping { padding-inline: 0.3rem }
+  .clipped-from { position: static; color: inherit }
+
+  /* A cut-out line that scrolls starts with its ringed time in sight. */
+  .ringed { scroll-initial-target: nearest }
+}
+
+/* With the route bar, the stops' names would take half of a window this short. */
+@media (height < 12rem) {
+  .leaflet th { position: static }
 }
 
 @media print {

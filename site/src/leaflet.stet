@@ -3,6 +3,7 @@ import widgets/list_keys
 import ./clock { Time }
 import ./lesson { Skill }
 import ./picks { Picks }
+import ./printer
 import ./question { Question }
 import ./timetable { Cell, Place, Table }
 import ./town { Route }
@@ -123,31 +124,38 @@ view Timetable(tables: List<Table>, index: Size, rows: List<Int>, time: view(Cel
   live table = tables[index]
   live footnotes = rows.filter_map(row => @table.buses[row].footnote)
 
-  <div class="timetable">
-    <table>
-      <caption>
-        <b class="days">{@table.service.label}</b>
-        <span class="heading">{@table.heading()}</span>
-      </caption>
-      <thead>
-        <tr>
-          if not @footnotes.is_empty() { <th scope="col" class="letter">"Note"</th> }
-          for stop in @table.stops { <th scope="col">{stop.label}</th> }
-        </tr>
-      </thead>
-      <tbody>
-        for row in rows {
+  <div
+    class="timetable"
+    class.full={@table.stops.size > printer.small_table_stops}
+    class.lettered={not @footnotes.is_empty()}
+  >
+    <p class="more-stops" aria-hidden="true">"← Scroll sideways →"</p>
+    <div class="scroller">
+      <table>
+        <caption>
+          <b class="days">{@table.service.label}</b>
+          <span class="heading">{@table.heading()}</span>
+        </caption>
+        <thead>
           <tr>
-            if not @footnotes.is_empty() {
-              <td class="letter">{@table.buses[row].footnote?.letter else ""}</td>
-            }
-            for column in 0..@table.stops.size {
-              <td>time(timetable.cell_at(tables, Place { table: index, row, column }))</td>
-            }
+            if not @footnotes.is_empty() { <th scope="col" class="letter">"Note"</th> }
+            for stop in @table.stops { <th scope="col">{stop.label}</th> }
           </tr>
-        }
-      </tbody>
-    </table>
+        </thead>
+        <tbody>
+          for row in rows {
+            <tr>
+              if not @footnotes.is_empty() {
+                <td class="letter">{@table.buses[row].footnote?.letter else ""}</td>
+              }
+              for column in 0..@table.stops.size {
+                <td>time(timetable.cell_at(tables, Place { table: index, row, column }))</td>
+              }
+            </tr>
+          }
+        </tbody>
+      </table>
+    </div>
     for note in @footnotes key note.letter {
       <p class="footnote"><b>{note.letter}</b>" {note.exception.text()}"</p>
     }

@@ -17,6 +17,11 @@ fn is_focus_under_the_stops(tab: BrowserTab) -> Bool {
   tab.bounding_box(css(".time:focus")).y < stops.y + stops.height
 }
 
+// In a small window, the slip's buttons ride along without the rest of it.
+fn top_of_slip(tab: BrowserTab) -> F64 {
+  min(tab.bounding_box(css(".slip")).y, tab.bounding_box(css(".slip .buttons")).y)
+}
+
 test "going up a column in a zoomed window keeps the time out from under the stops' names" {
   set_time_limit(120s)
   tab = open_lesson(:transfer, :full, 5)
@@ -43,7 +48,7 @@ test "wherever the keys go, the time is in the window and nothing covers it" {
     tab.press(key)
     time = tab.bounding_box(css(".time:focus"))
     expect time.y >= route_bar.height and not is_focus_under_the_stops(tab)
-    expect time.y + time.height <= min(tab.bounding_box(css(".slip")).y, F64(height))
+    expect time.y + time.height <= min(top_of_slip(tab), F64(height))
   }
 }
 
@@ -58,13 +63,13 @@ test "a time that the keys reach stays clear of the slip while it says what a ta
   for _ in 0..7 {
     tab.press("down")
     time = tab.bounding_box(css(".time:focus"))
-    expect time.y >= 0.0 and time.y + time.height <= tab.bounding_box(css(".slip")).y
+    expect time.y >= 0.0 and time.y + time.height <= top_of_slip(tab)
   }
 }
 
 test "a time that the keys reach stays clear of the longer slip for a trip home" {
   set_time_limit(120s)
-  (width, height) = each((580, 480), (320, 568))
+  (width, height) = each((580, 480), (320, 568), (320, 740))
   tab = open_lesson(:home, :full, 5, right_answers: 1)
   tab.resize(width, height)
   tap(tab, ["1:22 pm at Post Office", "2:22 pm at Library", "1:07 pm at River Park"])
@@ -73,14 +78,14 @@ test "a time that the keys reach stays clear of the longer slip for a trip home"
   for key in List.filled(7, "down") + List.filled(7, "up") {
     tab.press(key)
     time = tab.bounding_box(css(".time:focus"))
-    expect time.y + time.height <= tab.bounding_box(css(".slip")).y
+    expect time.y + time.height <= top_of_slip(tab)
     expect time.y >= 0.0 and not is_focus_under_the_stops(tab)
   }
 }
 
 test "a time that the keys reach stays clear of the slip with a check-in time" {
   set_time_limit(120s)
-  (width, height) = each((580, 480), (320, 568))
+  (width, height) = each((580, 480), (320, 568), (320, 740))
   tab = open_lesson(:transfer, :full, 5, right_answers: 1, checks_in_early: true)
   tab.resize(width, height)
   tap(tab, ["12:07 pm at Union Depot", "12:56 pm at Elm Street", "12:26 pm at VA Clinic"])
@@ -90,8 +95,23 @@ test "a time that the keys reach stays clear of the slip with a check-in time" {
   for key in List.filled(7, "down") + List.filled(7, "up") {
     tab.press(key)
     time = tab.bounding_box(css(".time:focus"))
-    expect time.y + time.height <= tab.bounding_box(css(".slip")).y
+    expect time.y + time.height <= top_of_slip(tab)
     expect time.y >= 0.0 and not is_focus_under_the_stops(tab)
+  }
+}
+
+test "in a table that scrolls sideways, the keys bring each time into sight" {
+  set_time_limit(120s)
+  (width, height) = each((260, 493), (195, 370))
+  tab = open_lesson(:home, :full, 11)
+  tab.resize(width, height)
+  tab.focus(css("#time-0-0-0"))
+  for key in ["right", "down", "left", "up"].flat_map(it => List.filled(4, it)) {
+    tab.press(key)
+    (time, frame) =
+      (tab.bounding_box(css(":focus")), tab.bounding_box(css(".scroller:has(:focus)")))
+    expect frame.x <= time.x and time.x + time.width <= frame.x + frame.width
+    expect is_in_sight(tab, css(":focus"), height)
   }
 }
 

@@ -52,7 +52,7 @@ pub fn saved_drill(tab: BrowserTab) -> Drill {
 // Whether all of the target is in a window of this height, and clear of the bars along its edges.
 pub fn is_in_sight(tab: BrowserTab, target: Str, height: Int) -> Bool {
   box = tab.bounding_box(target)
-  bars = tab.bounding_boxes(css(".route-bar, .slip"))
+  bars = tab.bounding_boxes(css(".route-bar, .slip, .slip .buttons"))
   0.0 <= box.y and box.y + box.height <= F64(height) and not bars.any(bar => bar.overlaps(box))
 }
 

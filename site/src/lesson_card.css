@@ -34,3 +34,7 @@ i.punched { border-color: var(--good); background: var(--good) }
   header .punches { font-size: 0.85rem }
   header i { width: 0.7rem; height: 0.7rem; margin-inline-end: 0.15rem }
 }
+
+@media (width < 20rem) {
+  header { flex-wrap: wrap; row-gap: 0 }
+}

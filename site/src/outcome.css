@@ -1,9 +1,10 @@
 .outcome {
   --tone: var(--primary-text);
+  --edge: 1.25rem;
   display: flex;
   flex-direction: column;
   gap: 0.9rem;
-  padding: 1rem 1.25rem;
+  padding: 1rem var(--edge);
   border-top: 5px solid var(--tone);
   border-radius: var(--radius);
   background: var(--sheet);
@@ -80,8 +81,8 @@ footer {
   flex-wrap: wrap;
   align-items: center;
   gap: 0.5rem;
-  margin: -0.3rem -1.25rem -1rem;
-  padding: 0.6rem 1.25rem;
+  margin: -0.3rem calc(-1 * var(--edge)) -1rem;
+  padding: 0.6rem var(--edge);
   border-top: 1px solid var(--border);
   border-radius: 0 0 var(--radius) var(--radius);
   background: var(--sheet);
@@ -95,6 +96,16 @@ footer button { min-height: 2.75rem; font-size: 1rem }
   .outcome { order: -2 }
   h2 { font-size: 1.2rem; scroll-margin-top: 1rem }
   footer button { flex: 1 1 auto }
+}
+
+@media (width < 20rem) {
+  .outcome { --edge: 0.4rem }
+  header { flex-wrap: wrap; row-gap: 0 }
+}
+
+/* Here the buttons and the route bar could cover over half of the window. */
+@media (height < 20rem), (width < 30rem) and (height < 25rem), (width < 20rem) and (height < 30rem) {
+  footer { position: static }
 }
 
 @media print {

@@ -23,3 +23,9 @@ section :global(th) { font-size: 0.95rem }
 
 footer { display: flex; align-items: center; justify-content: space-between; gap: 1rem; font-size: 1rem }
 footer button { flex: none; min-height: 2.75rem }
+
+@media (width < 20rem) {
+  .record { grid-template-columns: minmax(0, 1fr); padding-inline: var(--margin) }
+  section { padding-inline: 0.5rem }
+  .lesson-cell, footer { flex-wrap: wrap; row-gap: 0.3rem }
+}

@@ -20,3 +20,7 @@ li { display: flex; align-items: center; gap: 0.25rem; margin: 0; font-size: 0.9
 @media (width < 56rem) {
   .emblem { display: none }
 }
+
+@media (width < 20rem) {
+  .pass { padding-inline: 0.6rem }
+}

@@ -40,7 +40,7 @@ polyline, .river { fill: none; stroke-linecap: round; stroke-linejoin: round }
   .rider { transition: translate 400ms linear }
 }
 
-figcaption { display: flex; justify-content: center; gap: 1.25rem; margin: 0; padding-bottom: 0.4rem; color: inherit; font-size: 0.8rem }
+figcaption { display: flex; flex-wrap: wrap; justify-content: center; gap: 0 1.25rem; margin: 0; padding-bottom: 0.4rem; color: inherit; font-size: 0.8rem }
 figcaption span { display: flex; align-items: center; gap: 0.35rem }
 figcaption span::before { content: ""; width: 0.9rem; height: 0.9rem; border: 2px solid var(--ink); border-radius: 50% }
 .you::before { background: var(--highlighter) }

@@ -75,6 +75,27 @@ li.filled { border-style: solid; background: var(--muted) }
   .step-words { font-size: 0.78rem }
 }
 
+@media (width < 20rem) {
+  .buttons button { padding: 0.2rem; line-height: 1.1 }
+}
+
+/* On a phone, half of the window has to stay free of the slip at its longest, the stops' names and
+   any route bar. Where it wouldn't, the slip waits at the foot of the page, and only its buttons
+   ride along. */
+@media (height >= 21rem) {
+  @media (width < 18rem), (width < 22.5rem) and (height < 33rem), (width < 36rem) and (height < 30rem) {
+    .slip { position: static; padding-bottom: 4.5rem }
+    .buttons { position: fixed; padding: 0.4rem var(--margin); box-shadow: inherit }
+  }
+
+  @media (width < 22.5rem) and (height < 45rem), (width < 36rem) and (height < 36rem) {
+    .two-buses { position: static; padding-bottom: 4.5rem }
+    .two-buses .buttons { position: fixed; padding: 0.4rem var(--margin); box-shadow: inherit }
+  }
+
+  .buttons { inset: auto 0 0; z-index: 3; background: inherit }
+}
+
 /* In a short window, the slip would cover most of the timetable. */
 @media (height < 28rem) {
   .slip { position: static }

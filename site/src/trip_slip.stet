@@ -11,7 +11,13 @@ pub view TripSlip() {
   live is_homeward = session.asked.errand.homeward is not none
   live trip_name = if @is_homeward { "trip home" } else { "trip" }
 
-  <section class="slip" class.homeward={@is_homeward} aria-label="Your {@trip_name}" tabindex="-1">
+  <section
+    class="slip"
+    class.homeward={@is_homeward}
+    class.two-buses={session.asked.errand.change is not none}
+    aria-label="Your {@trip_name}"
+    tabindex="-1"
+  >
     <p class="reminder" aria-hidden="true">{reminder(session.asked.errand)}</p>
     <p class="prompt" role="status">
       // Two tables can print the same time, and the key has the same news read out again.

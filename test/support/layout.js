@@ -11,6 +11,10 @@ function layoutFaults() {
   const isPinned = element => ["sticky", "fixed"].includes(style(element).position)
   const scrolls = element => ["auto", "scroll"].includes(style(element).overflowX)
   const isAcross = (box, frame) => frame.left - 0.5 <= box.left && box.right <= frame.right + 0.5
+  const sidesOf = element => {
+    const { left, right } = element.getBoundingClientRect()
+    return { left, right }
+  }
   const windowFrame = { left: 0, right: innerWidth }
 
   // What's only for a screen reader is a pixel wide. The map is a picture, and scales as one.
@@ -31,7 +35,7 @@ function layoutFaults() {
     const inside = scroller ? around.slice(0, around.indexOf(scroller)) : around
     const frames = inside
       .filter(it => it.matches("th, td, button") || style(it).overflowX != "visible")
-      .map(it => it.getBoundingClientRect())
+      .map(it => (scrolls(it) ? sidesOf(it) : it.getBoundingClientRect()))
       .concat(scroller ? [] : [windowFrame])
 
     if (scroller == element && !(element.querySelector("table") && /sideways/.test(element.parentElement.innerText))) {
