@@ -124,3 +124,13 @@ test "a worked answer goes back from the check-in time" {
   expect walkthrough.steps(add_to(counseling()))[2]
     == "Go down the Vet Center column. The last time that isn't after 3:15 pm is 3:07 pm."
 }
+
+test "a weekend bus can arrive between check-in and the appointment" {
+  days = Lesson { skill: :day, size: :small }
+  expect List.filled_by(100, seed => samples.begun_with_check_in(days, seed)).any(asked => {
+    Errand { to, deadline, .. } = asked.errand
+    arrivals = asked.cells.filter(it => it.stop == to and it.service == :weekends)
+    asked.best.first.on.service == :weekends
+      and arrivals.any(it => deadline < it.time <= deadline + 15)
+  })
+}

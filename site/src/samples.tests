@@ -2,6 +2,8 @@
 import random { Rng }
 import ./advice
 import ./clock { Day, Time }
+import ./drill { Setting }
+import ./lesson { Lesson }
 import ./question { Question }
 import ./timetable { Bus, Cell, Exception, Footnote, Place, Service, Table }
 import ./town { Line }
@@ -126,4 +128,10 @@ fn muddled_ride(asked: Question, right: Ride, edit rng: Rng) -> Ride {
   ends = asked.cells.filter(it => it.stop == right.off.stop or rng.chance(0.2))
   stray = ends[rng.below(ends.size)]
   Ride { on, off: if rng.chance(0.7) { across else stray } else { stray } }
+}
+
+// A question for the latest trip, as it's asked of someone who had the switch on as it was begun.
+pub fn begun_with_check_in(lesson: Lesson, seed: Int) -> Question {
+  Setting { lesson, wants_best: true, seed, is_planned_for_check_in: true, wants_check_in: true }
+    .question()
 }
