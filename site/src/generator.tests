@@ -86,8 +86,17 @@ test "the right table is sometimes the first and sometimes the second" {
   expect 30 <= in_first <= 70
 }
 
-fn footnote_questions(size: TableSize) -> List<Question> {
-  List.filled_by(1000, seed => question_for(Lesson { skill: :footnote, size }, true, seed))
+// The test runs once for questions that were begun with the check-in switch off, and once with it
+// on.
+fn questions_either_way(lesson: Lesson, count: Size) -> List<Question> {
+  checks_in = each(false, true)
+  List.filled_by(count, seed => {
+    if checks_in {
+      samples.begun_with_check_in(lesson, seed)
+    } else {
+      question_for(lesson, true, seed)
+    }
+  })
 }
 
 // The row that each habit would take, for someone who finds the right table but reads no footnote.
@@ -114,7 +123,8 @@ fn rows_by_habit(question: Question) -> List<(Text, Int?)> {
 test "in a footnote lesson, each habit is sometimes right, and none more than half the time" {
   set_time_limit(120s)
   var times_right = Map<Text, Int>()
-  for question in footnote_questions(each(TableSize.small, TableSize.full)) {
+  size = each(TableSize.small, TableSize.full)
+  for question in questions_either_way(Lesson { skill: :footnote, size }, 1000) {
     for (habit, row) in rows_by_habit(question) {
       if row == question.best.first.on.place.row { times_right.get_or_insert(habit, 0) += 1 }
     }
@@ -126,7 +136,7 @@ test "in a footnote lesson, each habit is sometimes right, and none more than ha
 
 test "in a footnote lesson, each letter may rule its bus out or be harmless, whatever the other does" {
   size = each(TableSize.small, TableSize.full)
-  arrangements = questions(Lesson { skill: :footnote, size }).map(question => {
+  arrangements = questions_either_way(Lesson { skill: :footnote, size }, 100).map(question => {
     Errand { day, from, to, .. } = question.errand
     notes = question.tables[question.best.first.on.place.table].buses.filter_map(it => it.footnote)
     notes.filter(it => it.exception.rules_out(day, from, to)).map(it => it.letter).join("")
@@ -136,7 +146,7 @@ test "in a footnote lesson, each letter may rule its bus out or be harmless, wha
 }
 
 test "ignoring the time for a change usually gives the wrong answer, but not always" {
-  fooled = questions(Lesson { skill: :transfer, size: :small }).count(question => {
+  fooled = questions_either_way(Lesson { skill: :transfer, size: :small }, 100).count(question => {
     change = question.errand.change.map(it => Change { ..it, minutes: 1 })
     hasty = Question.of(Errand { ..question.errand, change }, question.tables)
     hasty?.best != question.best
