@@ -182,3 +182,25 @@ test "the course can be finished with the switch on, and only its trips home hav
 
   expect tab.is_visible("Ready to ride")
 }
+
+test "a save from before check-in mattered keeps its course, and an answered question stays answered" {
+  (was_on, is_counted) = (each(false, true), each(false, true))
+  tracks = `[{"right_on_small":4,"right_on_full":1,"slips":2,"needs_review":true},{},{},{},{},{}]`
+  setting = `{"lesson":{"skill":"reading","size":"small"},"wants_latest":true,"seed":43,`
+    + "\"is_planned_for_check_in\":{was_on},\"wants_check_in\":{was_on}}"
+  save = `{"progress":{"stet_version":2,"tracks":`
+    + tracks
+    + `},"setting":`
+    + setting
+    + ",\"is_counted\":{is_counted},\"checks_in_early\":{was_on}}"
+  tab = open_tab("/")
+  tab.store(:local, "drill", save)
+  tab.reload()
+  expect tab.texts(css(".lesson h2")) == ["Review Lines and times, small table"]
+  expect if was_on { tab.is_visible("Check in by") } else { times(tab) == plain_times }
+
+  learner.answer_rightly(tab)
+  track = saved_drill(tab).progress.track(:reading)
+  expect (track.right_on_small, track.right_on_full, track.slips, track.needs_review)
+    == (if is_counted { 4 } else { 5 }, 1, 2, is_counted)
+}

@@ -21,8 +21,13 @@ pub data Setting {
 pub Setting is Json { wants_best as "wants_latest" }
 
 pub fn Setting.question(self) -> Question {
-  spec drafted = generator.question_for(@lesson, @wants_best, @seed)
   spec is_home = @lesson.skill == :home
+  spec drafted = if @is_planned_for_check_in and not is_home {
+    generator.question_for_check_in(@lesson, @wants_best, @seed)
+  } else {
+    generator.question_for(@lesson, @wants_best, @seed)
+  }
+
   claim result.errand.wants_best == @wants_best and (result.errand.homeward is not none) == is_home
 
   // Neither the timetables nor the appointment's time depend on `wants_check_in`.
@@ -50,8 +55,12 @@ pub fn Setting.question(self) -> Question {
   // A trip home, and a question that the switch was never on for, are as the generator made them.
   claim if is_home or not (@is_planned_for_check_in or @wants_check_in) { result == drafted }
 
-  planned = generator.question_for(@lesson, @wants_best, @seed)
-  plain = if @is_planned_for_check_in { check_in.make_room_in(planned) } else { planned }
+  plain = if @is_planned_for_check_in and @lesson.skill != :home {
+    check_in.make_room_in(generator.question_for_check_in(@lesson, @wants_best, @seed))
+  } else {
+    generator.question_for(@lesson, @wants_best, @seed)
+  }
+
   if @wants_check_in { check_in.add_to(plain) } else { plain }
 }
 

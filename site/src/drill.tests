@@ -105,7 +105,6 @@ test "the switch leaves a question's appointment time and timetables alone" (set
   expect (on.errand.appointment else on.errand.deadline) == off.errand.deadline
 }
 
-// So the odds that generator.tests counts for footnotes and changes hold with the switch on too.
 test "a question that's begun with the switch on has the deadline that its tables were planned for" (
   lesson: Lesson,
   seed: Int,
@@ -118,7 +117,13 @@ test "a question that's begun with the switch on has the deadline that its table
     drill.advance(seed)
   }
 
-  (asked, planned) = (drill.in_hand().question(), generator.question_for(lesson, false, seed))
+  asked = drill.in_hand().question()
+  planned = if lesson.skill == :home {
+    generator.question_for(lesson, false, seed)
+  } else {
+    generator.question_for_check_in(lesson, false, seed)
+  }
+
   expect asked.tables == planned.tables and asked.best == planned.best
   var errand = copy planned.errand
   if lesson.skill != :home { errand.appointment = errand.deadline + 15 }

@@ -1,5 +1,6 @@
 // Makes up questions. This only proposes: `Question.of` refuses a draft that has no workable trip.
 import random { Rng }
+import ./check_in
 import ./clock { Day, Time }
 import ./lesson { Lesson }
 import ./printer { Order, pick }
@@ -10,6 +11,13 @@ import ./trip { Change, Errand, Homeward, Leg }
 
 // Where a trip goes, and on which lines. With no change, the first line is also the last.
 data Journey { from: Stop, to: Stop, change: Change?, first_line: Line, last_line: Line }
+
+// The days that the tables are for, and the day of the trip.
+data Calendar { services: List<Service>, day: Day }
+
+// Appointments, or their check-in times, are on the quarter hour from 10:30 am to 4:30 pm.
+const first_quarter_hour = 42
+const last_quarter_hour = 66
 
 // The same seed always gives the same question.
 pub fn question_for(lesson: Lesson, wants_best: Bool, seed: Int) -> Question {
@@ -22,22 +30,60 @@ pub fn question_for(lesson: Lesson, wants_best: Bool, seed: Int) -> Question {
   // This is settled once, since a draft with a change is much likelier to be refused.
   has_change = lesson.uses(:transfer) and (lesson.skill != :home or rng.chance(0.5))
   loop {
+    calendar = choose_calendar(lesson, edit rng)
     drafted = if lesson.skill == :home {
-      draft_home(lesson, wants_best, has_change, edit rng)
+      draft_home(lesson, wants_best, has_change, calendar, edit rng)
     } else {
-      draft(lesson, wants_best, has_change, edit rng)
+      draft(lesson, wants_best, has_change, calendar, edit rng)
     }
 
     if drafted is some(made) { return made }
   }
 }
 
-fn draft(lesson: Lesson, wants_best: Bool, has_change: Bool, edit rng: Rng) -> Question? {
-  services = choose_services(lesson, edit rng)
-  day = choose_day(services, edit rng)
+// A trip to an appointment, whose deadline is to be its check-in time. Half the time, the latest
+// trip that makes the appointment misses check-in.
+pub fn question_for_check_in(lesson: Lesson, wants_best: Bool, seed: Int) -> Question {
+  claim result.errand.wants_best == wants_best
+  claim result.errand.homeward is none and result.errand.appointment is none
 
-  // Appointments are on the quarter hour, from 10:30 am to 4:30 pm.
-  deadline: Time = 15 * rng.between(42, 66)
+  var rng = random.new(seed)
+
+  // These are settled once, since the odds that a draft is refused depend on both.
+  is_trap = rng.chance(0.5)
+  calendar = choose_calendar(lesson, edit rng)
+  loop {
+    drafted = draft(lesson, wants_best, lesson.uses(:transfer), calendar, edit rng) else continue
+    if fit_check_in(drafted, is_trap) is some(made) { return made }
+  }
+}
+
+// In a trap, the deadline moves to just before the next trip gets in, and otherwise that trip has
+// to miss the appointment too. The answer stays the same, so its footnotes and change still matter.
+fn fit_check_in(drafted: Question, is_trap: Bool) -> Question? {
+  (errand, leaves) = (drafted.errand, drafted.best.leaves())
+  next = try question.workable_trips(Errand { ..errand, deadline: 24 * 60 - 1 }, drafted.cells)
+    .filter(it => it.leaves() >= leaves and it.arrives() > errand.deadline)
+    .min_by(it => (it.arrives(), -it.leaves()))
+  if not is_trap {
+    return if next.arrives() > errand.deadline + check_in.minutes_early { drafted } else { none }
+  }
+
+  // A later connection from the same first bus wouldn't tempt anyone to leave too late.
+  quarter_hour = (next.arrives() - 1) / 15
+  if next.leaves() == leaves or quarter_hour > last_quarter_hour { return none }
+  Question.of(Errand { ..errand, deadline: 15 * quarter_hour }, drafted.tables)
+}
+
+fn draft(
+  lesson: Lesson,
+  wants_best: Bool,
+  has_change: Bool,
+  calendar: Calendar,
+  edit rng: Rng,
+) -> Question? {
+  Calendar { services, day } = calendar
+  deadline: Time = 15 * rng.between(first_quarter_hour, last_quarter_hour)
   arrival = deadline - rng.between(0, 14)
   Journey { from, to, change, first_line, last_line } =
     try choose_journey(lesson, has_change, edit rng)
@@ -61,9 +107,14 @@ fn draft(lesson: Lesson, wants_best: Bool, has_change: Bool, edit rng: Rng) -> Q
 }
 
 // A trip home is planned forward, and its deadline is chosen last.
-fn draft_home(lesson: Lesson, wants_best: Bool, has_change: Bool, edit rng: Rng) -> Question? {
-  services = choose_services(lesson, edit rng)
-  day = choose_day(services, edit rng)
+fn draft_home(
+  lesson: Lesson,
+  wants_best: Bool,
+  has_change: Bool,
+  calendar: Calendar,
+  edit rng: Rng,
+) -> Question? {
+  Calendar { services, day } = calendar
 
   // Appointments end from 9:30 am to 4:00 pm.
   homeward = Homeward { ends: 5 * rng.between(114, 192), minutes: pick([5, 10, 15], edit rng) }
@@ -123,9 +174,10 @@ fn choose_services(lesson: Lesson, edit rng: Rng) -> List<Service> {
   if rng.chance(0.7) { [:weekdays, :weekends] } else { [:except_sundays, :sundays] }
 }
 
-fn choose_day(services: [Service], edit rng: Rng) -> Day {
+fn choose_calendar(lesson: Lesson, edit rng: Rng) -> Calendar {
+  services = choose_services(lesson, edit rng)
   service = pick(services, edit rng)
-  pick(Day.all.filter(it => service.covers(it)), edit rng)
+  Calendar { services, day: pick(Day.all.filter(it => service.covers(it)), edit rng) }
 }
 
 fn choose_line(routes: [Route], edit rng: Rng) -> Line {

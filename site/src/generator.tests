@@ -1,4 +1,5 @@
 import ./advice
+import ./drill { Setting }
 import ./lesson { Skill, TableSize, skill_behind }
 import ./samples
 import ./story
@@ -24,19 +25,16 @@ fn features_shown(question: Question) -> List<Skill> {
   })
 }
 
-test "a question shows its lesson's features, and no others" (lesson: Lesson, seed: Int) {
-  asked = question_for(lesson, false, seed)
+test "a question shows its lesson's features, and no others" (setting: Setting) {
+  (lesson, asked) = (setting.lesson, setting.question())
   is_one_bus_home = lesson.skill == :home and asked.errand.change is none
   expect features_shown(asked)
     == Skill.all.filter(it => lesson.uses(it) and not (it == :transfer and is_one_bus_home))
 }
 
-test "a table is the size that its lesson says, and its times run in order" (
-  lesson: Lesson,
-  seed: Int,
-) {
-  for table in question_for(lesson, false, seed).tables {
-    if lesson.size == :small {
+test "a table is the size that its lesson says, and its times run in order" (setting: Setting) {
+  for table in setting.question().tables {
+    if setting.lesson.size == :small {
       expect table.stops.size == 3 and table.buses.size == 4
     } else {
       expect table.stops.size == 5 and table.buses.size >= 5

@@ -88,9 +88,14 @@ test "a time that the keys reach stays clear of the slip with a check-in time" {
   (width, height) = each((580, 480), (320, 568), (320, 740))
   tab = open_lesson(:transfer, :full, 5, right_answers: 1, checks_in_early: true)
   tab.resize(width, height)
-  tap(tab, ["12:07 pm at Union Depot", "12:56 pm at Elm Street", "12:26 pm at VA Clinic"])
+  tap(tab, [
+    "11:48 am at Post Office, Route 12 East",
+    "11:47 am at Library, Route 7 South",
+    "11:33 am at River Park",
+  ])
+  expect tab.has_text(css(".prompt"), "11:48 am moved to step 2")
   expect tab.texts(css(".reminder"))
-    == ["Latest trip to Elm Street for check-in by 2:00 pm on Saturday. Allow 5 minutes to change."]
+    == ["Latest trip to Library for check-in by 2:15 pm on Sunday. Allow 10 minutes to change."]
   tab.focus(css("#time-0-0-0"))
   for key in List.filled(7, "down") + List.filled(7, "up") {
     tab.press(key)
