@@ -1,7 +1,8 @@
 // The notice that the question in hand can no longer count. The first question is for an 11:15 am
 // checkup.
 import test_tabs { BrowserTab, css, open_tab, wait }
-import ./learner { answer, answer_rightly, slips }
+import ./learner { answer, answer_rightly, open_lesson, saved_drill, slips }
+import ./trip { Ride }
 
 with test_tabs
 
@@ -57,4 +58,52 @@ test "the notice shows on a second try, in another tab, and after the answer was
   shown.click("Show me how")
   shown.reload()
   expect has_notice(shown) and punches(shown) == "0 of 3" and slips(shown) == [0, 0, 0, 0, 0, 0]
+}
+
+type Step = answer_it | show | try_again | next | reload | use_switch
+type Steps = List<(Bool, Step)> where it.size <= 12
+
+// Gets off on another line, which keeps the learner in the first lesson.
+fn answer_wrongly(tab: BrowserTab) {
+  Ride { on, off } = saved_drill(tab).in_hand().question().best.first
+  tab.click(on.label())
+  tab.click(css("#time-0-{(off.place.row + 1) % 4}-{off.place.column}"))
+  tab.click("Check my trip")
+}
+
+// Returns false if the step isn't on offer in this tab.
+fn take_step(tab: BrowserTab, step: Step) -> Bool {
+  buttons: List<Text> = match step {
+    :answer_it => ["Check my trip"]
+    :show => ["Show me how"]
+    :try_again => ["Try this one again", "Try it myself"]
+    :next => ["Next question"]
+    :reload | :use_switch => ["Progress"]
+  }
+
+  button = buttons.first_where(it => tab.is_visible(it)) else return false
+  match step {
+    :answer_it => answer_wrongly(tab)
+    :reload => tab.reload()
+    :use_switch => learner.flip_check_in(tab)
+    else => tab.click(button)
+  }
+
+  true
+}
+
+test "whatever is done in two tabs, each gives notice just when it has no result and can't count" (
+  steps: Steps,
+) {
+  set_time_limit(120s)
+  tabs = [open_lesson(:reading, :small, 43), open_tab("/")]
+  var is_spent = false
+  for (is_first, step) in steps {
+    if not take_step(tabs[if is_first { 0 } else { 1 }], step) { continue }
+    is_spent = step is :answer_it | :show or (is_spent and step != :next)
+    wait(1s)
+    for tab in tabs {
+      expect has_notice(tab) == (is_spent and tab.count(css(".outcome")) == 0)
+    }
+  }
 }
