@@ -46,6 +46,8 @@ def try_every_screen(tab):
     look(tab, "its mistakes")
     press(tab, "Show me how")
     look(tab, "its worked answer")
+    press(tab, "Try it myself")
+    look(tab, "the notice that it's for practice")
     press(tab, "Progress")
     look(tab, "Progress")
     press(tab, "Start over")

@@ -68,7 +68,7 @@ pub fn Setting.question(self) -> Question {
 pub type Drill {
   pub readonly progress: Progress,
   setting: Setting,
-  is_counted: Bool,
+  pub readonly is_counted: Bool,
   pub readonly checks_in_early: Bool = false,
 }
   // The question in hand is always from a lesson that the learner is ready for.

@@ -11,6 +11,22 @@
   box-shadow: var(--lift);
 }
 
+.notices { display: contents }
+
+.practice-notice {
+  display: flex;
+  flex-wrap: wrap;
+  align-items: center;
+  gap: 0.5rem 1rem;
+  padding: 0.7rem 0.9rem;
+  border-inline-start: 5px solid var(--highlighter);
+  border-radius: var(--radius);
+  background: var(--sheet);
+  box-shadow: var(--lift);
+}
+
+.practice-notice p { flex: 1 1 16rem; font-size: 1rem; line-height: 1.3 }
+
 .good { --tone: var(--good) }
 .amiss { --tone: var(--amiss) }
 
@@ -88,12 +104,13 @@ footer {
   background: var(--sheet);
 }
 
-footer button { min-height: 2.75rem; font-size: 1rem }
+footer button, .practice-notice button { min-height: 2.75rem; font-size: 1rem }
 .tally { margin-inline-start: 0.4rem }
 
 /* On a phone, the map comes between the result and the timetable. */
 @media (width < 56rem) {
   .outcome { order: -2 }
+  .practice-notice { order: -5 }
   h2 { font-size: 1.2rem; scroll-margin-top: 1rem }
   footer button { flex: 1 1 auto }
 }
@@ -109,5 +126,6 @@ footer button { min-height: 2.75rem; font-size: 1rem }
 }
 
 @media print {
+  .notices { display: none }
   footer { position: static }
 }

@@ -19,11 +19,24 @@ live how_to_do_better = if @is_homeward {
 }
 
 pub view Outcome() {
+  // This is there before its words are, so that a screen reader hears of another tab's answer.
+  <div class="notices" role="status">
+    if session.stage is :choosing and not session.can_count { <PracticeNotice/> }
+  </div>
   match session.stage {
     :choosing => {}
     :checked(answer) => <Checked answer={answer}/>
     :shown => <WorkedAnswer/>
   }
+}
+
+view PracticeNotice() {
+  <div class="practice-notice">
+    <p>
+      <b>"This question is now for practice."</b>" It's been answered or shown, so it won't count."
+    </p>
+    <Way is_main on.choose={session.next_question()}>"Next question"</Way>
+  </div>
 }
 
 view Checked(answer: Answer) {

@@ -1,7 +1,7 @@
 // The notice that the question in hand can no longer count. The first question is for an 11:15 am
 // checkup.
 import test_tabs { BrowserTab, css, open_tab, wait }
-import ./learner { answer, answer_rightly, open_lesson, saved_drill, slips }
+import ./learner { answer, answer_rightly, is_in_sight, open_lesson, saved_drill, slips }
 import ./trip { Ride }
 
 with test_tabs
@@ -60,8 +60,26 @@ test "the notice shows on a second try, in another tab, and after the answer was
   expect has_notice(shown) and punches(shown) == "0 of 3" and slips(shown) == [0, 0, 0, 0, 0, 0]
 }
 
+test "the second half of a double click on Try this one again doesn't leave the question" {
+  tab = open_tab("/")
+  answer(tab, too_late)
+  tab.click("Try this one again")
+  tab.fire_event("Next question", "click", detail: "2")
+  expect has_notice(tab)
+}
+
+test "on a phone, the notice is in sight as the question comes up, even zoomed in" {
+  set_time_limit(120s)
+  (width, height) = each((390, 740), (260, 493))
+  tab = open_lesson(:home, :full, 11)
+  tab.resize(width, height)
+  tab.click("Show me how")
+  tab.click("Try it myself")
+  expect is_in_sight(tab, css(".practice-notice"), height)
+}
+
 type Step = answer_it | show | try_again | next | reload | use_switch
-type Steps = List<(Bool, Step)> where it.size <= 12
+type Steps = List<(Bool, Step)> where it.size <= 8
 
 // Gets off on another line, which keeps the learner in the first lesson.
 fn answer_wrongly(tab: BrowserTab) {

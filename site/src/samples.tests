@@ -132,6 +132,11 @@ fn muddled_ride(asked: Question, right: Ride, edit rng: Rng) -> Ride {
 
 // A question for the latest trip, as it's asked of someone who had the switch on as it was begun.
 pub fn begun_with_check_in(lesson: Lesson, seed: Int) -> Question {
-  Setting { lesson, wants_best: true, seed, is_planned_for_check_in: true, wants_check_in: true }
-    .question()
+  Setting {
+    lesson,
+    wants_best: true,
+    seed,
+    is_planned_for_check_in: true,
+    wants_check_in: true,
+  }.question()
 }

@@ -26,6 +26,7 @@ pub live progress = @saved.value.progress
 pub live checks_in_early = @saved.value.checks_in_early
 pub live setting = @saved.value.in_hand()
 pub live asked = @setting.question()
+pub live can_count = not @saved.value.is_counted
 
 pub var screen = Screen.practice
 pub var stage = Stage.choosing
