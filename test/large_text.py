@@ -11,7 +11,8 @@ LAYOUT = (pathlib.Path(__file__).parent / "support/layout.js").read_text()
 # Each is a width, a height and the text's size. Zooming in makes the window smaller.
 TICKET_WINDOWS = [(390, 740, 150), (390, 740, 200), (195, 370, 100)]
 PHONES = [(320, 568), (360, 640), (390, 740), (430, 850), (568, 320), (740, 360)]
-WINDOWS = [(*phone, size) for phone in PHONES for size in [100, 112, 125, 150, 175, 200]] + [(195, 370, 100)]
+WINDOWS = [(*phone, size) for phone in PHONES for size in [100, 112, 125, 150, 175, 200]]
+WINDOWS += [(195, 370, 100), (328, 700, 100), (812, 375, 100)]
 
 SECOND_BUS = ["11:03 am at Union Depot, Route 21 Southbound, Monday", "11:18 am at Job Center"]
 

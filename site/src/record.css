@@ -19,6 +19,8 @@ section :global(th) { font-size: 0.95rem }
 .lesson-cell button { min-height: 2.5rem }
 .lesson-cell small { font-size: 0.9rem; white-space: nowrap }
 
+.slips { overflow-wrap: normal; white-space: normal }
+
 .check-in label { padding-block: 0.4rem; font-size: 1.2rem; font-weight: 700 }
 
 footer { display: flex; align-items: center; justify-content: space-between; gap: 1rem; font-size: 1rem }
