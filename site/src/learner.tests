@@ -71,9 +71,13 @@ pub fn slips(tab: BrowserTab) -> List<Int> {
   Skill.all.map(skill => progress.track(skill).slips)
 }
 
-// Gives the best trip, which suits any question.
-pub fn answer_rightly(tab: BrowserTab) {
+pub fn tap_best_trip(tab: BrowserTab) {
   asked = saved_drill(tab).in_hand().question()
   for cell in Picks.of(asked.best).slots.filter_map(slot => slot) { tab.click(cell.label()) }
+}
+
+// Gives the best trip, which suits any question.
+pub fn answer_rightly(tab: BrowserTab) {
+  tap_best_trip(tab)
   tab.click("Check my trip")
 }

@@ -1,6 +1,6 @@
 // What the page says when the course starts afresh without being asked to.
-import test_tabs { BrowserTab, css, open_tab, role }
-import ./learner { answer, open_lesson }
+import test_tabs { BrowserTab, css, open_tab, role, wait }
+import ./learner { answer, flip_check_in, open_lesson }
 
 with test_tabs
 
@@ -38,5 +38,44 @@ test "a first visit and Start over don't say that anything was lost" {
   for button in ["Progress", "Start over", "Erase my progress"] { tab.click(button) }
   expect not says_so(tab)
   tab.reload()
+  expect not says_so(tab)
+}
+
+type Damage = cut(Size) | overwritten(Text) | removed
+type Discovery = reload | heard | check | show | next | practice | use_switch
+
+fn damaged(save: Str, damage: Damage) -> Text? {
+  match damage {
+    :cut(size) => save[..size % save.size]
+    :overwritten(text) => text
+    :removed => none
+  }
+}
+
+// A tab that doesn't hear of the damage comes across it at its next save. After a reload, a save
+// that was removed can't be told from a first visit.
+test "however a save is damaged and found out, the page says so just when the course has gone" (
+  damage: Damage,
+  discovery: Discovery,
+) {
+  tab = open_lesson(:reading, :full, 5)
+  if discovery == :next { tab.click("Show me how") } else { learner.tap_best_trip(tab) }
+  tab.store(:local, "drill", damaged(save_in(tab), damage), is_heard: discovery == :heard)
+  match discovery {
+    :reload => tab.reload()
+    :heard => wait(1s)
+    :check => tab.click("Check my trip")
+    :show => tab.click("Show me how")
+    :next => tab.click("Next question")
+    :practice => for button in ["Progress", "Practice Lines and times, small table"] {
+      tab.click(button)
+    }
+    :use_switch => flip_check_in(tab)
+  }
+
+  tab.click("Progress")
+  has_gone = tab.count(css(".punched")) == 0
+  expect says_so(tab) == (has_gone and (damage, discovery) != (:removed, :reload))
+  tab.click(learner.check_in_switch)
   expect not says_so(tab)
 }
