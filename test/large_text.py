@@ -64,6 +64,9 @@ def try_every_screen(tab):
         tab.visit(save_at(skill, size, 5))
         look(tab, f"{skill}, {size}")
 
+    tab.visit("a damaged save")
+    look(tab, "a lost course")
+
     last_question = save_at("home", "full", 11)
     last_question["progress"]["tracks"][-1]["right_on_full"] = 2
     tab.visit(last_question)

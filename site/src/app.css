@@ -35,6 +35,8 @@ h1 {
 
 main, .screen { display: flex; flex: 1; flex-direction: column; margin: 0; padding: 0 }
 
+.alert { margin: 0.75rem var(--margin) 0; font-size: 1rem; font-weight: 700 }
+
 .desk {
   display: grid;
   flex: 1;
@@ -65,6 +67,6 @@ main, .screen { display: flex; flex: 1; flex-direction: column; margin: 0; paddi
 
 /* On paper, a question is a worksheet. */
 @media print {
-  .masthead { display: none }
+  .masthead, .alert { display: none }
   .desk { print-color-adjust: exact }
 }

@@ -53,6 +53,7 @@ view Page() {
     </tabs.Tabs>
   </header>
   <main>
+    if session.is_course_lost { <LostCourse/> }
     <tabs.Panel id="screens" class="screen">
       match session.screen {
         :practice => <Practice/>
@@ -60,6 +61,14 @@ view Page() {
       }
     </tabs.Panel>
   </main>
+}
+
+view LostCourse() {
+  task come_into_sight { Window.scroll_to("top") }
+
+  <p class="alert warning" role="alert">
+    "Your saved progress couldn't be read, so the course has started again."
+  </p>
 }
 
 view Practice() {

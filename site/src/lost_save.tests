@@ -38,7 +38,8 @@ test "a first visit and Start over don't say that anything was lost" {
   for button in ["Progress", "Start over", "Erase my progress"] { tab.click(button) }
   expect not says_so(tab)
   tab.reload()
-  expect not says_so(tab)
+  expect not says_so(tab) and tab.texts(css("#question")) == ["Checkup"]
+  expect tab.stored(:local, "drill.unread") == "\{"
 }
 
 type Damage = cut(Size) | overwritten(Text) | removed
@@ -54,10 +55,7 @@ fn damaged(save: Str, damage: Damage) -> Text? {
 
 // A tab that doesn't hear of the damage comes across it at its next save. After a reload, a save
 // that was removed can't be told from a first visit.
-test "however a save is damaged and found out, the page says so just when the course has gone" (
-  damage: Damage,
-  discovery: Discovery,
-) {
+fn expect_no_silent_loss(damage: Damage, discovery: Discovery) {
   tab = open_lesson(:reading, :full, 5)
   if discovery == :next { tab.click("Show me how") } else { learner.tap_best_trip(tab) }
   tab.store(:local, "drill", damaged(save_in(tab), damage), is_heard: discovery == :heard)
@@ -78,4 +76,46 @@ test "however a save is damaged and found out, the page says so just when the co
   expect says_so(tab) == (has_gone and (damage, discovery) != (:removed, :reload))
   tab.click(learner.check_in_switch)
   expect not says_so(tab)
+}
+
+test "however a save is damaged and found out, the page says so just when the course has gone" (
+  damage: Damage,
+  discovery: Discovery,
+) {
+  expect_no_silent_loss(damage, discovery)
+}
+
+test "a save that's removed from under an open tab is owned up to" {
+  expect_no_silent_loss(:removed, Discovery.all[each(0..Discovery.all.size)])
+}
+
+test "another tab's Start over, and storage that was empty all along, lose nothing" {
+  (tab, other) = (open_lesson(:day, :small, 5), open_tab("/"))
+  for button in ["Progress", "Start over", "Erase my progress"] { other.click(button) }
+  wait(1s)
+  expect tab.texts(css(".lesson h2")) == first_lesson and not says_so(tab)
+
+  newcomer = open_tab("/", browser: "another")
+  newcomer.store(:local, "drill", none)
+  wait(1s)
+  expect not says_so(newcomer)
+}
+
+test "progress that can't be saved isn't taken for a save that has gone" {
+  tab = open_tab("/")
+  tab.set_storage_full(true)
+  answer(tab, ["11:06 am", "11:14 am"])
+  tab.click("Next question")
+  flip_check_in(tab)
+  expect tab.texts(css(".punches")) == ["1 of 3"] and not says_so(tab)
+}
+
+test "the message comes into sight, wherever the page was scrolled to" {
+  set_time_limit(120s)
+  tab = open_lesson(:home, :full, 11)
+  tab.resize(390, 740)
+  tab.scroll_by(css(".route-bar"), 0.0, 10_000.0)
+  tab.store(:local, "drill", none)
+  wait(1s)
+  expect learner.is_in_sight(tab, css(".alert"), 740)
 }

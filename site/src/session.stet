@@ -20,13 +20,19 @@ pub table Screen | title: Str {
   record         | "Progress"
 }
 
-live saved = storage.slot("drill", Drill(first_seed), on.outside_change: follow_other_tab())
+live saved = storage.slot("drill", Drill(first_seed), on.outside_change: notice_outside_change())
 
 pub live progress = @saved.value.progress
 pub live checks_in_early = @saved.value.checks_in_early
 pub live setting = @saved.value.in_hand()
 pub live asked = @setting.question()
 pub live can_count = not @saved.value.is_counted
+
+// The save was removed while this tab was open, as when the browser's data is cleared.
+var has_save_vanished = false
+
+// A tab that has already read the course keeps it, even if the save is damaged afterward.
+pub live is_course_lost = @has_save_vanished or (@saved.is_unreadable and @saved.found is none)
 
 pub var screen = Screen.practice
 pub var stage = Stage.choosing
@@ -63,7 +69,7 @@ pub fn check_trip() {
   (judged, answered) = (verdict.judge(@asked, planned), @setting)
 
   // Another tab may have moved on a moment ago, and this answer mustn't count for its question.
-  is_counted = @saved.change(it => it.in_hand() == answered and it.record(judged))
+  is_counted = change_saved(it => it.in_hand() == answered and it.record(judged))
   if @setting != answered { return }
   @stage = :checked(Answer { trip: planned, verdict: judged, is_counted })
   face_outcome()
@@ -73,7 +79,7 @@ pub fn show_answer() {
   wanted = @setting
 
   // If another tab has moved on, its question mustn't be given away before it's been seen.
-  @saved.change(it => if it.in_hand() == wanted { it.give_away() })
+  change_saved(it => if it.in_hand() == wanted { it.give_away() })
   if @setting != wanted { return }
   @tapped = Picks.of(@asked.best)
   @stage = :shown
@@ -89,21 +95,38 @@ pub fn face_question() {
 
 pub fn next_question() {
   seed = new_seed()
-  @saved.change(it => it.advance(seed))
+  change_saved(it => it.advance(seed))
   face_question()
 }
 
 pub fn practice(lesson: Lesson) {
   seed = new_seed()
-  @saved.change(it => it.begin(lesson, seed))
+  change_saved(it => it.begin(lesson, seed))
   face_question()
 }
 
-pub fn set_check_in(is_on: Bool) { @saved.change(it => it.set_check_in(is_on)) }
+pub fn set_check_in(is_on: Bool) { change_saved(it => it.set_check_in(is_on)) }
 
 pub fn start_over() {
+  // Only a changed value puts a refused save aside, and the course in hand may be fresh already.
+  if @saved.is_unreadable { @saved.set(Drill(first_seed + 1)) }
   @saved.set(Drill(first_seed))
+  @has_save_vanished = false
   face_question()
+}
+
+// A tab that has fallen behind looks at the save first, or it would write over a missing one
+// unawares.
+fn change_saved<R: Owned>(make_change: pure fn(edit Drill) -> R) -> R {
+  had_save = @saved.found is not none
+  @saved.read_again()
+  @has_save_vanished = had_save and @saved.found is none
+  @saved.change(make_change)
+}
+
+fn notice_outside_change() {
+  if @saved.found is none { @has_save_vanished = true }
+  follow_other_tab()
 }
 
 // Another tab may have moved on to a new question, which the taps here wouldn't fit. They're kept
