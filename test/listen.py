@@ -2,6 +2,7 @@
 """Listen says when the browser can't read aloud, and only then. This tries the page's own use of
 the browser's speech, which the page tests replace with a fake."""
 import sys
+import time
 
 sys.dont_write_bytecode = True
 from support.chromium import open_tab
@@ -30,6 +31,21 @@ def speech(voices, speak):
 MUTE_BROWSERS = {
     "no voice": speech("[]", 'send("error", "synthesis-failed")'),
     "no speech support": "delete window.speechSynthesis; delete window.SpeechSynthesisUtterance",
+    "speech that's undefined": "Object.defineProperty(window, 'speechSynthesis', { value: undefined })",
+    "no utterances": "window.SpeechSynthesisUtterance = undefined",
+    "speech that throws": speech("[]", "reading = undefined; throw Error()"),
+    "no voice, and the reading is dropped": speech("[]", "reading = undefined"),
+    "no voice, and the reading ends unbegun": speech("[]", 'send("end")'),
+    "no voice, and the reading waits forever": speech("[]", ""),
+}
+for error in """audio-busy audio-hardware invalid-argument language-unavailable network not-allowed
+        synthesis-failed synthesis-unavailable text-too-long voice-unavailable""".split():
+    MUTE_BROWSERS[error] = speech("[{}]", f'send("error", "{error}")')
+
+WORKING_BROWSERS = {
+    "a voice": speech("[{}]", 'send("start")'),
+    "a voice that's slow to start": speech("[{}]", ""),
+    "a voice that isn't listed": speech("[]", 'send("start")'),
 }
 
 
@@ -44,8 +60,35 @@ def expect_an_apology(tab, browser):
     assert "Something went wrong" not in tab.texts("body")[0]
 
 
+def expect_no_apology(tab, browser):
+    def expect_buttons(*labels, after=0.4):
+        time.sleep(after)
+        tab.wait_for(f'[...document.querySelectorAll("section header button")].map(it => it.innerText) == "{",".join(labels)}"')
+        assert not tab.run(IS_SAID)
+
+    tab.visit(first=browser)
+    tab.press("Show me how")
+    tab.press("Listen to the question")
+    expect_buttons("Stop", "Listen", after=4)
+    tab.press("Listen to the explanation")
+    expect_buttons("Listen", "Stop")
+    tab.press("Stop reading the explanation")
+    expect_buttons("Listen", "Listen")
+
+    # A reading may end, or be cut off by another tab's.
+    for ending in ["finishReading()", "speechSynthesis.cancel()"]:
+        tab.press("Listen to the question")
+        expect_buttons("Stop", "Listen")
+        tab.run(ending)
+        expect_buttons("Listen", "Listen")
+
+
 with open_tab() as tab:
     tab.resize(1280, 800)
     for name, browser in MUTE_BROWSERS.items():
         print(name)
         expect_an_apology(tab, browser)
+
+    for name, browser in WORKING_BROWSERS.items():
+        print(name)
+        expect_no_apology(tab, browser)
