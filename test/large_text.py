@@ -64,8 +64,10 @@ def try_every_screen(tab):
         tab.visit(save_at(skill, size, 5))
         look(tab, f"{skill}, {size}")
 
-    tab.visit("a damaged save")
-    look(tab, "a lost course")
+    tab.visit("a damaged save", first="delete window.speechSynthesis")
+    press(tab, "Listen")
+    tab.wait_for("document.querySelector('.apology')")
+    look(tab, "a lost course, and no voice")
 
     last_question = save_at("home", "full", 11)
     last_question["progress"]["tracks"][-1]["right_on_full"] = 2

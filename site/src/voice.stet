@@ -2,27 +2,59 @@
 import browser
 import icons { Icon }
 
+// A reading that's interrupted is `over`, and not `failed`.
+pub type Speech = going | over | failed
+
 pub port Voice {
   say(text: Str)
-  is_speaking() -> Bool
+  speech() -> Speech
   hush()
 }
 
+// A browser may take this long to find its voices.
+const time_to_find_a_voice = 3s
+
+// What the browser has reported of the latest reading.
+type Report = asked(at: MonotonicTime) | begun | interrupted | refused
+var report = Report.refused
+
 pub data BrowserVoice {}
 
+// With no speech support, each of the browser's calls throws.
 pub BrowserVoice is Voice {
   fn say(self, text: Str) {
-    utterance = SpeechSynthesisUtterance(text)
+    voice.report = :asked(Clock.monotonic())
+    utterance = SpeechSynthesisUtterance(text) catch _ {
+      voice.report = :refused
+      return
+    }
+
     utterance.lang = "en-US"
     utterance.rate = 0.9
-    window.speech_synthesis.speak(utterance)
+    utterance.on_start(_ => voice.report = :begun)
+    utterance.on_error(event => {
+      voice.report = if event.error is :canceled | :interrupted { :interrupted } else { :refused }
+    })
+
+    window.speech_synthesis.speak(utterance) catch _ { voice.report = :refused }
   }
 
-  fn is_speaking(self) -> Bool {
-    window.speech_synthesis.speaking or window.speech_synthesis.pending
+  fn speech(self) -> Speech {
+    if voice.report is :refused { return :failed }
+    synthesis = window.speech_synthesis
+    is_going = synthesis.speaking or synthesis.pending
+
+    // With no voice, a browser may drop a reading or hold it forever, and report nothing.
+    if voice.report is :asked(at) and synthesis.get_voices().is_empty() {
+      if not is_going or Clock.monotonic() - at > time_to_find_a_voice { return :failed }
+    }
+
+    if is_going { :going } else { :over }
   }
 
-  fn hush(self) { window.speech_synthesis.cancel() }
+  fn hush(self) {
+    window.speech_synthesis.cancel() catch _ {}
+  }
 }
 
 // The voice stops when this goes, even if that's because its button has left the page.
@@ -34,14 +66,22 @@ var last_pressed: Text? = none
 // `what` tells this button from the others on the screen.
 pub view ReadAloud(what: Str, text: Text) {
   var was_started = false
+  var has_failed = false
   live is_reading = @was_started and @last_pressed == what
 
   task read {
     run while @is_reading
 
     _reading = Reading {}
+    @has_failed = false
     Voice.say(text)
-    while Voice.is_speaking() { await sleep(250ms) }
+    var speech = Speech.going
+    while speech == :going {
+      await sleep(250ms)
+      speech = Voice.speech()
+    }
+
+    @has_failed = speech == :failed
     @was_started = false
   }
 
@@ -53,4 +93,7 @@ pub view ReadAloud(what: Str, text: Text) {
     <Icon name={if @is_reading { icons.square } else { icons.volume_2 }}/>
     if @is_reading { "Stop" } else { "Listen" }
   </button>
+  <p role="status" class={if @has_failed { "apology" } else { "sr-only" }}>
+    if @has_failed { "This browser can't read aloud." }
+  </p>
 }

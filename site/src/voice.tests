@@ -11,9 +11,9 @@ FakeVoice is Voice {
     (@is_busy, @times_asked) = (true, 0)
   }
 
-  fn is_speaking(edit self) -> Bool {
+  fn speech(edit self) -> Speech {
     @times_asked += 1
-    @is_busy and @times_asked < 20
+    if @is_busy and @times_asked < 20 { :going } else { :over }
   }
 
   fn hush(edit self) { @is_busy = false }
@@ -113,4 +113,18 @@ test "a result that goes away doesn't stop the question's reading" {
   tab.click("Try this one again")
   wait(1s)
   expect buttons(tab) == ["Stop"] and Voice.hush.calls.size == 1
+}
+
+test "a reading that fails says so beside its own button, until that's pressed again" {
+  tab = open_tab("/")
+  answer(tab, ["11:06 am", "11:14 am"])
+  Voice.speech.answer_next(:failed)
+  tab.click("Listen to the explanation")
+  wait(1s)
+  expect tab.texts(css(".outcome header [role=status]")) == ["This browser can't read aloud."]
+  expect buttons(tab) == ["Listen", "Listen"] and tab.count(css(".apology")) == 1
+
+  tab.click("Listen to the explanation")
+  wait(1s)
+  expect buttons(tab) == ["Listen", "Stop"] and tab.count(css(".apology")) == 0
 }
