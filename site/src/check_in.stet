@@ -42,18 +42,15 @@ pub fn add_to(plain: Question) -> Question {
 // Starts the appointment later, so that check-in falls on the deadline that the tables were planned
 // for. Its answer is then the planned one, and each footnote and change matters just as much.
 pub fn make_room_in(planned: Question) -> Question {
+  proved require planned.errand.homeward is none
+
   claim result.tables == planned.tables
-  claim if planned.errand.homeward is none {
-    result.errand.deadline == planned.errand.deadline + 15
-      and planned.errand == Errand { ..result.errand, deadline: planned.errand.deadline }
-      and rulebook.is_printed(planned.best, result.cells)
-      and rulebook.gets_there(planned.best, result.errand)
-  } else {
-    result == planned
-  }
+  claim result.errand.deadline == planned.errand.deadline + 15
+    and planned.errand == Errand { ..result.errand, deadline: planned.errand.deadline }
+    and rulebook.is_printed(planned.best, result.cells)
+    and rulebook.gets_there(planned.best, result.errand)
 
   errand = planned.errand
-  if errand.homeward is not none { return planned }
   later = Errand { ..errand, deadline: errand.deadline + minutes_early }
   Question.of(later, planned.tables) else panic("a later deadline ruled out a trip")
 }
