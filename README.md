@@ -4,7 +4,12 @@ A patient drill in reading printed bus timetables, for residents of a veterans' 
 
     stet run --watch    # serves it at http://127.0.0.1:8080
     stet test           # runs its tests, some of them in Chromium
+    stet test --scripts # also checks large text and speech, with Python 3 and Chromium
     stet release        # writes the site to site/dist
+
+Two limits:
+- **The released folder has to be hosted.** Any host of plain files will do, in any folder. It doesn't run if index.html is opened as a file.
+- **A browser that's killed may lose the last answers,** up to about a minute's worth, and the page can't tell. Closing it in the usual way loses nothing.
 
 ## Using it
 
@@ -20,6 +25,8 @@ There are six skills: lines and times, direction, days, footnotes, transfers and
 - A question says where to change, and a trip has one bus or two, as the question says.
 - A tapped time goes to the step for its stop, or else to the first empty step. If its own step holds a time that doesn't belong there, the held time moves to the first empty step, or is dropped if there's none. A time that did belong there is replaced. The page says which time and what became of it, on screen and to a screen reader.
 - Only the first answer to a question counts, and none does once the answer has been shown.
+- Whenever the question in hand can no longer count and no result is showing, a notice above the timetables says that it's now for practice, and offers **Next question**. That's so after a reload, an answer in another tab, **Try this one again** and **Try it myself**. It can still be worked.
+- When a save is refused, both screens say "Your saved progress couldn't be read, so the course has started again.", on screen and to a screen reader, until the learner next saves anything. That save puts the old one aside, under the key "drill.unread". An open tab says the same if its save is removed. If the save is only damaged, that tab keeps the course and says nothing. A first visit and **Start over** don't say it.
 - If another tab has moved on unnoticed, **Check my trip** and **Show me how** just bring up its question.
 - A mix-up brings back that skill's small table. Full tables that use the skill wait for one right answer there.
 - Once a skill's small lesson is finished, each new question on its small table asks for the latest trip for as long as its review is waiting, however it's reached. An earlier trip that works leaves the review waiting. A question doesn't change once it's been answered or shown, even if that answer called for the review.
@@ -28,8 +35,16 @@ There are six skills: lines and times, direction, days, footnotes, transfers and
 - A footnote is read only on the line where the rider gets on, and against the stops that the question needs, even if another column was tapped.
 - A wrong stop, route or line, and a late arrival, are counted together as one more kind of mix-up.
 - **Listen** stops the page's other reading, and starts its own at once.
+- If the browser has no voice or no speech support, or a reading fails, "This browser can't read aloud." appears beside the button, on screen and to a screen reader, and the button goes back to **Listen**. A browser that lists no voice gets three seconds to begin. Stopping or interrupting a reading doesn't say it.
 - A question with a change has a button for each route, which stays at the top of the window before and after an answer. It goes to the route's name, and never to one of its tables, so it gives away no day or direction. The taps are kept.
-- The result's buttons stay at the foot of the window for as long as the result runs on below it.
+- The result's buttons stay at the foot of the window for as long as the result runs on below it, if the window has room (below).
+
+### Large text on a phone
+
+- With text or zoom at up to 200%, every time, stop name, heading and footnote is whole and apart, in the result's cut-out lines too. Every button fits the window's width, and the page never scrolls sideways.
+- A table that's too narrow for its columns scrolls sideways, and says so. Its day and direction stay in sight, but its stops' names no longer stick to the top of the window.
+- Whatever stays fixed leaves at least half of the window's height free. Where the whole slip wouldn't, it waits at the foot of the page, and only its two buttons stay in sight. In a shorter window still, they wait with it, as the result's buttons do at the end of the result. The card that stays beside the tables in a wide window isn't counted, since it covers none of them.
+- A page can't tell a zoomed window from a small one, so these rules also hold at ordinary size. They only change the look of the smallest windows: at 320 by 568, a trip with a change keeps just the slip's buttons in sight, and at 360 wide or less a full table's cut-out line may scroll.
 
 ### Getting home
 
@@ -48,7 +63,9 @@ There are six skills: lines and times, direction, days, footnotes, transfers and
 - While it's on, the card for a trip to an appointment gives "Appointment" and, 15 minutes sooner, "Check in by". The check-in time is the deadline: arriving exactly then is on time, arriving after it is "Too late", and the latest trip is the latest that makes it. The slip, the story, the findings, **Show me how** and **Listen** go by it, and call it that. Trips home don't change.
 - The switch takes effect at once, in every open tab. The question in hand keeps its appointment time, its timetables and its taps. One that's been answered or shown stays as it was asked, even when it's tried again.
 - **One exception to "at once".** A footnote or transfer question that was begun with the switch off may have no trip that makes check-in. Every question must have a workable trip, so that one keeps "Arrive by", and check-in starts with the next. Whenever a trip to an appointment doesn't follow the switch, a line under the switch says so.
-- A question that's begun with the switch on has its timetables planned around the check-in time. So it always has a trip that makes check-in, and its footnotes and changes matter as often as they do with the switch off. Those odds aren't promised for the one question that's in hand when the switch is used.
+- A question that's begun with the switch on has its timetables planned around the check-in time. So it always has a trip that makes check-in, its footnotes and changes still matter, and the limit on footnote habits holds.
+- In 40 to 60 percent of those questions, the latest trip that makes the appointment misses check-in, whichever connection is taken. That goes for each of the ten lessons, and for their weekend and Sunday questions alone. None of these odds is promised for the one question that's in hand when the switch is used.
+- A question that was begun with the switch on, and saved before that rule, may get new tables once. It keeps its lesson, and doesn't count again if it had been answered.
 - Using the switch changes no count, clears no review, and never lets a question count twice.
 
 ## The rules that it keeps
@@ -69,7 +86,7 @@ Nearly all of the proofs are about the rules behind the page, and not about the 
 
 **A trip is never accepted, or shown as the answer, if it arrives after the check-in time on its card.** (check_in.stet, drill.stet, verdict.stet)
 - Proved: the check-in time is 15 minutes before the appointment. An accepted trip makes it, and so does the question's own answer. Until it's answered or shown, a trip to an appointment has a check-in time just when the switch is on, apart from the one exception to "at once" above.
-- Only tested: that the card, the slip, the story, the findings, **Show me how** and **Listen** give that time. That a question begun with the switch on has the answer that its tables were planned for.
+- Only tested: that the card, the slip, the story, the findings, **Show me how** and **Listen** give that time. That a question begun with the switch on has the answer that its tables were planned for. How often ignoring check-in misses it, counted over 1,000 questions in each lesson.
 
 **Using the switch changes no count, clears no review, and never lets a question count twice.** (drill.stet)
 - Proved: changing the setting changes nothing else that's saved, and a fresh course has it off. The question in hand keeps its timetables and its appointment time. A trip home, or a question that's been answered or shown, doesn't change at all.
@@ -86,7 +103,7 @@ Nearly all of the proofs are about the rules behind the page, and not about the 
 
 **Only the first answer to a question counts.** (drill.stet, app.stet)
 - Proved: only an accepted trip adds a right answer, and it adds one, to the lesson in hand. No answer takes one away. A second answer, or one given after the answer was shown, changes nothing. Showing an answer, moving on and choosing a lesson change no count. The page only counts verdicts that the judge gave.
-- Only tested: that a tab which has fallen behind can't answer, or give away, another tab's new question.
+- Only tested: that a tab which has fallen behind can't answer, or give away, another tab's new question. That the notice shows just when a question can't count and there's no result.
 
 **Each skill is practiced on a small table before a full one.** (lesson.stet, progress.stet, drill.stet)
 - Proved: a full lesson can't be begun until the small lessons of all its features are finished.
@@ -106,7 +123,14 @@ Nearly all of the proofs are about the rules behind the page, and not about the 
 **Nobody loses saved progress.** (progress.stet)
 - Proved: only that upgrading a save from before Getting home keeps each old skill's counts and review, and starts the new skill at zero. See also "Starting over", below.
 - Only tested: saving and loading, and that an older save opens on the same question. That the ten old lessons print and judge the questions that they used to, by checksums over 50 of each.
-- One exception: if a save can't be read, the course starts afresh, and the page doesn't say so. See "Going back" and "Checked as it runs".
+- Two exceptions: a killed browser may lose the last answers, and if a save can't be read, the course starts afresh. See "Going back" and "Checked as it runs".
+
+**The course never starts afresh unasked without saying so.** (session.stet)
+- Only tested, on saves that are cut, overwritten or removed, and found out by a reload, from another tab or at the next save.
+- One exception: a save that's removed while no tab is open can't be told from a first visit.
+
+**Enlarging the text, up to 200%, never hides or overprints a time.** (the style sheets)
+- Only tested: test/large_text.py checks where each word is drawn, on thirteen screens, in six phones' windows at six sizes of text. That's in Chromium with Arial's letter widths, and not on a real phone. The map is a picture, and its names don't grow with the text.
 
 ### Where the proofs stop
 
@@ -122,15 +146,15 @@ Nearly all of the proofs are about the rules behind the page, and not about the 
 
 ### Checked as it runs
 
-A save that can't be read, or that skips ahead in the course, is refused as it's loaded, and the course starts afresh. A save that was edited by hand to skip a review isn't noticed. The judge checks that a trip has as many buses as its question.
+A save that can't be read, or that skips ahead in the course, is refused as it's loaded, and the course starts afresh and says so. A save that was edited by hand to skip a review isn't noticed. The judge checks that a trip has as many buses as its question.
 
 ### Only tested
 
-The story, the advice, the worked answers, the map, saving, and all that the page draws are only tested. So is how often each habit finds the answer in a footnote lesson, and how the earliest trips home are spread over the lines and how often the first bus is too soon, each counted over 1,000 questions of each size. So are jumping to a route and keeping the result's buttons in sight. So is ignoring the second half of a double click on a time, on the result's buttons and on **Show me how**, and keeping a time in sight when the keys move to it. Reading aloud is tested with a fake voice, and hasn't been heard through a real one.
+The story, the advice, the worked answers, the map, saving, and all that the page draws are only tested. So is how often each habit finds the answer in a footnote lesson, and how the earliest trips home are spread over the lines and how often the first bus is too soon, each counted over 1,000 questions of each size. So are jumping to a route and keeping the result's buttons in sight. So is ignoring the second half of a double click on a time, on the result's buttons and on **Show me how**, and keeping a time in sight when the keys move to it. Reading aloud, and failing to, are tested with fake voices, and it hasn't been heard through a real one.
 
 ## The code
 
-It's in site/src. Each view has its style sheet beside it.
+It's in site/src. Each view has its style sheet beside it. The scripts in test/ drive Chromium themselves, since a page test can't enlarge the text or take speech away.
 
 | Part | Files |
 |-|-|
@@ -141,4 +165,4 @@ It's in site/src. Each view has its style sheet beside it.
 | The state | session |
 | The views | app, appointment, leaflet, trip_slip, outcome, town_map, lesson_card, course_line, record, rider_pass, voice |
 
-The page uses Stet's look, icons, tabs, dialog and list_keys, and extra/data_table for the progress table. The timetables leave out extra/data_table. They have to look and read like paper, with a two-part caption and footnotes, and its sorting, searching and cards would remove the very thing that's being practiced. Footnotes leave out tooltips for the same reason. The buttons for the routes leave out tabs, which would hide one route while the learner counts the minutes to the other.
+The page uses Stet's look, icons, tabs, dialog and list_keys, and extra/data_table for the progress table. The timetables leave out extra/data_table. They have to look and read like paper, with a two-part caption and footnotes, and its sorting, searching and cards would remove the very thing that's being practiced. Footnotes leave out tooltips for the same reason. The buttons for the routes leave out tabs, which would hide one route while the learner counts the minutes to the other. The notices leave out toasts, since each has to stay in its own place for as long as it's true.
