@@ -337,6 +337,20 @@ test "leaving a trip while it plays puts the rider back at the start" {
   expect tab.attribute(css(".rider"), "data-stop") == from.lower_ascii().replace(" ", "_")
 }
 
+test "on paper, a question has its card, map, lesson and timetables, and none of the controls" {
+  set_time_limit(120s)
+  tab = open_lesson(:home, :full, 11)
+  controls = [css(".masthead"), css(".route-bar"), css(".slip"), "Listen to the question"]
+  for control in controls { expect tab.is_visible(control) }
+  tables = tab.texts(css(".leaflet table"))
+
+  tab.set_printing(true)
+  for control in controls { expect not tab.is_visible(control) }
+  for part in [".appointment", ".map", ".lesson"] { expect tab.is_visible(css(part)) }
+  expect tab.texts(css(".leaflet h2")) == ["Route 4 Crosstown", "Route 21 Hillside"]
+  expect tables.size == 8 and tab.texts(css(".leaflet table")) == tables
+}
+
 test "no run of clicks, keys and reloads breaks the page" {
   set_time_limit(120s)
   tab = open_lesson(:transfer, :small, 5)

@@ -83,3 +83,9 @@ test "a trip home with a change gives both of its allowances, on the card and on
     "Earliest trip home to Library by 2:30 pm on Sunday. Appointment ends 12:50 pm. Allow 15 minutes to reach the stop, and 10 to change.",
   ]
 }
+
+// What the card prints and what Listen reads from it, for checksums.tests.
+pub fn all_words(errand: Errand) -> Text {
+  printed = details(errand).map(((name, detail)) => "{name} {detail}").join(" ")
+  "{occasion(errand)} {printed} {request(errand)} {spoken(errand)}"
+}

@@ -204,3 +204,52 @@ test "a save from before check-in mattered keeps its course, and an answered que
   expect (track.right_on_small, track.right_on_full, track.slips, track.needs_review)
     == (if is_counted { 4 } else { 5 }, 1, 2, is_counted)
 }
+
+// Tuesday, from Union Depot to the Library, for someone who had the switch on from the start.
+fn open_computer_class() -> BrowserTab {
+  open_lesson(:reading, :small, 2, right_answers: 1, checks_in_early: true)
+}
+
+fn expect_ending(tab: BrowserTab, times: [Str], ending: List<Text>) {
+  answer(tab, times)
+  expect tab.texts(css("#outcome, .timeline li:last-child, .finding h3")) == ending
+}
+
+test "a question that's begun with the switch on goes by its check-in time" {
+  tab = open_computer_class()
+  expect tab.texts(css(".appointment :is(dl > div, .ask)")) == [
+    "Day Tuesday",
+    "Appointment 3:30 pm",
+    "Check in by 3:15 pm",
+    "From Union Depot",
+    "To Library",
+    "Find the latest bus that gets you there on time.",
+  ]
+  expect_ending(
+    tab,
+    ["3:11 pm", "3:25 pm"],
+    ["Not this time.", "3:25 pm You're 10 minutes late for check-in.", "Too late"],
+  )
+  tab.click("Try this one again")
+  expect_ending(
+    tab,
+    ["2:36 pm", "2:50 pm"],
+    ["You made it.", "3:15 pm It's your check-in time. You made it with 25 minutes to spare."],
+  )
+}
+
+test "that question goes by its appointment, over the same table, once the switch is off" {
+  tab = open_computer_class()
+  printed = tables(tab)
+  flip_check_in(tab)
+  expect times(tab) == ["Arrive by 3:30 pm"] and tables(tab) == printed
+  (on, off, headline, spare) = each(
+    ("3:11 pm", "3:25 pm", "You made it.", 5),
+    ("2:36 pm", "2:50 pm", "That works, but you could leave later.", 40),
+  )
+  expect_ending(
+    tab,
+    [on, off],
+    [headline, "3:30 pm Your appointment starts. You made it with {spare} minutes to spare."],
+  )
+}

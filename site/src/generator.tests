@@ -1,11 +1,8 @@
-import ./advice
 import ./drill { Setting }
 import ./lesson { Skill, TableSize, skill_behind }
 import ./samples
-import ./story
 import ./trip { Ride, Trip }
 import ./verdict
-import ./walkthrough
 
 fn questions(lesson: Lesson) -> List<Question> {
   List.filled_by(100, seed => question_for(lesson, true, seed))
@@ -196,43 +193,4 @@ test "a slip is never blamed on a feature that the table doesn't have" (lesson: 
       expect lesson.uses(skill_behind(fault.mistake))
     }
   }
-}
-
-// All that a question asks and prints, its worked answer, and what's said of some muddled trips.
-fn transcript(lesson: Lesson, seed: Int) -> Text {
-  asked = question_for(lesson, seed % 2 == 0, seed)
-  Errand { from, to, day, deadline, change, .. } = asked.errand
-  var lines: List<Text> = ["{from.name} {to.name} {day.name} {deadline} {change?.minutes else 0}"]
-  lines.append(asked.cells.map(it => it.label() + (it.footnote?.exception.text() else "")))
-  lines.append(walkthrough.steps(asked))
-  var rng = random.new(seed)
-  for _ in 0..10 {
-    planned = samples.muddled_trip(asked, edit rng)
-    lines.append(story.tell(asked, planned).beats.map(beat => "{beat.time} {beat.text}"))
-    lines.push(match verdict.judge(asked, planned) {
-      :accepted => "accepted"
-      :misread(faults) => faults.map(it => advice.about(it, asked, planned).text).join(" ")
-      else => "works"
-    })
-  }
-
-  lines.join("\n")
-}
-
-// A save holds just a seed, so other tables would change the question that someone has in hand.
-test "the first ten lessons print and judge the questions that they always have" {
-  set_time_limit(120s)
-  checksums = lesson.all()[..10].map(it => {
-    var checksum = 0
-    for seed in 0..50 {
-      for byte in transcript(it, seed).bytes { checksum = (checksum * 257 + byte) % 999_999_937 }
-    }
-
-    checksum
-  })
-
-  expect checksums == [
-    963711846, 139475657, 1492796, 147771855, 414868094,
-    650063181, 270784287, 830949031, 77206017, 409429919,
-  ]
 }

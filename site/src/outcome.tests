@@ -8,6 +8,23 @@ with test_tabs
 const on_time: [Str] = ["11:06 am", "11:14 am"]
 const too_late: [Str] = ["11:26 am", "11:34 am"]
 
+test "a trip that gets home at the very deadline is accepted" {
+  tab = open_lesson(:home, :small, 24)
+  expect tab.texts(css(".appointment dd"))[3..] == ["2:00 pm", "Hospital", "Union Depot"]
+  answer(tab, ["1:52 pm", "2:00 pm"])
+  expect tab.texts(css("#outcome, .timeline li:last-child"))
+    == ["You made it.", "2:00 pm You're home on the dot."]
+}
+
+test "getting off at a stop that's behind the rider takes them to the end of the line" {
+  tab = open_tab("/")
+  answer(tab, ["11:06 am at Union Depot", "10:58 am at City Hall"])
+  expect tab.texts(css(".timeline li:last-child, .finding h3")) == [
+    "11:14 am You watch for City Hall, but it never comes. You end up at VA Clinic.",
+    "Wrong stop",
+  ]
+}
+
 // Stet itself drops a second click that comes within half a second, which would hide the page's own
 // guard against a slower one. So this sends the second half alone. A click's detail is its count.
 fn expect_second_click_ignored(tab: BrowserTab, button: Str) {

@@ -31,6 +31,18 @@ test "the question is read as sentences, and its button is ready again afterward
     == "It's Monday, and you're at Union Depot. You need to be at VA Clinic by 11:15 am. Find any bus that gets you there on time."
 }
 
+test "a question with a change is read with its stop and its minutes" {
+  open_lesson(:transfer, :small, 5, right_answers: 1).click("Listen to the question")
+  expect Voice.say.calls[0].args.text
+    == "It's Wednesday, and you're at Food Bank. You need to be at River Park by 4:30 pm. Change buses at Market Square, and allow at least 10 minutes. Find the latest you can leave and still be on time."
+}
+
+test "a trip home with a change is read with both of its allowances" {
+  open_lesson(:home, :full, 11).click("Listen to the question")
+  expect Voice.say.calls[0].args.text
+    == "It's Friday, and you're at City Hall. Your appointment ends at 9:55 am, and you need 10 minutes to reach the stop. You need to be home at Job Center by 12:00 pm. Change buses at Union Depot, and allow at least 10 minutes. Find any two buses you can catch that get you home on time."
+}
+
 test "a result is read with its advice, and the voice stops when the learner moves on" {
   tab = open_tab("/")
   answer(tab, ["11:26 am", "11:34 am"])
