@@ -65,12 +65,16 @@ fn explain(fault: Fault, question: Question, trip: Trip) -> Text {
 
 fn deadline_clause(errand: Errand) -> Text {
   deadline = clock.text(errand.deadline)
-  if errand.appointment is not none { return "your check-in time is {deadline}" }
-  "you need to be {if errand.homeward is none { "there" } else { "home" }} by {deadline}"
+  match errand.purpose {
+    :appointment => "you need to be there by {deadline}"
+    :check_in(_) => "your check-in time is {deadline}"
+    :home(_) => "you need to be home by {deadline}"
+  }
 }
 
 fn explain_start(on: Cell, errand: Errand) -> Text {
-  homeward = errand.homeward else panic("a trip to an appointment was blamed for leaving too soon")
+  :home(homeward) =
+    errand.purpose else panic("a trip to an appointment was blamed for leaving too soon")
   "{ready_sum(homeward)} This bus leaves at {clock.text(on.time)}, before you can get there."
 }
 

@@ -60,7 +60,7 @@ fn result(asked: Question, times: [Int]) -> Text {
 
 test "any bus that makes check-in is accepted, and one that only makes the appointment is late" {
   asked = add_to(checkup())
-  expect asked.errand.appointment == at(1115) and asked.errand.deadline == at(1100)
+  expect asked.errand.purpose == :check_in(at(1115)) and asked.errand.deadline == at(1100)
   expect result(asked, [1026, 1034]) == "accepted" and result(asked, [1046, 1054]) == "accepted"
   expect result(asked, [1106, 1114]) == "Too late"
   expect result(checkup(), [1106, 1114]) == "accepted"
@@ -139,7 +139,7 @@ test "a weekend bus can arrive between check-in and the appointment" {
 // Whether someone who works back from the appointment misses check-in. With a change, their first
 // bus may have several connections, and it mustn't matter which of them they take.
 fn catches_out(asked: Question) -> Bool {
-  starts = asked.errand.appointment else panic("this question has no check-in time")
+  :check_in(starts) = asked.errand.purpose else panic("this question has no check-in time")
   trips = question.workable_trips(Errand { ..asked.errand, deadline: starts }, asked.cells)
   expect trips.any(it => it.arrives() <= starts - 15)
   latest = trips.filter(it => trips.all(other => other.leaves() <= it.leaves()))

@@ -28,15 +28,15 @@ pub fn Setting.question(self) -> Question {
     generator.question_for(@lesson, @wants_best, @seed)
   }
 
-  claim result.errand.wants_best == @wants_best and (result.errand.homeward is not none) == is_home
+  claim result.errand.wants_best == @wants_best and (result.errand.purpose is :home(_)) == is_home
 
   // Neither the timetables nor the appointment's time depend on `wants_check_in`.
   claim result.tables == drafted.tables
-  claim (result.errand.appointment else result.errand.deadline)
+  claim (if result.errand.purpose is :check_in(starts) { starts } else { result.errand.deadline })
     == drafted.errand.deadline + if @is_planned_for_check_in and not is_home { 15 } else { 0 }
 
   // A check-in time is 15 minutes early, and the trip that's shown as the answer makes it.
-  claim if result.errand.appointment is some(starts) {
+  claim if result.errand.purpose is :check_in(starts) {
     @wants_check_in
       and result.errand.deadline == starts - 15
       and result.best.arrives() <= starts - 15
@@ -44,7 +44,7 @@ pub fn Setting.question(self) -> Question {
 
   // It's only left out of a question that wasn't planned for it, and has no trip that would make
   // it.
-  claim if @wants_check_in and not is_home and result.errand.appointment is none {
+  claim if @wants_check_in and result.errand.purpose is :appointment {
     not @is_planned_for_check_in and every other: Trip {
       if other.is_among(result.cells) and other.works(result.errand) {
         other.arrives() > result.errand.deadline - 15

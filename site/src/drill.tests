@@ -101,8 +101,9 @@ test "the switch changes the question in hand until it's answered, and then the 
 test "the switch leaves a question's appointment time and timetables alone" (setting: Setting) {
   off = Setting { ..setting, wants_check_in: false }.question()
   on = Setting { ..setting, wants_check_in: true }.question()
-  expect on.tables == off.tables and off.errand.appointment is none
-  expect (on.errand.appointment else on.errand.deadline) == off.errand.deadline
+  expect on.tables == off.tables and off.errand.purpose is not :check_in(_)
+  expect off.errand.deadline
+    == if on.errand.purpose is :check_in(starts) { starts } else { on.errand.deadline }
 }
 
 test "a question that's begun with the switch on has the deadline that its tables were planned for" (
@@ -126,6 +127,6 @@ test "a question that's begun with the switch on has the deadline that its table
 
   expect asked.tables == planned.tables and asked.best == planned.best
   var errand = copy planned.errand
-  if lesson.skill != :home { errand.appointment = errand.deadline + 15 }
+  if lesson.skill != :home { errand.purpose = :check_in(errand.deadline + 15) }
   expect asked.errand == errand
 }

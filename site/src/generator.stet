@@ -22,8 +22,8 @@ const last_quarter_hour = 66
 // The same seed always gives the same question.
 pub fn question_for(lesson: Lesson, wants_best: Bool, seed: Int) -> Question {
   claim result.errand.wants_best == wants_best
-  claim (result.errand.homeward is not none) == (lesson.skill == :home)
-  claim result.errand.appointment is none
+  claim (result.errand.purpose is :home(_)) == (lesson.skill == :home)
+  claim result.errand.purpose is not :check_in(_)
 
   var rng = random.new(seed)
 
@@ -45,7 +45,7 @@ pub fn question_for(lesson: Lesson, wants_best: Bool, seed: Int) -> Question {
 // trip that makes the appointment misses check-in.
 pub fn question_for_check_in(lesson: Lesson, wants_best: Bool, seed: Int) -> Question {
   claim result.errand.wants_best == wants_best
-  claim result.errand.homeward is none and result.errand.appointment is none
+  claim result.errand.purpose is :appointment
 
   var rng = random.new(seed)
 
@@ -120,7 +120,15 @@ fn draft_home(
   homeward = Homeward { ends: 5 * rng.between(114, 192), minutes: pick([5, 10, 15], edit rng) }
   Journey { from, to, change, first_line, last_line } =
     try choose_journey(lesson, has_change, edit rng)
-  unhurried = Errand { from, to, change, day, deadline: 24 * 60 - 1, homeward, wants_best }
+  unhurried = Errand {
+    from,
+    to,
+    change,
+    day,
+    deadline: 24 * 60 - 1,
+    purpose: :home(homeward),
+    wants_best,
+  }
 
   leg = unhurried.first_leg()
   arrival = tempting_start(homeward, edit rng) + first_line.minutes_between(from, leg.to)

@@ -18,7 +18,7 @@ fn features_shown(question: Question) -> List<Skill> {
     :footnote => tables.any(table => table.buses.any(bus => bus.footnote is not none))
     :transfer =>
       question.errand.change is not none or tables.any(it => it.line.route != tables[0].line.route)
-    :home => question.errand.homeward is not none
+    :home => question.errand.is_homeward()
   })
 }
 
@@ -156,7 +156,7 @@ test "on the way home, no line is usually the answer, and the first bus is often
   var times_right = Map<Int, Int>(), too_soon = 0, on_the_dot = 0, with_change = 0, with_choice = 0
   for seed in 0..1000 {
     asked = question_for(Lesson { skill: :home, size }, true, seed)
-    homeward = asked.errand.homeward else panic("this isn't a trip home")
+    :home(homeward) = asked.errand.purpose else panic("this isn't a trip home")
     expect homeward.minutes is 5 | 10 | 15
     (start, ready) = (asked.best.first.on, homeward.ends + homeward.minutes)
     trips = question.workable_trips(asked.errand, asked.cells)

@@ -79,7 +79,7 @@ fn from_clinic(
     to: :city_hall,
     day: :monday,
     deadline: at(1545),
-    homeward: Homeward { ends: at(ends), minutes },
+    purpose: :home(Homeward { ends: at(ends), minutes }),
     wants_best,
   }
 
@@ -94,7 +94,7 @@ fn from_city_hall(minutes_to_change: Int) -> Question {
     change: Change { stop: :union_depot, minutes: minutes_to_change },
     day: :monday,
     deadline: at(1600),
-    homeward: Homeward { ends: at(1400), minutes: 5 },
+    purpose: :home(Homeward { ends: at(1400), minutes: 5 }),
     wants_best: true,
   }
 

@@ -10,7 +10,7 @@ import ./story { Beat }
 import ./voice { ReadAloud }
 import ./walkthrough
 
-live is_homeward = session.asked.errand.homeward is not none
+live is_homeward = session.asked.errand.is_homeward()
 
 live how_to_do_better = if @is_homeward {
   "Nothing was misread. This question asks for the earliest trip home, so look further up for a bus that you can still catch."
@@ -74,14 +74,14 @@ view Checked(answer: Answer) {
 
 view WorkedAnswer() {
   live steps = walkthrough.steps(session.asked)
-  live goal = if session.asked.errand.appointment is none { "appointment" } else { "check-in time" }
+  live title = match session.asked.errand.purpose {
+    :appointment => "Work back from the appointment"
+    :check_in(_) => "Work back from the check-in time"
+    :home(_) => "Work forward to get home"
+  }
 
   <section class="outcome" aria-label="Worked answer">
-    <Heading
-      icon={icons.lightbulb}
-      title={if @is_homeward { "Work forward to get home" } else { "Work back from the {@goal}" }}
-      spoken={@steps.join(" ")}
-    />
+    <Heading icon={icons.lightbulb} title={@title} spoken={@steps.join(" ")}/>
     <ol class="working">
       for index, step in @steps key index { <li>{step}</li> }
     </ol>

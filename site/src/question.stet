@@ -15,15 +15,15 @@ pub type Question {
   // No workable trip leaves later than that one or, on the way home, arrives sooner.
   claim every other: Trip {
     if other.is_among(@cells) and other.works(@errand) {
-      if @errand.homeward is none {
-        other.leaves() <= @best.leaves()
-      } else {
+      if @errand.purpose is :home(_) {
         other.arrives() >= @best.arrives()
+      } else {
+        other.leaves() <= @best.leaves()
       }
     }
   }
   // The trip that's shown as the answer never leaves before the rider can reach the stop.
-  claim if @errand.homeward is some(homeward) {
+  claim if @errand.purpose is :home(homeward) {
     homeward.ends + homeward.minutes <= @best.first.on.time
   }
 
@@ -41,10 +41,10 @@ pub fn Question.of(errand: Errand, tables: List<Table>) -> Question? {
 
   // A tie goes to the trip that the worked answer finds. Working back from the deadline, that's the
   // later connection, and working forward from the appointment, it's the earlier first bus.
-  best = if errand.homeward is none {
-    try trips.max_by(it => (it.leaves(), it.arrives()))
-  } else {
+  best = if errand.is_homeward() {
     try trips.min_by(it => (it.arrives(), it.leaves()))
+  } else {
+    try trips.max_by(it => (it.leaves(), it.arrives()))
   }
 
   Question { errand, tables, cells, best }

@@ -53,9 +53,11 @@ pub view Record() {
 }
 
 view CheckInSwitch() {
-  live errand = session.asked.errand
-  live is_put_off =
-    @errand.homeward is none and (@errand.appointment is not none) != session.checks_in_early
+  live is_put_off = match session.asked.errand.purpose {
+    :appointment => session.checks_in_early
+    :check_in(_) => not session.checks_in_early
+    :home(_) => false
+  }
 
   <section class="check-in">
     <label>

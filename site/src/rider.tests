@@ -32,14 +32,14 @@ fn is_barred(bus: Bus, day: Day, on: Stop, off: Stop) -> Bool {
 
 // Whether a bus leaves while the rider is still in their appointment, or on the way to the stop.
 fn has_gone(time: Int, question: Question) -> Bool {
-  question.errand.homeward is some(homeward) and time - homeward.minutes < homeward.ends
+  question.errand.purpose is :home(homeward) and time - homeward.minutes < homeward.ends
 }
 
 // Whether the rider gets in with less than 15 minutes to check in, or else after the card's time.
 fn is_late(time: Int, question: Question) -> Bool {
-  match question.errand.appointment {
-    some(starts) => starts - time < 15
-    none => time > question.errand.deadline
+  match question.errand.purpose {
+    :check_in(starts) => starts - time < 15
+    :appointment | :home(_) => time > question.errand.deadline
   }
 }
 

@@ -25,7 +25,7 @@ pub spec fn gets_there(trip: Trip, errand: Errand) -> Bool {
 
 // Whether the rider can be at the first stop by then.
 spec fn is_ready_at(time: Int, errand: Errand) -> Bool {
-  errand.homeward is not some(homeward) or time - homeward.ends >= homeward.minutes
+  errand.purpose is not :home(homeward) or time - homeward.ends >= homeward.minutes
 }
 
 // Whether no trip that's printed in `cells` gets there and leaves later or, on the way home,
@@ -33,10 +33,10 @@ spec fn is_ready_at(time: Int, errand: Errand) -> Bool {
 pub spec fn is_best(trip: Trip, errand: Errand, cells: [Cell]) -> Bool {
   every other: Trip {
     if is_printed(other, cells) and gets_there(other, errand) {
-      if errand.homeward is none {
-        other.first.on.time <= trip.first.on.time
-      } else {
+      if errand.purpose is :home(_) {
         (other.second else other.first).off.time >= (trip.second else trip.first).off.time
+      } else {
+        other.first.on.time <= trip.first.on.time
       }
     }
   }

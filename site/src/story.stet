@@ -3,7 +3,7 @@ import ./clock { Time }
 import ./question { Question }
 import ./timetable { Cell }
 import ./town { Stop }
-import ./trip { Change, Errand, Homeward, Leg, Ride, Trip }
+import ./trip { Change, Errand, Homeward, Leg, Purpose, Ride, Trip }
 
 pub data Beat { time: Time, text: Text }
 
@@ -27,9 +27,9 @@ fn Story.set_out(edit self, homeward: Homeward, stop: Stop) {
 // This and the steps below return whether the trip is still going to plan.
 fn Story.travel(edit self, question: Question, trip: Trip) -> Bool {
   errand = question.errand
-  if errand.homeward is some(homeward) { @set_out(homeward, errand.from) }
+  if errand.purpose is :home(homeward) { @set_out(homeward, errand.from) }
   if not @wait(question, trip.first, errand.first_leg()) { return false }
-  if errand.homeward is some(homeward) and not @catch_first_bus(homeward.ready(), trip.first.on) {
+  if errand.purpose is :home(homeward) and not @catch_first_bus(homeward.ready(), trip.first.on) {
     return false
   }
 
@@ -147,14 +147,9 @@ fn Story.get_off(edit self, reached: Cell, planned: Cell, leg: Leg) -> Bool {
 }
 
 fn Story.arrive(edit self, time: Time, errand: Errand) -> Bool {
-  (deadline, is_home) = (errand.deadline, errand.homeward is not none)
-  checks_in = errand.appointment is not none
+  deadline = errand.deadline
   if time > deadline {
-    late = if checks_in { "late for check-in" } else { "late" }
-    return @give_up(
-      time,
-      "You're {if is_home { "home " } else { "" }}{clock.span(time - deadline)} {late}.",
-    )
+    return @give_up(time, lateness(errand.purpose, time - deadline))
   }
 
   spare = if time == deadline {
@@ -163,15 +158,21 @@ fn Story.arrive(edit self, time: Time, errand: Errand) -> Bool {
     "with {clock.span(deadline - time)} to spare"
   }
 
-  if is_home {
-    @add(time, "You're home {spare}.")
-  } else if checks_in {
-    @add(deadline, "It's your check-in time. You made it {spare}.")
-  } else {
-    @add(deadline, "Your appointment starts. You made it {spare}.")
+  match errand.purpose {
+    :appointment => @add(deadline, "Your appointment starts. You made it {spare}.")
+    :check_in(_) => @add(deadline, "It's your check-in time. You made it {spare}.")
+    :home(_) => @add(time, "You're home {spare}.")
   }
 
   true
+}
+
+fn lateness(purpose: Purpose, minutes: Int) -> Text {
+  match purpose {
+    :appointment => "You're {clock.span(minutes)} late."
+    :check_in(_) => "You're {clock.span(minutes)} late for check-in."
+    :home(_) => "You're home {clock.span(minutes)} late."
+  }
 }
 
 fn Story.add(edit self, time: Time, text: Str) { @beats.push(Beat { time, text }) }

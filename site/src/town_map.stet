@@ -38,13 +38,12 @@ pub view TownMap(question: Question, traveled: List<Stop>?) {
   live errand = question.errand
   live path = traveled else [@errand.from]
   live routes = question.tables.map(table => table.line.route)
-  live is_homeward = @errand.homeward is not none
 
   <figure class="map light" class.has-trip={traveled is not none}>
     <svg
       viewBox="0 0 404 294"
       role="img"
-      aria-label="Map of {town.name}, from {@errand.from.label} {if @is_homeward { "home to" } else { "to" }} {@errand.to.label}"
+      aria-label="Map of {town.name}, from {@errand.from.label} {if @errand.is_homeward() { "home to" } else { "to" }} {@errand.to.label}"
     >
       <path class="river" d="M-120 230 C-60 300 -30 250 10 270 S70 300 60 350"/>
       for route in Route.all.sorted_by(route => @routes.has(route)) {
@@ -68,7 +67,7 @@ pub view TownMap(question: Question, traveled: List<Stop>?) {
     </svg>
     <figcaption>
       <span class="you">"You"</span> <span class="there">
-        if @is_homeward { "Home" } else { "Your appointment" }
+        if @errand.is_homeward() { "Home" } else { "Your appointment" }
       </span>
     </figcaption>
   </figure>

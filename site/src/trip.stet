@@ -12,18 +12,22 @@ pub data Homeward { ends: Time, minutes: Int } where 0 < minutes < 24 * 60 - end
 
 pub fn Homeward.ready(self) -> Time { @ends + @minutes }
 
+// What an errand is for, and so what its deadline is: the start of an appointment, the time to
+// check in for one that starts later, or the time to be home from one.
+pub type Purpose = appointment | check_in(starts: Time) | home(Homeward)
+
 // The best trip to an appointment leaves last, and the best trip home arrives first.
-// `appointment` is its starting time, and is only given if the deadline is for checking in.
 pub data Errand {
   from: Stop,
   to: Stop,
   change: Change? = none,
   day: Day,
   deadline: Time,
-  appointment: Time? = none,
-  homeward: Homeward? = none,
+  purpose: Purpose = :appointment,
   wants_best: Bool = false,
 }
+
+pub fn Errand.is_homeward(self) -> Bool { @purpose is :home(_) }
 
 // The part of an errand that one bus covers.
 pub data Leg { from: Stop, to: Stop }
@@ -42,12 +46,12 @@ pub fn Trip.leaves(self) -> Time { @first.on.time }
 pub fn Trip.arrives(self) -> Time { (@second else @first).off.time }
 
 pub fn Trip.is_bettered_by(self, other: Trip, errand: Errand) -> Bool {
-  if errand.homeward is none { other.leaves() > @leaves() } else { other.arrives() < @arrives() }
+  if errand.is_homeward() { other.arrives() < @arrives() } else { other.leaves() > @leaves() }
 }
 
 // A time under another stop says nothing about when the bus leaves the rider's own.
 pub fn Trip.leaves_too_soon(self, errand: Errand) -> Bool {
-  errand.homeward is some(homeward)
+  errand.purpose is :home(homeward)
     and @first.on.stop == errand.from
     and @leaves() < homeward.ready()
 }

@@ -8,7 +8,7 @@ import ./trip { Errand }
 
 pub view TripSlip() {
   live steps = picks.steps(session.asked.errand)
-  live is_homeward = session.asked.errand.homeward is not none
+  live is_homeward = session.asked.errand.is_homeward()
   live trip_name = if @is_homeward { "trip home" } else { "trip" }
 
   <section
@@ -79,7 +79,7 @@ fn news(steps: [Step]) -> Text? {
 
 fn stop_name(step: Step) -> Text {
   errand = session.asked.errand
-  is_home = errand.homeward is not none and step.stop == errand.to
+  is_home = errand.is_homeward() and step.stop == errand.to
   if is_home { "{step.stop.label} (home)" } else { step.stop.label }
 }
 
@@ -97,15 +97,16 @@ fn prompt(steps: [Step], trip_name: Str) -> Text {
 
 // On a phone the appointment card scrolls away, so the slip repeats what's easy to forget.
 fn reminder(errand: Errand) -> Text {
-  purpose = if errand.appointment is none { "" } else { " for check-in" }
-  goal = "to {errand.to.label}{purpose} by {clock.text(errand.deadline)} on {errand.day.label}."
-  if errand.homeward is some(homeward) {
-    trip_wanted = if errand.wants_best { "Earliest trip" } else { "Any trip" }
-    change = errand.change.map(it => ", and {it.minutes} to change") else ""
-    return "{trip_wanted} home {goal} Appointment ends {clock.text(homeward.ends)}. Allow {homeward.minutes} minutes to reach the stop{change}."
-  }
-
-  trip_wanted = if errand.wants_best { "Latest trip" } else { "Any trip" }
+  best = if errand.is_homeward() { "Earliest" } else { "Latest" }
+  (which, stop) = (if errand.wants_best { best } else { "Any" }, errand.to.label)
+  deadline = "by {clock.text(errand.deadline)} on {errand.day.label}"
   change = errand.change.map(it => " Allow {it.minutes} minutes to change.") else ""
-  "{trip_wanted} {goal}{change}"
+  match errand.purpose {
+    :appointment => "{which} trip to {stop} {deadline}.{change}"
+    :check_in(_) => "{which} trip to {stop} for check-in {deadline}.{change}"
+    :home(homeward) => {
+      and_change = errand.change.map(it => ", and {it.minutes} to change") else ""
+      "{which} trip home to {stop} {deadline}. Appointment ends {clock.text(homeward.ends)}. Allow {homeward.minutes} minutes to reach the stop{and_change}."
+    }
+  }
 }

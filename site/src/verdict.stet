@@ -57,7 +57,7 @@ pub fn judge(question: Question, trip: Trip) -> Verdict {
   }
 
   // Nor on a bus that has gone by the time they reach the stop.
-  claim if result is :accepted and errand.homeward is some(homeward) {
+  claim if result is :accepted and errand.purpose is :home(homeward) {
     homeward.ends + homeward.minutes <= trip.first.on.time
   }
 

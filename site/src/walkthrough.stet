@@ -4,19 +4,18 @@ import ./advice
 import ./clock { Time }
 import ./question { Question }
 import ./timetable { Cell }
-import ./trip { Errand, Homeward, Ride }
+import ./trip { Homeward, Ride }
 
 pub fn steps(question: Question) -> List<Text> {
-  homeward =
-    question.errand.homeward else return find_check_in(question.errand) + work_back(question)
-  work_forward(question, homeward)
+  match question.errand.purpose {
+    :appointment => work_back(question)
+    :check_in(starts) => [find_check_in(question.errand.deadline, starts)] + work_back(question)
+    :home(homeward) => work_forward(question, homeward)
+  }
 }
 
-fn find_check_in(errand: Errand) -> List<Text> {
-  starts = errand.appointment else return []
-  [
-    "Start from your check-in time, {clock.text(errand.deadline)}. That's {clock.span(starts - errand.deadline)} before your {clock.text(starts)} appointment.",
-  ]
+fn find_check_in(check_in: Time, starts: Time) -> Text {
+  "Start from your check-in time, {clock.text(check_in)}. That's {clock.span(starts - check_in)} before your {clock.text(starts)} appointment."
 }
 
 fn work_back(question: Question) -> List<Text> {

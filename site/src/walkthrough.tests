@@ -36,7 +36,7 @@ fn expect_no_earlier_bus(question: Question, ride: Ride, ready: Int) {
 test "it never passes over a bus without a footnote that rules it out" (setting: Setting) {
   question = setting.question()
   (errand, answer) = (question.errand, question.best)
-  if errand.homeward is some(homeward) {
+  if errand.purpose is :home(homeward) {
     expect_no_earlier_bus(question, answer.first, homeward.ends + homeward.minutes)
     if (answer.second, errand.change) is (some(second), some(change)) {
       expect_no_earlier_bus(question, second, answer.first.off.time + change.minutes)
