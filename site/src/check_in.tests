@@ -92,7 +92,7 @@ test "a question stays as it is if no trip would make check-in" {
 
 test "a trip home has no check-in" (size: TableSize, seed: Int) {
   asked = generator.question_for(Lesson { skill: :home, size }, false, seed)
-  expect add_to(asked) == asked
+  expect add_to(asked) == asked and remove_from(asked) == asked
 }
 
 fn ending(asked: Question, times: [Int]) -> Text? {

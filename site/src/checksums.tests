@@ -50,8 +50,8 @@ fn checksums(begun_on: Bool = false, now_on: Bool = false) -> Checksums {
         lesson: taught,
         wants_best: seed % 2 == 0,
         seed,
-        is_planned_for_check_in: begun_on,
-        wants_check_in: now_on,
+        began_with_switch_on: begun_on,
+        checks_in_early: now_on,
       }.question()
 
       of_cards = with_text(of_cards, appointment.all_words(asked.errand))

@@ -5,66 +5,67 @@ import ./generator
 import ./lesson { Lesson, Skill, skill_behind }
 import ./progress { Progress }
 import ./question { Question }
-import ./trip { Trip }
+import ./trip { Errand, Trip }
 import ./verdict { Mistake, Verdict }
 
-// This is all that it takes to print a question again. `is_planned_for_check_in` is settled as the
-// question is begun, and `wants_check_in` follows the switch until it's answered or shown.
+// This is all that it takes to print a question again. `checks_in_early` is a copy of the drill's,
+// which stops following the switch once the question is answered or shown.
 pub data Setting {
   lesson: Lesson,
   wants_best: Bool,
   seed: Int,
-  is_planned_for_check_in: Bool = false,
-  wants_check_in: Bool = false,
+  began_with_switch_on: Bool = false,
+  checks_in_early: Bool = false,
 }
 
-pub Setting is Json { wants_best as "wants_latest" }
+// These are the names that saves have.
+pub Setting is Json {
+  wants_best as "wants_latest"
+  began_with_switch_on as "is_planned_for_check_in"
+  checks_in_early as "wants_check_in"
+}
 
+// The question as it was begun, with any use of the switch since then.
 pub fn Setting.question(self) -> Question {
   spec is_home = @lesson.skill == :home
-  spec drafted = if @is_planned_for_check_in and not is_home {
-    generator.question_for_check_in(@lesson, @wants_best, @seed)
-  } else {
-    generator.question_for(@lesson, @wants_best, @seed)
-  }
+  spec as_begun =
+    generator.question_for(@lesson, @wants_best, @seed, checks_in: @began_with_switch_on)
 
   claim result.errand.wants_best == @wants_best and (result.errand.purpose is :home(_)) == is_home
 
-  // Neither the timetables nor the appointment's time depend on `wants_check_in`.
-  claim result.tables == drafted.tables
-  claim (if result.errand.purpose is :check_in(starts) { starts } else { result.errand.deadline })
-    == drafted.errand.deadline + if @is_planned_for_check_in and not is_home { 15 } else { 0 }
+  // Using the switch changes neither the timetables nor the appointment's time.
+  claim result.tables == as_begun.tables
+  claim time_without_check_in(result.errand) == time_without_check_in(as_begun.errand)
 
   // A check-in time is 15 minutes early, and the trip that's shown as the answer makes it.
   claim if result.errand.purpose is :check_in(starts) {
-    @wants_check_in
+    @checks_in_early
       and result.errand.deadline == starts - 15
       and result.best.arrives() <= starts - 15
   }
 
-  // It's only left out of a question that wasn't planned for it, and has no trip that would make
-  // it.
-  claim if @wants_check_in and result.errand.purpose is :appointment {
-    not @is_planned_for_check_in and every other: Trip {
+  // It's only left out of a question that was begun without it, and has no trip that would make it.
+  claim if @checks_in_early and result.errand.purpose is :appointment {
+    not @began_with_switch_on and every other: Trip {
       if other.is_among(result.cells) and other.works(result.errand) {
         other.arrives() > result.errand.deadline - 15
       }
     }
   }
 
-  // A trip home, and a question that the switch was never on for, are as the generator made them.
-  claim if is_home or not (@is_planned_for_check_in or @wants_check_in) { result == drafted }
+  // A trip home doesn't change at all, and nor does any question while the switch is as it began.
+  claim if is_home or @checks_in_early == @began_with_switch_on { result == as_begun }
 
-  plain = if @is_planned_for_check_in and @lesson.skill != :home {
-    check_in.make_room_in(generator.question_for_check_in(@lesson, @wants_best, @seed))
-  } else {
-    generator.question_for(@lesson, @wants_best, @seed)
-  }
+  begun = generator.question_for(@lesson, @wants_best, @seed, checks_in: @began_with_switch_on)
+  if @checks_in_early { check_in.add_to(begun) } else { check_in.remove_from(begun) }
+}
 
-  if @wants_check_in { check_in.add_to(plain) } else { plain }
+spec fn time_without_check_in(errand: Errand) -> Int {
+  if errand.purpose is :check_in(starts) { starts } else { errand.deadline }
 }
 
 // `is_counted` is true once the question has been answered, or its answer has been shown.
+// `checks_in_early` is the switch on Progress.
 pub type Drill {
   pub readonly progress: Progress,
   setting: Setting,
@@ -100,7 +101,7 @@ pub fn Drill.new(seed: Int) -> Drill {
 // review that was saved as taking any trip.
 pub fn Drill.in_hand(self) -> Setting {
   claim result.lesson == @setting.lesson and result.seed == @setting.seed
-  claim if not @is_counted { result.wants_check_in == @checks_in_early }
+  claim if not @is_counted { result.checks_in_early == @checks_in_early }
 
   if @is_counted { return @setting }
   lesson = @setting.lesson
@@ -110,7 +111,7 @@ pub fn Drill.in_hand(self) -> Setting {
   Setting {
     ..@setting,
     wants_best: @setting.wants_best or is_review,
-    wants_check_in: @checks_in_early,
+    checks_in_early: @checks_in_early,
   }
 }
 
@@ -120,7 +121,7 @@ pub fn Drill.set_check_in(edit self, is_on: Bool) {
 
   // It takes effect at once, but a question that's been answered or shown stays as it was asked.
   spec held = (old self).in_hand()
-  claim @in_hand() == if @is_counted { held } else { Setting { ..held, wants_check_in: is_on } }
+  claim @in_hand() == if @is_counted { held } else { Setting { ..held, checks_in_early: is_on } }
 
   @checks_in_early = is_on
 }
@@ -142,7 +143,7 @@ pub fn Drill.begin(edit self, lesson: Lesson, seed: Int) {
   // A lesson's first question takes any trip. The others ask for the best, since a safe bus
   // avoids most traps.
   wants_best = @progress.right_answers(lesson) % progress.goal != 0
-  @setting = Setting { lesson, wants_best, seed, is_planned_for_check_in: @checks_in_early }
+  @setting = Setting { lesson, wants_best, seed, began_with_switch_on: @checks_in_early }
   @is_counted = false
 }
 
@@ -243,11 +244,11 @@ fn Drill.close_question(edit self) {
 // The best trip is asked for in the second and third of each three, and in a finished review. A
 // new question is planned for check-in just when the switch is on.
 spec fn asks_as_it_should(drill: Drill) -> Bool {
-  Setting { lesson, wants_best, is_planned_for_check_in, .. } = drill.in_hand()
+  Setting { lesson, wants_best, began_with_switch_on, .. } = drill.in_hand()
   right = drill.progress.right_answers(lesson)
   is_waiting = lesson.size == :small and drill.progress.track(lesson.skill).needs_review
   wants_best == (right % 3 != 0 or (right >= 3 and is_waiting))
-    and is_planned_for_check_in == drill.checks_in_early
+    and began_with_switch_on == drill.checks_in_early
 }
 
 spec fn skips_a_review(drill: Drill) -> Bool {

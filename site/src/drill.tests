@@ -99,8 +99,8 @@ test "the switch changes the question in hand until it's answered, and then the 
 }
 
 test "the switch leaves a question's appointment time and timetables alone" (setting: Setting) {
-  off = Setting { ..setting, wants_check_in: false }.question()
-  on = Setting { ..setting, wants_check_in: true }.question()
+  off = Setting { ..setting, checks_in_early: false }.question()
+  on = Setting { ..setting, checks_in_early: true }.question()
   expect on.tables == off.tables and off.errand.purpose is not :check_in(_)
   expect off.errand.deadline
     == if on.errand.purpose is :check_in(starts) { starts } else { on.errand.deadline }
@@ -118,15 +118,5 @@ test "a question that's begun with the switch on has the deadline that its table
     drill.advance(seed)
   }
 
-  asked = drill.in_hand().question()
-  planned = if lesson.skill == :home {
-    generator.question_for(lesson, false, seed)
-  } else {
-    generator.question_for_check_in(lesson, false, seed)
-  }
-
-  expect asked.tables == planned.tables and asked.best == planned.best
-  var errand = copy planned.errand
-  if lesson.skill != :home { errand.purpose = :check_in(errand.deadline + 15) }
-  expect asked.errand == errand
+  expect drill.in_hand().question() == generator.question_for(lesson, false, seed, checks_in: true)
 }

@@ -19,66 +19,89 @@ data Calendar { services: List<Service>, day: Day }
 const first_quarter_hour = 42
 const last_quarter_hour = 66
 
-// The same seed always gives the same question.
-pub fn question_for(lesson: Lesson, wants_best: Bool, seed: Int) -> Question {
+// The same seed always gives the same question. With `checks_in`, a trip to an appointment has a
+// check-in time, and its tables are planned around that.
+pub fn question_for(
+  lesson: Lesson,
+  wants_best: Bool,
+  seed: Int,
+  checks_in: Bool = false,
+) -> Question {
   claim result.errand.wants_best == wants_best
-  claim (result.errand.purpose is :home(_)) == (lesson.skill == :home)
-  claim result.errand.purpose is not :check_in(_)
+  claim match result.errand.purpose {
+    :appointment => lesson.skill != :home and not checks_in
+    :check_in(starts) =>
+      lesson.skill != :home and checks_in and result.errand.deadline == starts - 15
+    :home(_) => lesson.skill == :home
+  }
 
   var rng = random.new(seed)
+  if lesson.skill == :home {
+    trip_home(lesson, wants_best, edit rng)
+  } else if checks_in {
+    trip_to_check_in(lesson, wants_best, edit rng)
+  } else {
+    trip_to_appointment(lesson, wants_best, edit rng)
+  }
+}
 
-  // This is settled once, since a draft with a change is much likelier to be refused.
-  has_change = lesson.uses(:transfer) and (lesson.skill != :home or rng.chance(0.5))
+fn trip_to_appointment(lesson: Lesson, wants_best: Bool, edit rng: Rng) -> Question {
   loop {
     calendar = choose_calendar(lesson, edit rng)
-    drafted = if lesson.skill == :home {
-      draft_home(lesson, wants_best, has_change, calendar, edit rng)
-    } else {
-      draft(lesson, wants_best, has_change, calendar, edit rng)
-    }
-
-    if drafted is some(made) { return made }
+    if draft_to_appointment(lesson, wants_best, calendar, edit rng) is some(made) { return made }
   }
 }
 
-// A trip to an appointment, whose deadline is to be its check-in time. Half the time, the latest
-// trip that makes the appointment misses check-in.
-pub fn question_for_check_in(lesson: Lesson, wants_best: Bool, seed: Int) -> Question {
-  claim result.errand.wants_best == wants_best
-  claim result.errand.purpose is :appointment
-
-  var rng = random.new(seed)
-
+// Half the time, the latest trip that makes the appointment misses check-in.
+fn trip_to_check_in(lesson: Lesson, wants_best: Bool, edit rng: Rng) -> Question {
   // These are settled once, since the odds that a draft is refused depend on both.
-  is_trap = rng.chance(0.5)
+  has_near_miss = rng.chance(0.5)
   calendar = choose_calendar(lesson, edit rng)
   loop {
-    drafted = draft(lesson, wants_best, lesson.uses(:transfer), calendar, edit rng) else continue
-    if fit_check_in(drafted, is_trap) is some(made) { return made }
+    drafted = draft_to_appointment(lesson, wants_best, calendar, edit rng) else continue
+    deadline = time_to_check_in(drafted, has_near_miss) else continue
+    errand = Errand {
+      ..drafted.errand,
+      deadline,
+      purpose: :check_in(deadline + check_in.minutes_early),
+    }
+
+    if Question.of(errand, drafted.tables) is some(made) { return made }
   }
 }
 
-// In a trap, the deadline moves to just before the next trip gets in, and otherwise that trip has
-// to miss the appointment too. The answer stays the same, so its footnotes and change still matter.
-fn fit_check_in(drafted: Question, is_trap: Bool) -> Question? {
+fn trip_home(lesson: Lesson, wants_best: Bool, edit rng: Rng) -> Question {
+  // This is settled once, since a draft with a change is much likelier to be refused.
+  has_change = lesson.uses(:transfer) and rng.chance(0.5)
+  loop {
+    calendar = choose_calendar(lesson, edit rng)
+    if draft_home(lesson, wants_best, has_change, calendar, edit rng) is some(made) { return made }
+  }
+}
+
+// For a near miss, check-in is just before the next trip gets in. Otherwise it's at the draft's
+// deadline, and that trip has to miss the appointment too. Either way the draft's answer stays the
+// same, so its footnotes and change still matter.
+fn time_to_check_in(drafted: Question, has_near_miss: Bool) -> Time? {
   (errand, leaves) = (drafted.errand, drafted.best.leaves())
   next = try question.workable_trips(Errand { ..errand, deadline: 24 * 60 - 1 }, drafted.cells)
     .filter(it => it.leaves() >= leaves and it.arrives() > errand.deadline)
     .min_by(it => (it.arrives(), -it.leaves()))
-  if not is_trap {
-    return if next.arrives() > errand.deadline + check_in.minutes_early { drafted } else { none }
+  if not has_near_miss {
+    starts = errand.deadline + check_in.minutes_early
+    return if next.arrives() > starts { errand.deadline } else { none }
   }
 
   // A later connection from the same first bus wouldn't tempt anyone to leave too late.
   quarter_hour = (next.arrives() - 1) / 15
   if next.leaves() == leaves or quarter_hour > last_quarter_hour { return none }
-  Question.of(Errand { ..errand, deadline: 15 * quarter_hour }, drafted.tables)
+  15 * quarter_hour
 }
 
-fn draft(
+// A trip to an appointment is planned backward from its deadline.
+fn draft_to_appointment(
   lesson: Lesson,
   wants_best: Bool,
-  has_change: Bool,
   calendar: Calendar,
   edit rng: Rng,
 ) -> Question? {
@@ -86,7 +109,7 @@ fn draft(
   deadline: Time = 15 * rng.between(first_quarter_hour, last_quarter_hour)
   arrival = deadline - rng.between(0, 14)
   Journey { from, to, change, first_line, last_line } =
-    try choose_journey(lesson, has_change, edit rng)
+    try choose_journey(lesson, lesson.uses(:transfer), edit rng)
   errand = Errand { from, to, change, day, deadline, wants_best }
 
   // The last bus is planned first, since it has to fit the deadline.

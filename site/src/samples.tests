@@ -136,7 +136,7 @@ pub fn begun_with_check_in(lesson: Lesson, seed: Int) -> Question {
     lesson,
     wants_best: true,
     seed,
-    is_planned_for_check_in: true,
-    wants_check_in: true,
+    began_with_switch_on: true,
+    checks_in_early: true,
   }.question()
 }
