@@ -3,6 +3,11 @@
 // Minutes after midnight.
 pub type Time = Int where 0 <= it < 24 * 60
 
+pub const last_minute: Time = at(23, 59)
+
+// The hours are those of a 24-hour clock.
+pub fn at(hour: Int, minute: Int) -> Time { 60 * hour + minute }
+
 pub table Day | label: Str {
   monday      | "Monday"
   tuesday     | "Tuesday"

@@ -9,15 +9,25 @@ import ./timetable { Service }
 import ./town { Line, Route, Stop }
 import ./trip { Change, Errand, Homeward, Leg }
 
+const quarter_hour = 15
+
 // Where a trip goes, and on which lines. With no change, the first line is also the last.
 data Journey { from: Stop, to: Stop, change: Change?, first_line: Line, last_line: Line }
 
 // The days that the tables are for, and the day of the trip.
 data Calendar { services: List<Service>, day: Day }
 
-// Appointments, or their check-in times, are on the quarter hour from 10:30 am to 4:30 pm.
-const first_quarter_hour = 42
-const last_quarter_hour = 66
+// The times from `first` to `last`, which are `step` minutes apart and counted from midnight.
+data Times { first: Time, last: Time, step: Int }
+
+// When an appointment may start or, if it has a check-in time, when that may be.
+const deadlines = Times { first: clock.at(10, 30), last: clock.at(16, 30), step: quarter_hour }
+
+// When an appointment may end, before a trip home.
+const endings = Times { first: clock.at(9, 30), last: clock.at(16, 0), step: 5 }
+
+// The second route's tables can run on for nearly six hours, and must end before midnight.
+const last_connection = clock.at(18, 0)
 
 // The same seed always gives the same question. With `checks_in`, a trip to an appointment has a
 // check-in time, and its tables are planned around that.
@@ -84,7 +94,8 @@ fn trip_home(lesson: Lesson, wants_best: Bool, edit rng: Rng) -> Question {
 // same, so its footnotes and change still matter.
 fn time_to_check_in(drafted: Question, has_near_miss: Bool) -> Time? {
   (errand, leaves) = (drafted.errand, drafted.best.leaves())
-  next = try question.workable_trips(Errand { ..errand, deadline: 24 * 60 - 1 }, drafted.cells)
+  unhurried = Errand { ..errand, deadline: clock.last_minute }
+  next = try question.workable_trips(unhurried, drafted.cells)
     .filter(it => it.leaves() >= leaves and it.arrives() > errand.deadline)
     .min_by(it => (it.arrives(), -it.leaves()))
   if not has_near_miss {
@@ -93,9 +104,9 @@ fn time_to_check_in(drafted: Question, has_near_miss: Bool) -> Time? {
   }
 
   // A later connection from the same first bus wouldn't tempt anyone to leave too late.
-  quarter_hour = (next.arrives() - 1) / 15
-  if next.leaves() == leaves or quarter_hour > last_quarter_hour { return none }
-  15 * quarter_hour
+  if next.leaves() == leaves { return none }
+  just_before = (next.arrives() - 1) / quarter_hour * quarter_hour
+  if just_before <= deadlines.last { just_before } else { none }
 }
 
 // A trip to an appointment is planned backward from its deadline.
@@ -106,8 +117,8 @@ fn draft_to_appointment(
   edit rng: Rng,
 ) -> Question? {
   Calendar { services, day } = calendar
-  deadline: Time = 15 * rng.between(first_quarter_hour, last_quarter_hour)
-  arrival = deadline - rng.between(0, 14)
+  deadline = choose_time(deadlines, edit rng)
+  arrival = deadline - rng.between(0, quarter_hour - 1)
   Journey { from, to, change, first_line, last_line } =
     try choose_journey(lesson, lesson.uses(:transfer), edit rng)
   errand = Errand { from, to, change, day, deadline, wants_best }
@@ -138,9 +149,7 @@ fn draft_home(
   edit rng: Rng,
 ) -> Question? {
   Calendar { services, day } = calendar
-
-  // Appointments end from 9:30 am to 4:00 pm.
-  homeward = Homeward { ends: 5 * rng.between(114, 192), minutes: pick([5, 10, 15], edit rng) }
+  homeward = Homeward { ends: choose_time(endings, edit rng), minutes: pick([5, 10, 15], edit rng) }
   Journey { from, to, change, first_line, last_line } =
     try choose_journey(lesson, has_change, edit rng)
   unhurried = Errand {
@@ -148,7 +157,7 @@ fn draft_home(
     to,
     change,
     day,
-    deadline: 24 * 60 - 1,
+    deadline: clock.last_minute,
     purpose: :home(homeward),
     wants_best,
   }
@@ -160,9 +169,7 @@ fn draft_home(
   if change is some(via) {
     to_the_change = try Question.of(Errand { ..unhurried, to: via.stop, change: none }, tables)
     leaves = to_the_change.best.arrives() + tempting_gap(via, edit rng)
-
-    // The second route's tables can run on for nearly six hours, and must end before midnight.
-    if leaves > 18 * 60 { return none }
+    if leaves > last_connection { return none }
     last = Order {
       ..first,
       line: last_line,
@@ -177,19 +184,19 @@ fn draft_home(
   trips = question.workable_trips(unhurried, timetable.cells(tables))
   var arrivals = Set.of(trips.map(it => it.arrives())).keys().sorted()
   arrivals.truncate(pick([1, 2, 2, 2, 3, 3], edit rng))
-  deadline: Time = 15 * (try arrivals.last()).ceil_div(15)
+  deadline: Time = quarter_hour * (try arrivals.last()).ceil_div(quarter_hour)
   Question.of(Errand { ..unhurried, deadline }, tables)
 }
 
 fn choose_journey(lesson: Lesson, has_change: Bool, edit rng: Rng) -> Journey? {
-  last_line = choose_line(Route.all, edit rng)
+  last_line = choose_line(edit rng)
   if not has_change {
     from = pick(last_line.stops(), edit rng)
     to = try stop_after(from, last_line, lesson, edit rng)
     return Journey { from, to, change: none, first_line: last_line, last_line }
   }
 
-  first_line = choose_line(Route.all, edit rng)
+  first_line = choose_line(edit rng)
   change = Change {
     stop: try town.crossing(first_line.route, last_line.route),
     minutes: pick([5, 8, 10], edit rng),
@@ -211,8 +218,12 @@ fn choose_calendar(lesson: Lesson, edit rng: Rng) -> Calendar {
   Calendar { services, day: pick(Day.all.filter(it => service.covers(it)), edit rng) }
 }
 
-fn choose_line(routes: [Route], edit rng: Rng) -> Line {
-  Line { route: pick(routes, edit rng), is_outward: rng.chance(0.5) }
+fn choose_time(times: Times, edit rng: Rng) -> Time {
+  times.step * rng.between(times.first / times.step, times.last / times.step)
+}
+
+fn choose_line(edit rng: Rng) -> Line {
+  Line { route: pick(Route.all, edit rng), is_outward: rng.chance(0.5) }
 }
 
 // A later stop on the line, near enough to share a table with `stop`, or none at the line's end.

@@ -81,12 +81,23 @@ fn print_table(
   table
 }
 
-// A trap has its letters on the tempting bus and the one above. With these odds, the answer is
-// about as likely to be either of those as the unlettered bus above them, so only reading the notes
-// finds it.
-fn add_footnotes(edit table: Table, order: Order, tempting: Size, is_trap: Bool, edit rng: Rng) {
-  rows = if is_trap { [tempting - 1, tempting] } else { two_rows(table.buses.size, edit rng) }
-  (first_odds, second_odds) = if is_trap { (0.6, 0.7) } else { (0.25, 0.5) }
+// A footnote lesson has its letters on the tempting bus and the one above. With these odds, the
+// answer is about as likely to be either of those as the unlettered bus above them, so only reading
+// the notes finds it.
+fn add_footnotes(
+  edit table: Table,
+  order: Order,
+  tempting: Size,
+  is_footnote_lesson: Bool,
+  edit rng: Rng,
+) {
+  rows = if is_footnote_lesson {
+    [tempting - 1, tempting]
+  } else {
+    two_rows(table.buses.size, edit rng)
+  }
+
+  (first_odds, second_odds) = if is_footnote_lesson { (0.6, 0.7) } else { (0.25, 0.5) }
   first = invent_exception(table, order, rng.chance(first_odds), none, edit rng)
   second = invent_exception(table, order, rng.chance(second_odds), first, edit rng)
   table.buses[rows[0]].footnote = Footnote { letter: "A", exception: first }
