@@ -40,7 +40,7 @@ pub fn add_to(asked: Question) -> Question {
 }
 
 // Makes the appointment the deadline.
-pub fn remove_from(asked: Question) -> Question {
+pub fn remove_from(take asked: Question) -> Question {
   proved require asked.errand.purpose is not :check_in(starts) or asked.errand.deadline <= starts
 
   claim if asked.errand.purpose is :check_in(starts) {

@@ -7,7 +7,7 @@ import ./printer { Order, pick }
 import ./question { Question }
 import ./timetable { Service }
 import ./town { Line, Route, Stop }
-import ./trip { Change, Errand, Homeward, Leg }
+import ./trip { Change, Errand, Homeward, Leg, Purpose }
 
 const quarter_hour = 15
 
@@ -58,7 +58,8 @@ pub fn question_for(
 fn trip_to_appointment(lesson: Lesson, wants_best: Bool, edit rng: Rng) -> Question {
   loop {
     calendar = choose_calendar(lesson, edit rng)
-    if draft_to_appointment(lesson, wants_best, calendar, edit rng) is some(made) { return made }
+    drafted = draft_to_appointment(lesson, wants_best, calendar, edit rng)
+    if drafted is some(made) { return made }
   }
 }
 
@@ -68,15 +69,9 @@ fn trip_to_check_in(lesson: Lesson, wants_best: Bool, edit rng: Rng) -> Question
   has_near_miss = rng.chance(0.5)
   calendar = choose_calendar(lesson, edit rng)
   loop {
-    drafted = draft_to_appointment(lesson, wants_best, calendar, edit rng) else continue
-    deadline = time_to_check_in(drafted, has_near_miss) else continue
-    errand = Errand {
-      ..drafted.errand,
-      deadline,
-      purpose: :check_in(deadline + check_in.minutes_early),
-    }
-
-    if Question.of(errand, drafted.tables) is some(made) { return made }
+    drafted =
+      draft_to_appointment(lesson, wants_best, calendar, edit rng, checks_in: true) else continue
+    if settle_check_in(drafted, has_near_miss) is some(made) { return made }
   }
 }
 
@@ -89,25 +84,25 @@ fn trip_home(lesson: Lesson, wants_best: Bool, edit rng: Rng) -> Question {
   }
 }
 
-// For a near miss, check-in is just before the next trip gets in. Otherwise it's at the draft's
-// deadline, and that trip has to miss the appointment too. Either way the draft's answer stays the
-// same, so its footnotes and change still matter.
-fn time_to_check_in(drafted: Question, has_near_miss: Bool) -> Time? {
+// For a near miss, check-in moves to just before the next trip gets in, and otherwise that trip has
+// to miss the appointment too. The answer stays the same, so its footnotes and change still matter.
+fn settle_check_in(take drafted: Question, has_near_miss: Bool) -> Question? {
   (errand, leaves) = (drafted.errand, drafted.best.leaves())
   unhurried = Errand { ..errand, deadline: clock.last_minute }
   next = try question.workable_trips(unhurried, drafted.cells)
     .filter(it => it.leaves() >= leaves and it.arrives() > errand.deadline)
     .min_by(it => (it.arrives(), -it.leaves()))
   if not has_near_miss {
-    starts = errand.deadline + check_in.minutes_early
-    return if next.arrives() > starts { errand.deadline } else { none }
+    return if next.arrives() > errand.deadline + check_in.minutes_early { drafted } else { none }
   }
 
   // A later connection from the same first bus wouldn't tempt anyone to leave too late.
-  if next.leaves() == leaves { return none }
-  just_before = (next.arrives() - 1) / quarter_hour * quarter_hour
-  if just_before <= deadlines.last { just_before } else { none }
+  deadline = (next.arrives() - 1) / quarter_hour * quarter_hour
+  if next.leaves() == leaves or deadline > deadlines.last { return none }
+  Question.of(Errand { ..errand, deadline, purpose: to_check_in_by(deadline) }, drafted.tables)
 }
+
+fn to_check_in_by(deadline: Time) -> Purpose { :check_in(deadline + check_in.minutes_early) }
 
 // A trip to an appointment is planned backward from its deadline.
 fn draft_to_appointment(
@@ -115,13 +110,15 @@ fn draft_to_appointment(
   wants_best: Bool,
   calendar: Calendar,
   edit rng: Rng,
+  checks_in: Bool = false,
 ) -> Question? {
   Calendar { services, day } = calendar
   deadline = choose_time(deadlines, edit rng)
   arrival = deadline - rng.between(0, quarter_hour - 1)
   Journey { from, to, change, first_line, last_line } =
     try choose_journey(lesson, lesson.uses(:transfer), edit rng)
-  errand = Errand { from, to, change, day, deadline, wants_best }
+  purpose = if checks_in { to_check_in_by(deadline) } else { :appointment }
+  errand = Errand { from, to, change, day, deadline, purpose, wants_best }
 
   // The last bus is planned first, since it has to fit the deadline.
   leg = errand.second_leg() else errand.first_leg()
