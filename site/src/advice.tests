@@ -2,51 +2,50 @@ import random
 import ./generator
 import ./lesson { Lesson }
 import ./picks { Picks }
-import ./samples {
-  muddled_trip, cell, direct, east, east_weekend, one_bus, south, two_buses, west, with_change,
-}
+import ./samples { direct, findings, muddled_trip, printed, with_change }
 
-fn advice_on(question: Question, trip: Trip) -> Advice {
-  [fault] = verdict.faults(question.errand, trip) else panic("expected just one mistake")
-  about(fault, question, trip)
+fn advice_on(question: Question, times: [Int]) -> Advice {
+  [given] = findings(question, times) else panic("expected just one mistake")
+  given
 }
 
 test "advice on a heading says which one to look for" {
   question = direct(:monday, 1100)
-  expect advice_on(question, one_bus(west, 824, 810)).text
+  expect advice_on(question, [824, 810]).text
     == "In this table Union Depot comes before Library, so its buses go the other way. Use the Eastbound table, where Library is to the left of Union Depot."
-  expect advice_on(question, one_bus(east_weekend, 812, 826)).text
+  expect advice_on(question, [812, 826]).text
     == "This table is headed “Saturday and Sunday”, and your appointment is on Monday. Read the black heading first."
-  expect advice_on(question, one_bus(south, 811, 819)).text
+  expect advice_on(question, [811, 819]).text
     == "Route 21 doesn't go from Library to Union Depot. Use the route that lists both of those stops."
 }
 
 test "advice on a footnote quotes it, and says why it matters" {
   question = direct(:monday, 1100)
-  expect advice_on(question, one_bus(east, 900, 914)).text
+  expect advice_on(question, [900, 914]).text
     == "This line is marked B: “Runs on Fridays only.” Your appointment is on Monday, so you need another bus."
-  expect advice_on(question, one_bus(east, 1000, 1014)).text.contains("That's where you get on,")
-  expect advice_on(question, one_bus(east, 1030, 1044)).text.contains("That's where you get off,")
+  expect advice_on(question, [1000, 1014]).text.contains("That's where you get on,")
+  expect advice_on(question, [1030, 1044]).text.contains("That's where you get off,")
 }
 
 test "advice on a change does the sum, and points at both of its times" {
-  given = advice_on(with_change(:monday, 1000), two_buses(830, 844, 848, 857))
+  question = with_change(:monday, 1000)
+  given = advice_on(question, [830, 844, 848, 857])
   expect given.text
     == "You get off at 8:44 am and need 5 minutes, so you're ready at 8:49 am. This bus leaves at 8:48 am."
-  expect given.evidence == [cell((east, 844)), cell((south, 848))]
+  expect given.evidence == [printed(question, 844), printed(question, 848)]
 }
 
 test "advice on a misread time points at that time" {
   question = direct(:monday, 940)
-  expect advice_on(question, one_bus(east, 806, 814)).text
+  expect advice_on(question, [806, 814]).text
     == "8:06 am is under City Hall. You get on at Library, so use the Library column."
-  short = advice_on(question, one_bus(east, 800, 806))
+  short = advice_on(question, [800, 806])
   expect short.text
     == "8:06 am is under City Hall. You get off at Union Depot, so use the Union Depot column."
-  expect short.evidence == [cell((east, 806))]
-  expect advice_on(question, one_bus(east, 800, 844)).evidence
-    == [cell((east, 800)), cell((east, 844))]
-  expect advice_on(question, one_bus(east, 930, 944)).text
+  expect short.evidence == [printed(question, 806)]
+  expect advice_on(question, [800, 844]).evidence
+    == [printed(question, 800), printed(question, 844)]
+  expect advice_on(question, [930, 944]).text
     == "This bus reaches Union Depot at 9:44 am, and you need to be there by 9:40 am. Look higher up the column."
 }
 

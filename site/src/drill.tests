@@ -1,14 +1,14 @@
-import ./samples { direct, east, one_bus, west }
+import ./samples { direct, judged }
 
 fn slips(drill: Drill) -> List<Int> { Skill.all.map(skill => drill.progress.track(skill).slips) }
 
 test "each kind of mistake in a trip is counted once, under its own name" {
   var drill = Drill(1)
-  expect drill.record(verdict.judge(direct(:monday, 900), one_bus(west, 924, 910)))
+  expect drill.record(judged(direct(:monday, 900), [924, 910]))
   expect slips(drill) == [1, 1, 0, 1, 0, 0]
 
   drill.advance(2)
-  expect drill.record(verdict.judge(direct(:sunday, 900), one_bus(east, 806, 914)))
+  expect drill.record(judged(direct(:sunday, 900), [806, 914]))
   expect slips(drill) == [2, 1, 1, 1, 0, 0]
 }
 
@@ -40,7 +40,7 @@ test "a review can't be got past by skipping it, being shown it, or an early bus
 
   full = Lesson { skill: :reading, size: :full }
   expect drill.in_hand().lesson == full
-  expect drill.record(verdict.judge(direct(:monday, 900), one_bus(east, 930, 944)))
+  expect drill.record(judged(direct(:monday, 900), [930, 944]))
 
   drill.advance(4)
   drill.advance(5)

@@ -2,42 +2,45 @@ import random
 import ./generator
 import ./lesson { Lesson }
 import ./question { workable_trips }
-import ./samples { cell, direct, east, one_bus, south, two_buses, with_change }
+import ./samples { direct, printed, with_change }
 import ./verdict
 
 test "a time that's taken back leaves a gap, which the next tap fills" {
-  errand = direct(:monday, 1000).errand
+  asked = direct(:monday, 1000)
+  errand = asked.errand
   var picks = Picks(errand)
-  for time in [800, 944] { expect picks.tap(cell((east, time)), errand) == :placed }
-  expect picks.tap(cell((east, 936)), errand) == :no_room
-  expect picks.tap(cell((east, 800)), errand) == :taken_back and picks.trip() is none
-  expect picks.tap(cell((east, 936)), errand) == :placed
-  expect picks.trip() == one_bus(east, 936, 944)
+  for time in [800, 944] { expect picks.tap(printed(asked, time), errand) == :placed }
+  expect picks.tap(printed(asked, 936), errand) == :no_room
+  expect picks.tap(printed(asked, 800), errand) == :taken_back and picks.trip() is none
+  expect picks.tap(printed(asked, 936), errand) == :placed
+  expect picks.trip() == samples.tapped(asked, [936, 944])
 }
 
 test "another time at the same stop takes the place of the first" {
-  errand = direct(:monday, 1000).errand
+  asked = direct(:monday, 1000)
+  errand = asked.errand
   var picks = Picks(errand)
   for (first, second) in [(800, 930), (814, 944)] {
-    (held, tapped) = (cell((east, first)), cell((east, second)))
+    (held, tapped) = (printed(asked, first), printed(asked, second))
     expect picks.tap(held, errand) == :placed
     expect picks.tap(tapped, errand) == :replaced(held, tapped)
   }
 
-  expect picks.trip() == one_bus(east, 930, 944)
+  expect picks.trip() == samples.tapped(asked, [930, 944])
 }
 
 test "a stray time moves to the first empty step, even an earlier one, until there's none" {
-  errand = with_change(:monday, 1000).errand
-  stray = cell((east, 806))
+  asked = with_change(:monday, 1000)
+  errand = asked.errand
+  stray = printed(asked, 806)
   var picks = Picks(errand)
-  expect picks.tap(cell((east, 814)), errand) == :placed and picks.tap(stray, errand) == :placed
-  expect picks.tap(cell((east, 800)), errand) == :moved(stray, 2)
-  expect picks.tap(cell((east, 814)), errand) == :taken_back
-  expect picks.tap(cell((south, 819)), errand) == :moved(stray, 1)
-  expect picks.tap(cell((east, 814)), errand) == :moved(stray, 3)
-  expect picks.tap(cell((south, 828)), errand) == :dropped(stray)
-  expect picks.trip() == two_buses(800, 814, 819, 828)
+  expect picks.tap(printed(asked, 814), errand) == :placed and picks.tap(stray, errand) == :placed
+  expect picks.tap(printed(asked, 800), errand) == :moved(stray, 2)
+  expect picks.tap(printed(asked, 814), errand) == :taken_back
+  expect picks.tap(printed(asked, 819), errand) == :moved(stray, 1)
+  expect picks.tap(printed(asked, 814), errand) == :moved(stray, 3)
+  expect picks.tap(printed(asked, 828), errand) == :dropped(stray)
+  expect picks.trip() == samples.tapped(asked, [800, 814, 819, 828])
 }
 
 test "a trip needs all of its times, which can be tapped in any order" (lesson: Lesson, seed: Int) {

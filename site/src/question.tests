@@ -1,20 +1,22 @@
-import ./samples { at, direct, east, east_weekend, one_bus, two_buses, with_change }
+import ./samples { at, direct, tapped, with_change }
+
+fn expect_best(asked: Question, times: [Int]) { expect asked.best == tapped(asked, times) }
 
 test "a bus that arrives at the very deadline is on time" {
-  expect direct(:monday, 944).best == one_bus(east, 930, 944)
-  expect direct(:monday, 943).best == one_bus(east, 830, 844)
+  expect_best(direct(:monday, 944), [930, 944])
+  expect_best(direct(:monday, 943), [830, 844])
 }
 
 test "the latest trip goes by the day and the footnotes" {
-  expect direct(:friday, 930).best == one_bus(east, 900, 914)
-  expect direct(:tuesday, 930).best == one_bus(east, 800, 814)
-  expect direct(:sunday, 930).best == one_bus(east_weekend, 912, 926)
-  expect direct(:monday, 1100).best == one_bus(east, 930, 944)
+  expect_best(direct(:friday, 930), [900, 914])
+  expect_best(direct(:tuesday, 930), [800, 814])
+  expect_best(direct(:sunday, 930), [912, 926])
+  expect_best(direct(:monday, 1100), [930, 944])
 }
 
 test "a change of exactly the stated time works, and one a minute shorter doesn't" {
-  expect with_change(:monday, 850).best == two_buses(800, 814, 819, 828)
-  expect with_change(:monday, 1000).best == two_buses(830, 844, 948, 957)
+  expect_best(with_change(:monday, 850), [800, 814, 819, 828])
+  expect_best(with_change(:monday, 1000), [830, 844, 948, 957])
 }
 
 test "an errand that can't be done isn't a question" {

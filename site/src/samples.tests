@@ -8,12 +8,7 @@ import ./question { Question }
 import ./timetable { Bus, Cell, Exception, Footnote, Place, Service, Table }
 import ./town { Line }
 import ./trip { Change, Errand, Ride, Trip }
-import ./verdict
-
-pub const east = 0
-pub const west = 1
-pub const east_weekend = 2
-pub const south = 3
+import ./verdict { Verdict }
 
 // Reads 1005 as 10:05.
 pub fn at(hours_and_minutes: Int) -> Time { hours_and_minutes / 100 * 60 + hours_and_minutes % 100 }
@@ -25,6 +20,7 @@ pub fn bus(times: [Int], letter: Str = "", exception: Exception? = none) -> Bus 
   }
 }
 
+// No time is printed twice, so a time is enough to name a table, a line and a stop.
 pub fn tables() -> List<Table> {
   eastbound = Line { route: :crosstown, is_outward: true }
   [
@@ -51,7 +47,7 @@ pub fn tables() -> List<Table> {
       line: eastbound,
       service: :weekends,
       stops: [:library, :city_hall, :union_depot],
-      buses: [bus([812, 818, 826]), bus([912, 918, 926])],
+      buses: [bus([812, 817, 826]), bus([912, 917, 926])],
     },
     Table {
       line: Line { route: :hillside, is_outward: true },
@@ -77,34 +73,22 @@ fn ask(errand: Errand) -> Question {
   Question.of(errand, tables()) else panic("the sample has no answer")
 }
 
-// The ride between two printed times, each of which is given by its table and its time.
-pub fn ride(on: (Int, Int), off: (Int, Int)) -> Ride { Ride { on: cell(on), off: cell(off) } }
-
-pub fn cell(wanted: (Int, Int)) -> Cell {
-  timetable.cells(tables())
-      .first_where(it => it.place.table == wanted.0 and it.time == at(wanted.1))
-    else panic("that time isn't printed")
-}
-
-pub fn one_bus(table: Int, on: Int, off: Int) -> Trip {
-  Trip { first: ride((table, on), (table, off)) }
-}
-
-pub fn two_buses(on: Int, off: Int, on_again: Int, off_again: Int) -> Trip {
-  Trip { first: ride((east, on), (east, off)), second: ride((south, on_again), (south, off_again)) }
-}
-
 pub fn printed(asked: Question, time: Int) -> Cell {
   [cell] = asked.cells.filter(it => it.time == at(time)) else panic("that isn't printed just once")
   cell
 }
 
+// The times are those for getting on and off, and then the same for any second bus.
 pub fn tapped(asked: Question, times: [Int]) -> Trip {
   cells = times.map(time => printed(asked, time))
   Trip {
     first: Ride { on: cells[0], off: cells[1] },
     second: cells.get(2).map(on => Ride { on, off: cells[3] }),
   }
+}
+
+pub fn judged(asked: Question, times: [Int]) -> Verdict {
+  verdict.judge(asked, tapped(asked, times))
 }
 
 pub fn findings(asked: Question, times: [Int]) -> List<advice.Advice> {

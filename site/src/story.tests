@@ -1,17 +1,25 @@
 import random
 import ./generator
 import ./lesson { Lesson }
-import ./samples { direct, east, east_weekend, muddled_trip, one_bus, two_buses, west, with_change }
+import ./samples { direct, muddled_trip, tapped, with_change }
 
-fn lines(question: Question, trip: Trip) -> List<Text> {
-  tell(question, trip).beats.map(beat => "{clock.text(beat.time)}: {beat.text}")
+fn lines(story: Story) -> List<Text> {
+  story.beats.map(beat => "{clock.text(beat.time)}: {beat.text}")
 }
 
-fn ending(question: Question, trip: Trip) -> Text { lines(question, trip).last() else "" }
+fn told(question: Question, times: [Int]) -> List<Text> {
+  lines(tell(question, tapped(question, times)))
+}
+
+fn ending(question: Question, times: [Int]) -> Text? { told(question, times).last() }
+
+fn path(question: Question, times: [Int]) -> List<Stop> {
+  tell(question, tapped(question, times)).path
+}
 
 test "a trip that works is told from the first stop to the appointment" {
-  (question, planned) = (with_change(:monday, 930), two_buses(800, 814, 819, 828))
-  expect lines(question, planned) == [
+  (question, planned) = (with_change(:monday, 930), [800, 814, 819, 828])
+  expect told(question, planned) == [
     "8:00 am: You get on Route 4 at Library, going eastbound.",
     "8:14 am: You get off at Union Depot.",
     "8:14 am: You have 5 minutes to change, which is enough.",
@@ -19,63 +27,62 @@ test "a trip that works is told from the first stop to the appointment" {
     "8:28 am: You get off at Vet Center.",
     "9:30 am: Your appointment starts. You made it with 1 hour 2 minutes to spare.",
   ]
-  expect tell(question, planned).path == [:library, :city_hall, :union_depot, :vet_center]
+  expect path(question, planned) == [:library, :city_hall, :union_depot, :vet_center]
 }
 
 test "the last minute is on time, and the next is late" {
-  expect ending(direct(:monday, 944), one_bus(east, 930, 944))
+  expect ending(direct(:monday, 944), [930, 944])
     == "9:44 am: Your appointment starts. You made it on the dot."
-  expect ending(direct(:monday, 943), one_bus(east, 930, 944)) == "9:44 am: You're 1 minute late."
+  expect ending(direct(:monday, 943), [930, 944]) == "9:44 am: You're 1 minute late."
 }
 
 test "a bus that isn't running leaves the rider at the stop" {
   question = direct(:tuesday, 1100)
-  expect lines(question, one_bus(east_weekend, 812, 826))
+  expect told(question, [812, 826])
     == ["8:12 am: You wait at Library. It's Tuesday, and your bus doesn't come."]
-  expect lines(question, one_bus(east, 830, 844))
+  expect told(question, [830, 844])
     == ["8:30 am: You wait at Library. It's Tuesday, and your bus doesn't come."]
-  expect tell(question, one_bus(east, 900, 914)).path == [:library]
+  expect path(question, [900, 914]) == [:library]
 }
 
 test "a footnote about a stop is felt at that stop" {
   question = direct(:monday, 1100)
-  expect lines(question, one_bus(east, 1000, 1014))
+  expect told(question, [1000, 1014])
     == ["10:00 am: Route 4 comes, but it doesn't pick anyone up at Library."]
-  expect ending(question, one_bus(east, 1030, 1044))
+  expect ending(question, [1030, 1044])
     == "10:44 am: You ring the bell, but this bus doesn't let anyone off at Union Depot."
 }
 
 test "a bus in the wrong direction carries the rider away, or ends where they stand" {
-  expect lines(direct(:monday, 1100), one_bus(west, 824, 810))
+  expect told(direct(:monday, 1100), [824, 810])
     == ["8:24 am: Route 4 pulls in at Library and everyone gets off. This is its last stop."]
 
   errand = trip.Errand { from: :city_hall, to: :union_depot, day: :monday, deadline: 600 }
   question = Question.of(errand, samples.tables()) else panic("the sample has an answer")
-  expect ending(question, one_bus(west, 818, 810))
+  expect ending(question, [818, 810])
     == "8:24 am: Every stop takes you farther from Union Depot. You end up at Library."
-  expect tell(question, one_bus(west, 818, 810)).path == [:city_hall, :library]
+  expect path(question, [818, 810]) == [:city_hall, :library]
 }
 
 test "a misread line or column is told with the bus's real times" {
   question = direct(:monday, 1100)
-  expect ending(question, one_bus(east, 930, 844))
+  expect ending(question, [930, 844])
     == "9:44 am: You reach Union Depot. Your plan said 8:44 am, but that time is another bus's."
-  expect ending(question, one_bus(east, 800, 806))
+  expect ending(question, [800, 806])
     == "8:06 am: You get off at City Hall, but you needed Union Depot."
-  expect ending(question, one_bus(east, 806, 814))
+  expect ending(question, [806, 814])
     == "8:06 am: You're at Library, but the time you picked is for City Hall."
 }
 
 test "a missed change says by how much" {
   question = with_change(:monday, 1000)
-  expect ending(question, two_buses(830, 844, 848, 857))
+  expect ending(question, [830, 844, 848, 857])
     == "8:48 am: Route 21 pulls away without you. You had 4 minutes to change, and you needed 5."
-  expect ending(question, two_buses(830, 844, 819, 828))
-    == "8:44 am: Your Route 21 bus left 25 minutes ago."
+  expect ending(question, [830, 844, 819, 828]) == "8:44 am: Your Route 21 bus left 25 minutes ago."
 }
 
 test "a second bus from the wrong stop isn't missed before the first one is in" {
-  expect ending(with_change(:monday, 1000), two_buses(830, 844, 811, 828))
+  expect ending(with_change(:monday, 1000), [830, 844, 811, 828])
     == "8:44 am: You're at Union Depot, but the time you picked is for Hospital."
 }
 
@@ -87,13 +94,13 @@ test "a story ends well just when its trip works, and its clock never runs back"
   var rng = random.new(seed)
   for _ in 0..30 {
     planned = muddled_trip(question, edit rng)
-    told = tell(question, planned)
-    expect told.ends_well == planned.works(question.errand)
+    story = tell(question, planned)
+    expect story.ends_well == planned.works(question.errand)
     if planned.leaves_too_soon(question.errand) {
-      expect told.path.size == 1 and not told.beats.any(it => it.text.contains("You get on"))
+      expect story.path.size == 1 and not story.beats.any(it => it.text.contains("You get on"))
     }
 
-    times = told.beats.map(beat => beat.time)
+    times = story.beats.map(beat => beat.time)
     expect not times.is_empty() and times == times.sorted()
   }
 }
@@ -105,11 +112,11 @@ test "a good bus comes and goes the right way, whichever table the arrival is in
   question = generator.question_for(lesson, false, seed)
   good = question.best.first
   for off in question.cells.filter(it => it.stop == good.off.stop and it != good.off) {
-    whole = lines(question, Trip { ..question.best, first: Ride { on: good.on, off } })
+    whole = lines(tell(question, Trip { ..question.best, first: Ride { on: good.on, off } }))
 
     // A trip home begins with the end of the appointment, and the way to the stop.
-    told = whole[if lesson.skill == :home { 2 } else { 0 }..]
-    expect told.size == 2 and told[0].contains("You get on")
-    expect told[1].starts_with("{clock.text(good.off.time)}: You reach {off.stop.label}.")
+    ridden = whole[if lesson.skill == :home { 2 } else { 0 }..]
+    expect ridden.size == 2 and ridden[0].contains("You get on")
+    expect ridden[1].starts_with("{clock.text(good.off.time)}: You reach {off.stop.label}.")
   }
 }
