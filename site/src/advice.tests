@@ -1,8 +1,9 @@
 import random
+import ./check_in
 import ./generator
 import ./lesson { Lesson }
 import ./picks { Picks }
-import ./samples { direct, findings, muddled_trip, printed, with_change }
+import ./samples { checkup, direct, findings, from_clinic, muddled_trip, printed, with_change }
 
 fn advice_on(question: Question, times: [Int]) -> Advice {
   [given] = findings(question, times) else panic("expected just one mistake")
@@ -47,6 +48,25 @@ test "advice on a misread time points at that time" {
     == [printed(question, 800), printed(question, 844)]
   expect advice_on(question, [930, 944]).text
     == "This bus reaches Union Depot at 9:44 am, and you need to be there by 9:40 am. Look higher up the column."
+}
+
+test "leaving too soon rings that time, and shows the sum" {
+  asked = from_clinic()
+  given = advice_on(asked, [1445, 1501])
+  expect given.evidence == [printed(asked, 1445)]
+  expect given.text
+    == "Your appointment ends at 2:40 pm. Add 10 minutes to reach the stop, and you're ready at 2:50 pm. This bus leaves at 2:45 pm, before you can get there."
+}
+
+test "a late trip's finding gives the check-in time" {
+  expect findings(check_in.add_to(checkup()), [1106, 1114]).map(it => it.text) == [
+    "This bus reaches VA Clinic at 11:14 am, and your check-in time is 11:00 am. Look higher up the column.",
+  ]
+}
+
+test "a late trip home's finding gives the time to be home" {
+  expect advice_on(from_clinic(), [1545, 1601]).text
+    == "This bus reaches City Hall at 4:01 pm, and you need to be home by 3:45 pm. Look higher up the column."
 }
 
 test "every mistake gets advice that points at a time which was tapped" (

@@ -2,7 +2,8 @@
 import test_tabs { css, open_tab, wait }
 import ./clock
 import ./generator
-import ./learner { answer, open_lesson, saved_drill, slips, tap }
+import ./learner { answer, open_lesson, saved_drill, tap }
+import ./samples { slips }
 import ./lesson { Lesson }
 import ./picks { Picks }
 import ./question
@@ -179,7 +180,7 @@ test "a slipped line is shown beside the line that it should have been" {
   expect tab.texts(css(".clipping tbody tr"))
     == ["10:38 am 10:46 am 10:54 am", "10:58 am 11:06 am 11:14 am"]
   expect tab.texts(css(".ringed")) == ["10:54 am", "11:06 am"]
-  expect slips(tab) == [1, 0, 0, 0, 0, 0]
+  expect slips(saved_drill(tab)) == [1, 0, 0, 0, 0, 0]
 }
 
 test "the wrong direction and the wrong day in one trip are each named and counted" {
@@ -189,7 +190,7 @@ test "the wrong direction and the wrong day in one trip are each named and count
   expect tab.texts(css(".finding h3")) == ["Wrong direction", "Wrong day"]
   expect tab.texts(css(".about-direction .heading, .about-day .days"))
     == ["Southbound to City Pool", "Monday to Friday"]
-  expect slips(tab) == [0, 1, 1, 0, 0, 0]
+  expect slips(saved_drill(tab)) == [0, 1, 1, 0, 0, 0]
 }
 
 test "either time in another day's table is the wrong day, and nothing else" {
@@ -205,7 +206,7 @@ test "either time in another day's table is the wrong day, and nothing else" {
     == ["Wrong day", "Monday to Friday", ringed]
   expect tab.has_text(css(".finding > p"), "This table is headed “Monday to Friday”")
   expect tab.has_text(css(".timeline"), "your bus doesn't come") == (on == "11:46 am")
-  expect slips(tab) == [0, 0, 1, 0, 0, 0]
+  expect slips(saved_drill(tab)) == [0, 0, 1, 0, 0, 0]
   tab.click("Next question")
   expect tab.texts(css(".lesson h2")) == ["New Days, small table"]
 }
@@ -223,7 +224,7 @@ test "getting off in the table for the way back is the wrong direction, on a goo
   ]
   wait(3s)
   expect tab.attribute(css(".rider"), "data-stop") == "va_clinic"
-  expect slips(tab) == [0, 1, 0, 0, 0, 0]
+  expect slips(saved_drill(tab)) == [0, 1, 0, 0, 0, 0]
 }
 
 test "two lines of the right table are still two different lines" {
@@ -241,7 +242,7 @@ test "a skipped footnote is quoted, and a harmless one is accepted on the second
   answer(tab, ["10:31 am", "10:44 am"])
   expect tab.texts(css("#outcome, .tally"))
     == ["You made it.", "That one was for practice. The next one counts."]
-  expect slips(tab) == [0, 0, 0, 1, 0, 0]
+  expect slips(saved_drill(tab)) == [0, 0, 0, 1, 0, 0]
 }
 
 test "the wrong column of the right bus isn't blamed on a harmless footnote" {
@@ -250,7 +251,7 @@ test "the wrong column of the right bus isn't blamed on a harmless footnote" {
   expect tab.texts(css(".footnote"))[0] == "A Does not drop off at Post Office."
   answer(tab, ["10:31 am", "10:37 am"])
   expect tab.texts(css(".finding h3")) == ["Wrong stop"]
-  expect slips(tab) == [1, 0, 0, 0, 0, 0]
+  expect slips(saved_drill(tab)) == [1, 0, 0, 0, 0, 0]
 }
 
 test "a tight change is counted once, however often it's tried" {
@@ -263,14 +264,15 @@ test "a tight change is counted once, however often it's tried" {
     tab.click("Try this one again")
   }
 
-  expect slips(tab) == [0, 0, 0, 0, 1, 0]
+  expect slips(saved_drill(tab)) == [0, 0, 0, 0, 1, 0]
 }
 
 test "an earlier trip isn't accepted when the latest is asked for, but it's no slip" {
   tab = open_lesson(:transfer, :small, 5, right_answers: 1)
   answer(tab, ["3:26 pm", "3:34 pm", "4:18 pm", "4:27 pm"])
   expect tab.texts(css("#outcome")) == ["That works, but you could leave later."]
-  expect tab.has_text(css(".finding"), "Nothing was misread.") and slips(tab) == [0, 0, 0, 0, 0, 0]
+  expect tab.has_text(css(".finding"), "Nothing was misread.")
+    and slips(saved_drill(tab)) == [0, 0, 0, 0, 0, 0]
 }
 
 test "a worked answer marks its trip, and doesn't count even after a reload" {

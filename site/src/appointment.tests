@@ -1,6 +1,7 @@
 // The page on the way home.
 import test_tabs { css, wait }
-import ./learner { answer, open_lesson, slips, tap }
+import ./learner { answer, open_lesson, saved_drill, tap }
+import ./samples { slips }
 
 with test_tabs
 
@@ -56,7 +57,8 @@ test "a bus that leaves too soon is ringed and counted, and the rider stays at t
   tab.click("Next question")
   expect tab.texts(css(".lesson h2")) == ["New Getting home, small table"]
   tab.click("Progress")
-  expect tab.texts(css(".slips")).last() == "Left too soon: 1" and slips(tab) == [0, 0, 0, 0, 0, 1]
+  expect tab.texts(css(".slips")).last() == "Left too soon: 1"
+    and slips(saved_drill(tab)) == [0, 0, 0, 0, 0, 1]
 }
 
 test "a later trip home isn't accepted when the earliest is asked for, but it's no slip" {
@@ -65,7 +67,8 @@ test "a later trip home isn't accepted when the earliest is asked for, but it's 
   expect tab.texts(css(".ask")) == ["Find the earliest bus you can catch to get home."]
   answer(tab, ["11:40 am", "11:53 am"])
   expect tab.texts(css("#outcome")) == ["That works, but you could be home sooner."]
-  expect tab.has_text(css(".finding"), "look further up") and slips(tab) == [0, 0, 0, 0, 0, 0]
+  expect tab.has_text(css(".finding"), "look further up")
+    and slips(saved_drill(tab)) == [0, 0, 0, 0, 0, 0]
 
   tab.click("Show me how")
   expect tab.texts(css("#outcome")) == ["Work forward to get home"]

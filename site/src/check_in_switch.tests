@@ -1,6 +1,7 @@
 // The check-in switch on the page. The first question is for an 11:15 am checkup.
 import test_tabs { BrowserTab, css, open_tab }
-import ./learner { answer, check_in_switch, flip_check_in, open_lesson, saved_drill, slips, tap }
+import ./learner { answer, check_in_switch, flip_check_in, open_lesson, saved_drill, tap }
+import ./samples { slips }
 
 with test_tabs
 
@@ -55,7 +56,7 @@ test "the taps are kept, and a trip that misses check-in is too late" {
     "This bus reaches VA Clinic at 11:14 am, and your check-in time is 11:00 am. Look higher up the column.",
     "11:14 am",
   ]
-  expect slips(tab) == [1, 0, 0, 0, 0, 0]
+  expect slips(saved_drill(tab)) == [1, 0, 0, 0, 0, 0]
 }
 
 test "the same taps are accepted if the switch is turned off again first" {
@@ -103,7 +104,8 @@ test "a shown question keeps its check-in time once the switch is off, and still
   tab.reload()
   expect look_at_switch(tab) == "off from the next question" and times(tab) == check_in_times
   answer(tab, ["11:06 am", "11:14 am"])
-  expect tab.texts(css(".finding h3")) == ["Too late"] and slips(tab) == [0, 0, 0, 0, 0, 0]
+  expect tab.texts(css(".finding h3")) == ["Too late"]
+    and slips(saved_drill(tab)) == [0, 0, 0, 0, 0, 0]
   tab.click("Try this one again")
   answer(tab, ["10:46 am", "10:54 am"])
   expect tab.texts(css(".tally")) == ["That one was for practice. The next one counts."]

@@ -1,6 +1,5 @@
-import ./samples { direct, judged }
-
-fn slips(drill: Drill) -> List<Int> { Skill.all.map(skill => drill.progress.track(skill).slips) }
+import ./lesson { TableSize }
+import ./samples { direct, drill_at, from_city_hall, from_clinic, judged, slips }
 
 test "each kind of mistake in a trip is counted once, under its own name" {
   var drill = Drill(1)
@@ -57,6 +56,45 @@ test "a review can't be got past by skipping it, being shown it, or an early bus
   expect drill.in_hand().lesson == full
 }
 
+fn answer_and_move_on(edit drill: Drill, asked: Question, times: [Int]) {
+  expect drill.record(judged(asked, times))
+  drill.advance(1)
+}
+
+fn in_hand(drill: Drill) -> (Text, Bool) {
+  (drill.in_hand().lesson.title(), drill.in_hand().wants_best)
+}
+
+test "leaving too soon adds to its own count alone, and brings back the small table" {
+  size = each(TableSize.small, TableSize.full)
+  var drill = drill_at(Lesson { skill: :home, size }, 1)
+  answer_and_move_on(edit drill, from_clinic(), [1445, 1501])
+  expect slips(drill) == [0, 0, 0, 0, 0, 1]
+  expect in_hand(drill) == ("Getting home, small table", size == :full)
+}
+
+test "a trip that could be home sooner changes no count, and clears no review" {
+  var drill = drill_at(Lesson { skill: :home, size: :full }, 1)
+  answer_and_move_on(edit drill, from_clinic(), [1445, 1501])
+  waiting = drill.progress
+  answer_and_move_on(edit drill, from_clinic(wants_best: true), [1525, 1541])
+  expect drill.progress == waiting and in_hand(drill) == ("Getting home, small table", true)
+}
+
+test "after leaving too soon for too tight a change, the full table waits for both reviews" {
+  var drill = drill_at(Lesson { skill: :home, size: :full }, 1)
+  full = drill.in_hand().lesson
+  answer_and_move_on(edit drill, from_city_hall(10), [1402, 1410, 1418, 1427])
+  expect slips(drill) == [0, 0, 0, 0, 1, 1]
+  for review in ["Transfers, small table", "Getting home, small table"] {
+    expect in_hand(drill) == (review, true) and not drill.progress.is_open(full)
+    expect drill.record(:accepted)
+    drill.advance(1)
+  }
+
+  expect drill.in_hand().lesson == full
+}
+
 test "a lesson starts with any trip, and goes on to the latest" {
   var drill = Drill(0), asked = List<Bool>()
   for seed in 1..=6 {
@@ -110,13 +148,9 @@ test "a question that's begun with the switch on has the deadline that its table
   lesson: Lesson,
   seed: Int,
 ) {
-  var drill = Drill(seed)
-  drill.set_check_in(true)
-  drill.advance(seed)
-  while drill.in_hand().lesson != lesson {
-    expect drill.record(:accepted)
-    drill.advance(seed)
-  }
+  var drill = drill_at(lesson, seed, checks_in_early: true)
 
+  // The course's very first question is begun before anyone can use the switch.
+  drill.advance(seed)
   expect drill.in_hand().question() == generator.question_for(lesson, false, seed, checks_in: true)
 }

@@ -150,6 +150,44 @@ test "ignoring the time for a change usually gives the wrong answer, but not alw
   expect 60 <= fooled <= 90
 }
 
+test "a weekend bus can arrive between check-in and the appointment" {
+  days = Lesson { skill: :day, size: :small }
+  expect List.filled_by(100, seed => samples.begun_with_check_in(days, seed)).any(asked => {
+    Errand { to, deadline, .. } = asked.errand
+    arrivals = asked.cells.filter(it => it.stop == to and it.service == :weekends)
+    asked.best.first.on.service == :weekends
+      and arrivals.any(it => deadline < it.time <= deadline + 15)
+  })
+}
+
+// Whether someone who works back from the appointment misses check-in. With a change, their first
+// bus may have several connections, and it mustn't matter which of them they take.
+fn catches_out(asked: Question) -> Bool {
+  :check_in(starts) = asked.errand.purpose else panic("this question has no check-in time")
+  trips = question.workable_trips(Errand { ..asked.errand, deadline: starts }, asked.cells)
+  expect trips.any(it => it.arrives() <= starts - 15)
+  latest = trips.filter(it => trips.all(other => other.leaves() <= it.leaves()))
+  missed = latest.count(it => it.arrives() > starts - 15)
+  expect missed == 0 or missed == latest.size
+  missed > 0
+}
+
+fn percent_caught_out(questions: [Question]) -> F64 {
+  100.0 * F64(questions.count(catches_out)) / F64(questions.size)
+}
+
+test "in each lesson, ignoring check-in misses it about half the time, on weekends too" {
+  set_time_limit(120s)
+  taught = lesson.all()[each(0..10)]
+  questions = List.filled_by(1000, seed => samples.begun_with_check_in(taught, seed))
+  expect 40.0 <= percent_caught_out(questions) <= 60.0
+  expect 40.0 <= percent_caught_out(questions.filter(it => it.errand.day.is_weekend())) <= 60.0
+  if taught.uses(:day) {
+    quiet = questions.filter(it => it.best.first.on.service is :weekends | :sundays)
+    expect 40.0 <= percent_caught_out(quiet) <= 60.0
+  }
+}
+
 test "on the way home, no line is usually the answer, and the first bus is often too soon" {
   set_time_limit(120s)
   size = each(TableSize.small, TableSize.full)

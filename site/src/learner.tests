@@ -4,9 +4,9 @@ import test_tabs { BrowserTab, css, open_blank_tab }
 import ./drill { Drill }
 import ./lesson { Lesson, Skill, TableSize }
 import ./picks { Picks }
+import ./samples
 
-// Opens the page for someone who has finished every earlier lesson. The question asks for the
-// best trip if they have some right answers in this one.
+// Opens the page on the drill that `drill_at` gives.
 pub fn open_lesson(
   skill: Skill,
   size: TableSize,
@@ -14,14 +14,12 @@ pub fn open_lesson(
   right_answers: Int = 0,
   checks_in_early: Bool = false,
 ) -> BrowserTab {
-  wanted = Lesson { skill, size }
-  var drill = Drill(seed)
-  drill.set_check_in(checks_in_early)
-  while drill.in_hand().lesson != wanted or drill.progress.right_answers(wanted) < right_answers {
-    _ = drill.record(:accepted)
-    drill.advance(seed)
-  }
-
+  drill = samples.drill_at(
+    Lesson { skill, size },
+    seed,
+    right_answers: right_answers,
+    checks_in_early: checks_in_early,
+  )
   tab = open_blank_tab()
   tab.store(:local, "drill", json.encode(drill))
   tab.visit("/")
@@ -63,12 +61,6 @@ pub fn move_on_unheard(tab: BrowserTab) -> Drill {
   drill.begin(lesson.first, 77)
   tab.store(:local, "drill", json.encode(drill), is_heard: false)
   drill
-}
-
-// The count of slips in each skill, in the order that they're taught.
-pub fn slips(tab: BrowserTab) -> List<Int> {
-  progress = saved_drill(tab).progress
-  Skill.all.map(skill => progress.track(skill).slips)
 }
 
 pub fn tap_best_trip(tab: BrowserTab) {

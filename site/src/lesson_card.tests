@@ -1,6 +1,7 @@
 import json
 import test_tabs { BrowserTab, css, open_tab }
-import ./learner { answer, answer_rightly, open_lesson, saved_drill, slips }
+import ./learner { answer, answer_rightly, open_lesson, saved_drill }
+import ./samples { slips }
 
 with test_tabs
 
@@ -50,7 +51,7 @@ fn open_after_a_tight_change() -> BrowserTab {
     "12:48 pm at Library, Route 7",
     "12:56 pm at Elm Street",
   ])
-  expect slips(tab) == [0, 0, 0, 0, 1, 0]
+  expect slips(saved_drill(tab)) == [0, 0, 0, 0, 1, 0]
   tab
 }
 

@@ -1,7 +1,8 @@
 // The notice that the question in hand can no longer count. The first question is for an 11:15 am
 // checkup.
 import test_tabs { BrowserTab, css, open_tab, wait }
-import ./learner { answer, answer_rightly, is_in_sight, open_lesson, saved_drill, slips }
+import ./learner { answer, answer_rightly, is_in_sight, open_lesson, saved_drill }
+import ./samples { slips }
 import ./trip { Ride }
 
 with test_tabs
@@ -52,12 +53,16 @@ test "the notice shows on a second try, in another tab, and after the answer was
   expect has_notice(tab) and has_notice(other)
   tab.click("Show me how")
   tab.reload()
-  expect has_notice(tab) and punches(tab) == "0 of 3" and slips(tab) == [1, 0, 0, 0, 0, 0]
+  expect has_notice(tab)
+    and punches(tab) == "0 of 3"
+    and slips(saved_drill(tab)) == [1, 0, 0, 0, 0, 0]
 
   shown = open_tab("/", browser: "another")
   shown.click("Show me how")
   shown.reload()
-  expect has_notice(shown) and punches(shown) == "0 of 3" and slips(shown) == [0, 0, 0, 0, 0, 0]
+  expect has_notice(shown)
+    and punches(shown) == "0 of 3"
+    and slips(saved_drill(shown)) == [0, 0, 0, 0, 0, 0]
 }
 
 test "the second half of a double click on Try this one again doesn't leave the question" {

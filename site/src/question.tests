@@ -24,3 +24,8 @@ test "an errand that can't be done isn't a question" {
   expect Question.of(errand, samples.tables()) is none
   expect Question.of(errand, []) is none
 }
+
+test "an errand whose only bus leaves too soon isn't a question" {
+  errand = Errand { ..samples.from_clinic().errand, deadline: at(1520) }
+  expect Question.of(errand, [samples.small_way_home]) is none
+}

@@ -1,5 +1,6 @@
 import test_tabs { BrowserTab, css, open_tab }
-import ./learner { answer, answer_rightly, open_lesson, saved_drill, slips }
+import ./learner { answer, answer_rightly, open_lesson, saved_drill }
+import ./samples { slips }
 
 with test_tabs
 
@@ -139,7 +140,7 @@ test "someone who finished the five old skills keeps it all, and earns the pass 
   (small, full) = ("New Getting home, small table", "Getting home, full table")
   expect asked
     == [(small, false), (small, true), (small, true), (full, false), (full, true), (full, true)]
-  expect tab.is_visible("Ready to ride") and slips(tab) == [0, 0, 4, 0, 0, 0]
+  expect tab.is_visible("Ready to ride") and slips(saved_drill(tab)) == [0, 0, 4, 0, 0, 0]
   expect tab.texts(css(".pass li"))
     == ["Lines and times", "Direction", "Days", "Footnotes", "Transfers", "Getting home"]
 }
@@ -155,7 +156,7 @@ test "an old save keeps its reviews and its answered question, and doesn't skip 
 
   progress = saved_drill(tab).progress
   expect lesson.all().map(it => progress.right_answers(it)) == [4, 3, 3, 5, 3, 1, 6, 0, 2, 0, 0, 0]
-  expect slips(tab) == [1, 2, 3, 4, 5, 0]
+  expect slips(saved_drill(tab)) == [1, 2, 3, 4, 5, 0]
   tab.click("Progress")
   expect tab.texts(css(".lesson-cell"))[10..] == ["0 of 3 Comes later", "0 of 3 Comes later"]
 }

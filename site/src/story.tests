@@ -1,7 +1,10 @@
 import random
+import ./check_in
 import ./generator
 import ./lesson { Lesson }
-import ./samples { direct, muddled_trip, tapped, with_change }
+import ./samples {
+  checkup, checkup_with, direct, from_clinic, full_way_home, muddled_trip, tapped, with_change,
+}
 
 fn lines(story: Story) -> List<Text> {
   story.beats.map(beat => "{clock.text(beat.time)}: {beat.text}")
@@ -58,7 +61,7 @@ test "a bus in the wrong direction carries the rider away, or ends where they st
     == ["8:24 am: Route 4 pulls in at Library and everyone gets off. This is its last stop."]
 
   errand = trip.Errand { from: :city_hall, to: :union_depot, day: :monday, deadline: 600 }
-  question = Question.of(errand, samples.tables()) else panic("the sample has an answer")
+  question = samples.ask(errand)
   expect ending(question, [818, 810])
     == "8:24 am: Every stop takes you farther from Union Depot. You end up at Library."
   expect path(question, [818, 810]) == [:city_hall, :library]
@@ -84,6 +87,38 @@ test "a missed change says by how much" {
 test "a second bus from the wrong stop isn't missed before the first one is in" {
   expect ending(with_change(:monday, 1000), [830, 844, 811, 828])
     == "8:44 am: You're at Union Depot, but the time you picked is for Hospital."
+}
+
+test "the story counts the minutes to the check-in time" {
+  asked = check_in.add_to(checkup())
+  expect ending(asked, [1046, 1054])
+    == "11:00 am: It's your check-in time. You made it with 6 minutes to spare."
+  expect ending(check_in.add_to(checkup_with([1044, 1052, 1100])), [1052, 1100])
+    == "11:00 am: It's your check-in time. You made it on the dot."
+  expect ending(asked, [1106, 1114]) == "11:14 am: You're 14 minutes late for check-in."
+  expect ending(asked, [1126, 1134]) == "11:34 am: You're 34 minutes late for check-in."
+}
+
+test "a trip home is told from the end of the appointment" {
+  expect told(from_clinic(), [1505, 1521]) == [
+    "2:40 pm: Your appointment ends, and you start for home.",
+    "2:50 pm: You reach the stop at VA Clinic, 10 minutes later.",
+    "3:05 pm: You get on Route 4 at VA Clinic, going westbound.",
+    "3:21 pm: You get off at City Hall.",
+    "3:21 pm: You're home with 24 minutes to spare.",
+  ]
+  expect ending(from_clinic(), [1545, 1601]) == "4:01 pm: You're home 16 minutes late."
+  expect told(from_clinic(minutes: 5), [1445, 1501])[2].starts_with("2:45 pm: You get on")
+}
+
+test "the story never puts the rider on a bus that leaves too soon" {
+  asked = from_clinic()
+  expect told(asked, [1445, 1501])[2..] == ["2:50 pm: You've missed the 2:45 pm bus by 5 minutes."]
+  expect path(asked, [1445, 1501]) == [:va_clinic]
+  expect told(from_clinic(tables: full_way_home), [1442, 1458])[2..]
+    == ["2:50 pm: You wait at VA Clinic. It's Monday, and your bus doesn't come."]
+  expect told(from_clinic(ends: 1450), [1453, 1501])[2..]
+    == ["3:00 pm: You're at VA Clinic, but the time you picked is for Union Depot."]
 }
 
 test "a story ends well just when its trip works, and its clock never runs back" (

@@ -1,6 +1,8 @@
 // In the sample tables, the 8:10 and the 9:10 go the other way, the 8:12 and the 9:12 run on
 // weekends, and the 8:11, the 8:40 and the 9:40 are on the second route.
-import ./samples { direct, judged, with_change }
+import ./samples {
+  direct, from_city_hall, from_clinic, full_way_home, judged, result, tapped, with_change,
+}
 
 fn mistakes(question: Question, times: [Int]) -> List<Mistake> {
   :misread(found) = judged(question, times) else return []
@@ -93,4 +95,47 @@ test "several mistakes in one trip are each found" {
   expect mistakes(direct(:monday, 900), [924, 910]) == [:wrong_direction, :skipped_footnote, :late]
   expect mistakes(with_change(:tuesday, 830), [830, 844, 848, 857])
     == [:skipped_footnote, :tight_change, :late]
+}
+
+test "any bus home is accepted that leaves once the rider is ready, and is home in time" {
+  asked = from_clinic()
+  expect result(asked, [1445, 1501]) == "Left too soon"
+  expect result(asked, [1505, 1521]) == "accepted" and result(asked, [1525, 1541]) == "accepted"
+  expect result(asked, [1545, 1601]) == "Too late"
+}
+
+test "the earliest bus may leave at the very minute that the rider is ready" {
+  asked = from_clinic(wants_best: true)
+  expect result(asked, [1505, 1521]) == "accepted"
+  expect result(asked, [1525, 1541]) == "not the best"
+
+  nearer = from_clinic(minutes: 5, wants_best: true)
+  expect nearer.best == tapped(nearer, [1445, 1501]) and result(nearer, [1445, 1501]) == "accepted"
+  expect result(from_clinic(ends: 1441, minutes: 5), [1445, 1501]) == "Left too soon"
+}
+
+test "a footnote or a heading is misread on the way home as on any trip" {
+  asked = from_clinic(tables: full_way_home, wants_best: true)
+  expect result(asked, [1505, 1521]) == "A skipped footnote"
+  expect asked.best == tapped(asked, [1525, 1541])
+  expect result(asked, [1455, 1439]) == "Wrong direction"
+}
+
+test "leaving too soon is only read under the starting stop, whatever else went wrong" {
+  later = from_clinic(ends: 1450)
+  expect result(later, [1453, 1501]) == "Wrong stop"
+  expect result(later, [1445, 1521]) == "Left too soon, Two different lines"
+
+  full = from_clinic(tables: full_way_home)
+  expect result(full, [1435, 1419]) == "Left too soon, Wrong direction"
+  expect result(full, [1442, 1458]) == "Left too soon, Wrong day"
+}
+
+test "every trip that gets home first is the earliest, whichever bus it starts on" {
+  asked = from_city_hall(8)
+  expect result(asked, [1422, 1430, 1458, 1507]) == "accepted"
+  expect result(asked, [1442, 1450, 1458, 1507]) == "accepted"
+  expect result(asked, [1422, 1430, 1538, 1547]) == "not the best"
+  expect result(asked, [1402, 1410, 1418, 1427]) == "Left too soon"
+  expect result(from_city_hall(10), [1402, 1410, 1418, 1427]) == "Left too soon, Too tight a change"
 }

@@ -1,7 +1,10 @@
+import ./check_in
 import ./drill { Setting }
 import ./generator
 import ./lesson { Lesson, TableSize }
-import ./samples { direct, with_change }
+import ./samples {
+  checkup, counseling, direct, from_city_hall, from_clinic, full_way_home, with_change,
+}
 
 test "a worked answer steps up past each footnote that rules a bus out" {
   expect steps(direct(:monday, 920)) == [
@@ -22,6 +25,42 @@ test "with a change, it finds the last bus first and counts back" {
     "Find the Route 4 table headed “Monday to Friday” and “Eastbound to Union Depot”. It has Library to the left of Union Depot.",
     "Go down the Union Depot column. The last time that isn't after 8:43 am is 8:14 am.",
     "Follow the 8:14 am line left to Library. You get on at 8:00 am.",
+  ]
+}
+
+test "a worked answer goes back from the check-in time" {
+  expect steps(check_in.add_to(checkup())) == [
+    "Start from your check-in time, 11:00 am. That's 15 minutes before your 11:15 am appointment.",
+    "Find the Route 4 table headed “Every day” and “Eastbound to VA Clinic”. It has Union Depot to the left of VA Clinic.",
+    "Go down the VA Clinic column. The last time that isn't after 11:00 am is 10:54 am.",
+    "Follow the 10:54 am line left to Union Depot. You get on at 10:46 am.",
+  ]
+  expect steps(check_in.add_to(counseling()))[2]
+    == "Go down the Vet Center column. The last time that isn't after 3:15 pm is 3:07 pm."
+}
+
+test "the worked answer does the sum, and steps down past a footnote" {
+  expect steps(from_clinic(tables: full_way_home)) == [
+    "Your appointment ends at 2:40 pm. Add 10 minutes to reach the stop, and you're ready at 2:50 pm.",
+    "Find the Route 4 table headed “Monday to Friday” and “Westbound to Maple Court”. It has VA Clinic to the left of City Hall.",
+    "Go down the VA Clinic column. The first time that isn't before 2:50 pm is 3:05 pm.",
+    "The 3:05 pm line is marked A: “Does not pick up at VA Clinic.” That rules it out, so move down a line.",
+    "Follow the 3:25 pm line right to City Hall. You get off at 3:41 pm.",
+    "You need to be home by 3:45 pm, and you're at City Hall at 3:41 pm.",
+  ]
+}
+
+test "with a change, the worked answer takes the first bus that can be caught, and counts on" {
+  expect steps(from_city_hall(8)) == [
+    "Your appointment ends at 2:00 pm. Add 5 minutes to reach the stop, and you're ready at 2:05 pm.",
+    "Find the Route 4 table headed “Every day” and “Eastbound to Union Depot”. It has City Hall to the left of Union Depot.",
+    "Go down the City Hall column. The first time that isn't before 2:05 pm is 2:22 pm.",
+    "Follow the 2:22 pm line right to Union Depot. You get off at 2:30 pm.",
+    "Add 8 minutes for the change. You're ready to leave Union Depot at 2:38 pm.",
+    "Find the Route 21 table headed “Every day” and “Southbound to Vet Center”. It has Union Depot to the left of Vet Center.",
+    "Go down the Union Depot column. The first time that isn't before 2:38 pm is 2:58 pm.",
+    "Follow the 2:58 pm line right to Vet Center. You get off at 3:07 pm.",
+    "You need to be home by 4:00 pm, and you're at Vet Center at 3:07 pm.",
   ]
 }
 
