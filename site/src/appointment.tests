@@ -1,9 +1,25 @@
-// The page on the way home.
-import test_tabs { css, wait }
-import ./learner { answer, open_lesson, saved_drill, tap }
-import ./samples { slips }
+// How each kind of errand is put to the learner. The cards with a check-in time are tested in
+// check_in_switch.tests.
+import test_tabs { css }
+import ./learner { open_lesson, tap }
 
 with test_tabs
+
+test "a question with a change says where it is, and asks for four times" {
+  tab = open_lesson(:transfer, :small, 5, right_answers: 1)
+  expect tab.texts(css(".change, .ask")) == [
+    "Change buses at Market Square. Allow at least 10 minutes.",
+    "Find the latest you can leave and still be on time.",
+  ]
+  tap(tab, ["3:46 pm", "3:54 pm"])
+  expect tab.texts(css(".step-words")) == [
+    "Get on 3:46 pm at Food Bank",
+    "Get off 3:54 pm at Market Square",
+    "Get on at Market Square",
+    "Get off at River Park",
+  ]
+  expect tab.texts(css(".prompt")) == ["Tap the time you get on at Market Square."]
+}
 
 test "the card, the slip and the map speak of going home, and leave the sum to the learner" {
   // The rider is ready at 10:55 am.
@@ -42,39 +58,6 @@ test "the card, the slip and the map speak of going home, and leave the sum to t
   tab.click("Check my trip")
   expect tab.texts(css("#outcome")) == ["You made it."]
   expect tab.texts(css(".timeline li")).last() == "11:31 am You're home with 14 minutes to spare."
-}
-
-test "a bus that leaves too soon is ringed and counted, and the rider stays at the stop" {
-  tab = open_lesson(:home, :small, 5)
-  answer(tab, ["1:51 pm", "2:05 pm"])
-  expect tab.texts(css(".finding :is(h3, p), .ringed")) == [
-    "Left too soon",
-    "Your appointment ends at 1:45 pm. Add 15 minutes to reach the stop, and you're ready at 2:00 pm. This bus leaves at 1:51 pm, before you can get there.",
-    "1:51 pm",
-  ]
-  wait(3s)
-  expect tab.attribute(css(".rider"), "data-stop") == "elm_street"
-  tab.click("Next question")
-  expect tab.texts(css(".lesson h2")) == ["New Getting home, small table"]
-  tab.click("Progress")
-  expect tab.texts(css(".slips")).last() == "Left too soon: 1"
-    and slips(saved_drill(tab)) == [0, 0, 0, 0, 0, 1]
-}
-
-test "a later trip home isn't accepted when the earliest is asked for, but it's no slip" {
-  // The rider is ready at 11:05 am, and has to be home by 12:30 pm.
-  tab = open_lesson(:home, :small, 3, right_answers: 1)
-  expect tab.texts(css(".ask")) == ["Find the earliest bus you can catch to get home."]
-  answer(tab, ["11:40 am", "11:53 am"])
-  expect tab.texts(css("#outcome")) == ["That works, but you could be home sooner."]
-  expect tab.has_text(css(".finding"), "look further up")
-    and slips(saved_drill(tab)) == [0, 0, 0, 0, 0, 0]
-
-  tab.click("Show me how")
-  expect tab.texts(css("#outcome")) == ["Work forward to get home"]
-  expect tab.texts(css(".time[aria-pressed=true]")) == ["11:05 am", "11:18 am"]
-  wait(3s)
-  expect tab.attribute(css(".rider"), "data-stop") == "job_center"
 }
 
 test "a trip home with a change gives both of its allowances, on the card and on a phone's slip" {

@@ -116,7 +116,7 @@ test "the switch outlasts a reload, and starting over turns it off" {
   flip_check_in(tab)
   tab.reload()
   expect look_at_switch(tab) == "on" and times(tab) == check_in_times
-  for button in ["Progress", "Start over", "Erase my progress"] { tab.click(button) }
+  learner.start_over(tab)
   expect look_at_switch(tab) == "off" and times(tab) == plain_times
 }
 

@@ -1,7 +1,30 @@
 import test_tabs { BrowserTab, css, open_tab }
+import ./generator
 import ./learner { is_in_sight, open_lesson, tap }
+import ./lesson { Lesson }
 
 with test_tabs
+
+test "every table prints the headings, times and footnotes that the trip is judged by" {
+  tab = open_lesson(:transfer, :full, 5)
+  tables = generator.question_for(Lesson { skill: :transfer, size: :full }, false, 5).tables
+  expect tables.size == 8
+  var expected = List<Text>()
+  for table in tables {
+    expected.push("{table.service.label} {table.heading()}")
+    expected.push("Note " + table.stops.map(stop => stop.label).join(" "))
+    for bus in table.buses {
+      letter = bus.footnote.map(note => "{note.letter} ") else ""
+      expected.push(letter + bus.times.map(time => clock.text(time)).join(" "))
+    }
+
+    for note in table.buses.filter_map(bus => bus.footnote) {
+      expected.push("{note.letter} {note.exception.text()}")
+    }
+  }
+
+  expect tab.texts(css(".leaflet :is(caption, tr, .footnote)")) == expected
+}
 
 test "a trip can be made with the keyboard alone" {
   tab = open_tab("/")

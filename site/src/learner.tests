@@ -6,6 +6,11 @@ import ./lesson { Lesson, Skill, TableSize }
 import ./picks { Picks }
 import ./samples
 
+// The first question is on Monday, from Union Depot to the VA Clinic by 11:15 am. These are two
+// ways to answer it.
+pub const on_time: [Str] = ["11:06 am", "11:14 am"]
+pub const too_late: [Str] = ["11:26 am", "11:34 am"]
+
 // Opens the page on the drill that `drill_at` gives.
 pub fn open_lesson(
   skill: Skill,
@@ -72,4 +77,8 @@ pub fn tap_best_trip(tab: BrowserTab) {
 pub fn answer_rightly(tab: BrowserTab) {
   tap_best_trip(tab)
   tab.click("Check my trip")
+}
+
+pub fn start_over(tab: BrowserTab) {
+  for button in ["Progress", "Start over", "Erase my progress"] { tab.click(button) }
 }

@@ -11,6 +11,13 @@ fn says_so(tab: BrowserTab) -> Bool { tab.count(role(:alert), showing: message) 
 
 fn save_in(tab: BrowserTab) -> Text { tab.stored(:local, "drill") else panic("nothing is saved") }
 
+test "a save that can't be read starts the course afresh" {
+  tab = open_tab("/")
+  tab.store(:local, "drill", `{"progress": {"tracks": []}}`)
+  tab.reload()
+  expect tab.texts(css("#question")) == ["Checkup"]
+}
+
 test "a save that's cut short or skips ahead is owned up to, and put aside at the next answer" {
   tab = open_lesson(:transfer, :full, 5)
   whole = save_in(tab)
@@ -35,7 +42,7 @@ test "a first visit and Start over don't say that anything was lost" {
   tab.store(:local, "drill", "\{", is_heard: false)
   tab.reload()
   expect says_so(tab)
-  for button in ["Progress", "Start over", "Erase my progress"] { tab.click(button) }
+  learner.start_over(tab)
   expect not says_so(tab)
   tab.reload()
   expect not says_so(tab) and tab.texts(css("#question")) == ["Checkup"]
@@ -91,7 +98,7 @@ test "a save that's removed from under an open tab is owned up to" {
 
 test "another tab's Start over, and storage that was empty all along, lose nothing" {
   (tab, other) = (open_lesson(:day, :small, 5), open_tab("/"))
-  for button in ["Progress", "Start over", "Erase my progress"] { other.click(button) }
+  learner.start_over(other)
   wait(1s)
   expect tab.texts(css(".lesson h2")) == first_lesson and not says_so(tab)
 
@@ -99,6 +106,15 @@ test "another tab's Start over, and storage that was empty all along, lose nothi
   newcomer.store(:local, "drill", none)
   wait(1s)
   expect not says_so(newcomer)
+}
+
+test "practice goes on when nothing can be saved" {
+  tab = open_tab("/")
+  tab.set_storage_full(true)
+  answer(tab, ["10:26 am", "10:34 am"])
+  expect tab.texts(css(".tally")) == ["That's 1 of 3 for this lesson."]
+  tab.click("Next question")
+  expect tab.texts(css(".ask")) == ["Find the latest bus that gets you there on time."]
 }
 
 test "progress that can't be saved isn't taken for a save that has gone" {

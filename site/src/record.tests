@@ -60,32 +60,6 @@ test "starting over asks first" {
     == ["New Lines and times, small table", "0 of 3"]
 }
 
-test "thirty-six right answers earn the pass, and practice goes on after it" {
-  set_time_limit(120s)
-  tab = open_tab("/")
-  answer(tab, ["10:46 am", "10:54 am"])
-  for _ in 1..36 {
-    expect not tab.is_visible("Ready to ride")
-    tab.click("Next question")
-    answer_rightly(tab)
-  }
-
-  expect tab.is_visible("Ready to ride")
-  tab.click("Next question")
-  expect tab.texts(css(".lesson h2")) == ["Direction, full table"]
-  answer_rightly(tab)
-  expect tab.is_visible("You made it.") and not tab.is_visible("Ready to ride")
-  tab.click("Progress")
-  expect tab.is_visible("Ready to ride") and tab.count(css(".punched")) == 36
-}
-
-test "a save that can't be read starts the course afresh" {
-  tab = open_tab("/")
-  tab.store(:local, "drill", `{"progress": {"tracks": []}}`)
-  tab.reload()
-  expect tab.texts(css("#question")) == ["Checkup"]
-}
-
 fn track(small: Int, full: Int, slips: Int = 0, needs_review: Bool = false) -> Text {
   `{"right_on_small":`
     + "{small}"

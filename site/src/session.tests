@@ -1,8 +1,23 @@
+// Two tabs share one save, and one of them may not hear what the other has done.
 import json
 import test_tabs { css, open_tab, wait }
-import ./learner { flip_check_in, move_on_unheard, open_lesson, saved_drill }
+import ./learner { answer, flip_check_in, move_on_unheard, open_lesson, saved_drill }
 
 with test_tabs
+
+test "two tabs can't count one question twice, and they move on together" {
+  (one, other) = (open_tab("/"), open_tab("/"))
+  learner.tap(other, ["10:26 am", "10:34 am"])
+  answer(one, ["10:26 am", "10:34 am"])
+  wait(1s)
+  answer(other, ["10:26 am", "10:34 am"])
+  expect other.texts(css(".tally")) == ["That one was for practice. The next one counts."]
+
+  one.click("Next question")
+  wait(1s)
+  expect other.texts(css(".appointment, .prompt")) == one.texts(css(".appointment, .prompt"))
+  expect saved_drill(one).progress.right_answers(lesson.first) == 1
+}
 
 test "an answer to a question that another tab has left isn't counted for the new one" {
   tab = open_lesson(:transfer, :small, 5, right_answers: 1)

@@ -1,11 +1,72 @@
 import random
-import test_tabs { BrowserTab, css }
+import test_tabs { BrowserTab, css, open_tab }
 import ./generator
-import ./learner { open_lesson }
+import ./learner { answer, open_lesson, tap }
 import ./lesson { Lesson, Skill }
 import ./printer
 
 with test_tabs
+
+test "a trip can't be checked until it's whole" {
+  tab = open_tab("/")
+  tap(tab, ["10:46 am"])
+  expect tab.is_disabled("Check my trip")
+  tap(tab, ["10:54 am"])
+  expect not tab.is_disabled("Check my trip")
+}
+
+test "a trip can be tapped backward, as the lessons teach" {
+  tab = open_lesson(:transfer, :small, 5, right_answers: 1)
+  answer(tab, ["4:27 pm", "4:18 pm", "3:54 pm", "3:46 pm"])
+  expect ["1", "2", "3", "4"].flat_map(step => tab.texts(css(".time[data-step='{step}']")))
+    == ["3:46 pm", "3:54 pm", "4:18 pm", "4:27 pm"]
+  expect tab.texts(css("#outcome")) == ["You made it."]
+}
+
+test "a time can be taken back, and an extra tap changes nothing" {
+  tab = open_tab("/")
+  tap(tab, ["10:26 am", "10:54 am", "10:38 am"])
+  expect tab.is_visible("Your trip is full. To change a time, first tap it again.")
+  expect tab.texts(css(".time[aria-pressed=true]")) == ["10:26 am", "10:54 am"]
+
+  tap(tab, ["10:26 am", "10:46 am"])
+  expect tab.texts(css(".slip b")) == ["10:46 am", "10:54 am"]
+  tab.click("Take back step 2")
+  expect tab.texts(css(".time[aria-pressed=true]")) == ["10:46 am"]
+  expect tab.texts(css(".prompt")) == ["Tap the time you get off at VA Clinic."]
+}
+
+test "an arrival from the wrong column moves over, and is explained as a wrong stop" {
+  tab = open_tab("/")
+  tap(tab, ["10:58 am", "11:06 am"])
+  expect tab.texts(css(".step-words"))
+    == ["Get on 11:06 am at Union Depot", "Get off 10:58 am at VA Clinic"]
+  expect tab.texts(css(".slip [role=status]"))
+    == ["10:58 am moved to step 2, “Get off”. That's the whole trip. Ready to check?"]
+  tab.click("Check my trip")
+  expect tab.texts(css(".finding h3")) == ["Wrong stop"]
+  tab.click("Try this one again")
+  expect tab.texts(css(".prompt")) == ["Tap the time you get on at Union Depot."]
+}
+
+test "a time with nowhere to move is dropped, and the page says so" {
+  tab = open_tab("/")
+  tap(tab, ["10:58 am", "11:06 am", "11:14 am"])
+  expect tab.texts(css(".slip [role=status]"))
+    == ["10:58 am was dropped to make room. That's the whole trip. Ready to check?"]
+  tab.click("Check my trip")
+  expect tab.texts(css("#outcome")) == ["You made it."]
+}
+
+test "a time that belonged to its step is replaced, and the page says so until the next tap" {
+  tab = open_tab("/")
+  tap(tab, ["10:46 am", "11:06 am"])
+  expect tab.texts(css(".step-words")) == ["Get on 11:06 am at Union Depot", "Get off at VA Clinic"]
+  expect tab.texts(css(".slip [role=status]"))
+    == ["10:46 am was replaced by 11:06 am. Tap the time you get off at VA Clinic."]
+  tap(tab, ["11:14 am"])
+  expect tab.texts(css(".slip [role=status]")) == ["That's the whole trip. Ready to check?"]
+}
 
 // The label of the time that's marked with each step's number, if there is one.
 fn marked_times(tab: BrowserTab) -> List<Text?> {

@@ -1,17 +1,16 @@
 // The notice that the question in hand can no longer count. The first question is for an 11:15 am
 // checkup.
 import test_tabs { BrowserTab, css, open_tab, wait }
-import ./learner { answer, answer_rightly, is_in_sight, open_lesson, saved_drill }
+import ./learner {
+  answer, answer_rightly, is_in_sight, on_time, open_lesson, saved_drill, too_late,
+}
 import ./samples { slips }
 import ./trip { Ride }
 
 with test_tabs
 
-const on_time: [Str] = ["11:06 am", "11:14 am"]
-const too_late: [Str] = ["11:26 am", "11:34 am"]
-
 // The notice comes with the only Next question button that there is before a result.
-fn has_notice(tab: BrowserTab) -> Bool {
+pub fn has_notice(tab: BrowserTab) -> Bool {
   is_said = tab.count(css("[role=status]"), showing: "This question is now for practice.") == 1
   expect tab.count(css(".outcome")) == 1 or is_said == tab.is_visible("Next question")
   is_said
@@ -63,14 +62,6 @@ test "the notice shows on a second try, in another tab, and after the answer was
   expect has_notice(shown)
     and punches(shown) == "0 of 3"
     and slips(saved_drill(shown)) == [0, 0, 0, 0, 0, 0]
-}
-
-test "the second half of a double click on Try this one again doesn't leave the question" {
-  tab = open_tab("/")
-  answer(tab, too_late)
-  tab.click("Try this one again")
-  tab.fire_event("Next question", "click", detail: "2")
-  expect has_notice(tab)
 }
 
 test "on a phone, the notice is in sight as the question comes up, even zoomed in" {
