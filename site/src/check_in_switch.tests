@@ -5,11 +5,11 @@ import ./samples { slips }
 
 with test_tabs
 
-const plain_times: List<Text> = ["Arrive by 11:15 am"]
+pub const plain_times: List<Text> = ["Arrive by 11:15 am"]
 const check_in_times: List<Text> = ["Appointment 11:15 am", "Check in by 11:00 am"]
 
 // What the card gives between the day and the two stops.
-fn times(tab: BrowserTab) -> List<Text> {
+pub fn times(tab: BrowserTab) -> List<Text> {
   details = tab.texts(css(".appointment dl > div"))
   details[1..details.size - 2]
 }
@@ -17,7 +17,7 @@ fn times(tab: BrowserTab) -> List<Text> {
 fn tables(tab: BrowserTab) -> List<Text> { tab.texts(css(".leaflet")) }
 
 // Whether the switch is on, and whether the page says that the question in hand doesn't follow it.
-fn look_at_switch(tab: BrowserTab) -> Text {
+pub fn look_at_switch(tab: BrowserTab) -> Text {
   tab.click("Progress")
   state = if tab.is_checked(check_in_switch) { "on" } else { "off" }
   is_put_off = tab.has_text(css(".check-in"), "The change starts with the next one.")
@@ -144,34 +144,6 @@ test "a trip home has the same card, tables and answer either way" {
     == ["You made it.", "11:31 am You're home with 14 minutes to spare."]
 }
 
-test "a save from before the switch opens with it off, and keeps its question, counts and reviews" {
-  untouched = `{"right_on_small":0,"right_on_full":0,"slips":0,"needs_review":false}`
-  tracks = [
-    `{"right_on_small":4,"right_on_full":3,"slips":1,"needs_review":false}`,
-    `{"right_on_small":3,"right_on_full":2,"slips":2,"needs_review":true}`,
-    `{"right_on_small":1,"right_on_full":0,"slips":0,"needs_review":false}`,
-    untouched,
-    untouched,
-    untouched,
-  ]
-  setting = `{"lesson":{"skill":"reading","size":"small"},"wants_latest":true,"seed":43}`
-  progress = `{"stet_version":2,"tracks":[` + tracks.join(",") + `]}`
-  save = `{"progress":` + progress + `,"setting":` + setting + `,"is_counted":false}`
-  tab = open_tab("/")
-  tab.store(:local, "drill", save)
-  tab.reload()
-  expect look_at_switch(tab) == "off" and times(tab) == plain_times
-  expect tab.texts(css(".ask")) == ["Find the latest bus that gets you there on time."]
-  tab.click("Progress")
-  expect tab.texts(css(".slips b")) == ["1", "2", "0", "0", "0", "0"]
-  expect tab.texts(css(".lesson-cell"))[2..5]
-    == ["3 of 3 Practice", "2 of 3 After a review", "1 of 3 Practice"]
-
-  before = saved_drill(tab).progress
-  tab.click(check_in_switch)
-  expect saved_drill(tab).checks_in_early and saved_drill(tab).progress == before
-}
-
 test "the course can be finished with the switch on, and only its trips home have no check-in" {
   set_time_limit(120s)
   tab = open_tab("/")
@@ -183,28 +155,6 @@ test "the course can be finished with the switch on, and only its trips home hav
   }
 
   expect tab.is_visible("Ready to ride")
-}
-
-test "a save from before check-in mattered keeps its course, and an answered question stays answered" {
-  (was_on, is_counted) = (each(false, true), each(false, true))
-  tracks = `[{"right_on_small":4,"right_on_full":1,"slips":2,"needs_review":true},{},{},{},{},{}]`
-  setting = `{"lesson":{"skill":"reading","size":"small"},"wants_latest":true,"seed":43,`
-    + "\"is_planned_for_check_in\":{was_on},\"wants_check_in\":{was_on}}"
-  save = `{"progress":{"stet_version":2,"tracks":`
-    + tracks
-    + `},"setting":`
-    + setting
-    + ",\"is_counted\":{is_counted},\"checks_in_early\":{was_on}}"
-  tab = open_tab("/")
-  tab.store(:local, "drill", save)
-  tab.reload()
-  expect tab.texts(css(".lesson h2")) == ["Review Lines and times, small table"]
-  expect if was_on { tab.is_visible("Check in by") } else { times(tab) == plain_times }
-
-  learner.answer_rightly(tab)
-  track = saved_drill(tab).progress.track(:reading)
-  expect (track.right_on_small, track.right_on_full, track.slips, track.needs_review)
-    == (if is_counted { 4 } else { 5 }, 1, 2, is_counted)
 }
 
 // Tuesday, from Union Depot to the Library, for someone who had the switch on from the start.

@@ -112,14 +112,6 @@ test "a drill is read back as it was saved, unless it skips ahead" {
   expect json.try_decode<Drill>(saved.replace(`"reading"`, `"transfer"`)) is none
 }
 
-test "a save from before Getting home is read, unless it skips ahead" {
-  setting = `"setting":{"lesson":{"skill":"reading","size":"small"},"wants_latest":false,"seed":7}`
-  saved = `{"progress":{"tracks":[{},{},{},{},{}]},` + setting + `,"is_counted":false}`
-  expect json.try_decode<Drill>(saved) == Drill(7)
-  expect json.try_decode<Drill>(saved.replace(`{}]`, `{"right_on_small":1}]`)) is none
-  expect json.try_decode<Drill>(saved.replace(`"reading"`, `"home"`)) is none
-}
-
 test "the switch changes the question in hand until it's answered, and then the next one" {
   var drill = Drill(43)
   drill.set_check_in(true)

@@ -25,8 +25,12 @@ pub fn open_lesson(
     right_answers: right_answers,
     checks_in_early: checks_in_early,
   )
+  open_save(json.encode(drill))
+}
+
+pub fn open_save(save: Str) -> BrowserTab {
   tab = open_blank_tab()
-  tab.store(:local, "drill", json.encode(drill))
+  tab.store(:local, "drill", save)
   tab.visit("/")
   tab
 }

@@ -1,6 +1,5 @@
 import test_tabs { BrowserTab, css, open_tab }
 import ./learner { answer, answer_rightly, open_lesson, saved_drill }
-import ./samples { slips }
 
 with test_tabs
 
@@ -58,79 +57,4 @@ test "starting over asks first" {
   tab.click("Erase my progress")
   expect tab.texts(css(".lesson :is(h2, .punches)"))
     == ["New Lines and times, small table", "0 of 3"]
-}
-
-fn track(small: Int, full: Int, slips: Int = 0, needs_review: Bool = false) -> Text {
-  `{"right_on_small":`
-    + "{small}"
-    + `,"right_on_full":`
-    + "{full}"
-    + `,"slips":`
-    + "{slips}"
-    + `,"needs_review":`
-    + "{needs_review}"
-    + `}`
-}
-
-// Opens a save as it was written before Getting home, with a Transfers question for the latest
-// trip.
-fn open_old_save(tracks: [Text], size: Str, is_counted: Bool = false) -> BrowserTab {
-  setting = `{"lesson":{"skill":"transfer","size":"` + size + `"},"wants_latest":true,"seed":5}`
-  rest = `]},"setting":` + setting + `,"is_counted":` + "{is_counted}" + `}`
-  tab = open_tab("/")
-  tab.store(:local, "drill", `{"progress":{"tracks":[` + tracks.join(",") + rest)
-  tab.reload()
-  tab
-}
-
-test "someone who finished the five old skills keeps it all, and earns the pass by getting home" {
-  set_time_limit(120s)
-  done = track(3, 3)
-  tab = open_old_save([done, done, track(3, 3, slips: 4), done, done], "full")
-  expect tab.texts(css(".appointment :is(dd, .ask)")) == [
-    "Saturday",
-    "2:00 pm",
-    "VA Clinic",
-    "Elm Street",
-    "Find the latest you can leave and still be on time.",
-  ]
-  tab.click("Progress")
-  expect tab.texts(css(".slips b")) == ["0", "0", "4", "0", "0", "0"]
-  expect tab.texts(css(".lesson-cell"))
-    == List.filled(10, Text("3 of 3 Practice")) + ["0 of 3 Practice", "0 of 3 Comes later"]
-  expect not tab.is_visible("Ready to ride")
-
-  tab.click("Practice")
-  tab.click("Show me how")
-  var asked = List<(Text, Bool)>()
-  for _ in 0..6 {
-    expect not tab.is_visible("Ready to ride")
-    tab.click("Next question")
-    tab.reload()
-    asked.push((tab.texts(css(".lesson h2"))[0], saved_drill(tab).in_hand().wants_best))
-    answer_rightly(tab)
-  }
-
-  (small, full) = ("New Getting home, small table", "Getting home, full table")
-  expect asked
-    == [(small, false), (small, true), (small, true), (full, false), (full, true), (full, true)]
-  expect tab.is_visible("Ready to ride") and slips(saved_drill(tab)) == [0, 0, 4, 0, 0, 0]
-  expect tab.texts(css(".pass li"))
-    == ["Lines and times", "Direction", "Days", "Footnotes", "Transfers", "Getting home"]
-}
-
-test "an old save keeps its reviews and its answered question, and doesn't skip ahead to going home" {
-  tracks = [track(4, 3, 1), track(3, 5, 2), track(3, 1, 3, true), track(6, 0, 4), track(2, 0, 5)]
-  tab = open_old_save(tracks, "small", is_counted: true)
-  answer(tab, ["3:46 pm", "3:54 pm", "4:18 pm", "4:27 pm"])
-  expect tab.texts(css(".tally")) == ["That one was for practice. The next one counts."]
-  tab.click("Next question")
-  tab.reload()
-  expect tab.texts(css(".lesson h2")) == ["Review Days, small table"]
-
-  progress = saved_drill(tab).progress
-  expect lesson.all().map(it => progress.right_answers(it)) == [4, 3, 3, 5, 3, 1, 6, 0, 2, 0, 0, 0]
-  expect slips(saved_drill(tab)) == [1, 2, 3, 4, 5, 0]
-  tab.click("Progress")
-  expect tab.texts(css(".lesson-cell"))[10..] == ["0 of 3 Comes later", "0 of 3 Comes later"]
 }

@@ -19,7 +19,7 @@ test "a slip on a full table is reviewed on a small one, and loses no right answ
 }
 
 // This works in the small transfer tables of seed 5, but isn't the latest.
-const early_trip: [Str] = ["3:26 pm", "3:34 pm", "4:18 pm", "4:27 pm"]
+pub const early_trip: [Str] = ["3:26 pm", "3:34 pm", "4:18 pm", "4:27 pm"]
 
 // Too tight a change on the full table, after exactly three right answers on the small one.
 fn open_after_a_tight_change() -> BrowserTab {
@@ -34,7 +34,7 @@ fn open_after_a_tight_change() -> BrowserTab {
   tab
 }
 
-fn expect_review_for_the_latest(tab: BrowserTab) {
+pub fn expect_review_for_the_latest(tab: BrowserTab) {
   expect tab.texts(css(".ask, .lesson h2"))
     == ["Find the latest you can leave and still be on time.", "Review Transfers, small table"]
 }
@@ -61,25 +61,6 @@ test "a finished skill's review asks for the latest trip until it's given, howev
   tab.click("Next question")
   expect tab.texts(css(".ask, .lesson h2"))
     == ["Find any two buses that get you there on time.", "Transfers, full table"]
-}
-
-test "a review that was saved as taking any trip opens, and asks for the latest" {
-  done = `{"right_on_small":3,"right_on_full":3,"slips":0,"needs_review":false}`
-  waiting = `{"right_on_small":3,"right_on_full":0,"slips":1,"needs_review":true}`
-  setting = `{"lesson":{"skill":"transfer","size":"small"},"wants_latest":false,"seed":5}`
-  tracks = [done, done, done, done, waiting].join(",")
-  tab = open_tab("/")
-  tab.store(
-    :local,
-    "drill",
-    `{"progress":{"tracks":[` + tracks + `]},"setting":` + setting + `,"is_counted":false}`,
-  )
-  tab.reload()
-  expect_review_for_the_latest(tab)
-  answer(tab, early_trip)
-  expect tab.texts(css("#outcome")) == ["That works, but you could leave later."]
-  tab.click("Try this one again")
-  expect_review_for_the_latest(tab)
 }
 
 test "a mix-up in an unfinished lesson doesn't make the next question harder" {
