@@ -9,10 +9,12 @@ from support.chromium import open_tab, save_at
 LAYOUT = (pathlib.Path(__file__).parent / "support/layout.js").read_text()
 
 # Each is a width, a height and the text's size. Zooming in makes the window smaller.
-TICKET_WINDOWS = [(390, 740, 150), (390, 740, 200), (195, 370, 100)]
 PHONES = [(320, 568), (360, 640), (390, 740), (430, 850), (568, 320), (740, 360)]
 WINDOWS = [(*phone, size) for phone in PHONES for size in [100, 112, 125, 150, 175, 200]]
 WINDOWS += [(195, 370, 100), (328, 700, 100), (812, 375, 100)]
+
+# Whole trips are made on one phone, with its text at 150% and 200%, and then zoomed to 200%.
+TRIP_WINDOWS = [(390, 740, 150), (390, 740, 200), (195, 370, 100)]
 
 SECOND_BUS = ["11:03 am at Union Depot, Route 21 Southbound, Monday", "11:18 am at Job Center"]
 
@@ -77,7 +79,7 @@ def try_every_screen(tab):
     look(tab, "the end of the course")
 
 
-def try_the_tickets_trips(tab, window):
+def try_a_right_and_a_wrong_trip(tab, window):
     tab.resize(*window)
     tab.visit(save_at("home", "full", 11))
     assert tab.texts(".leaflet tr")[3] == "B 10:31 am 10:38 am 10:44 am 10:52 am 11:00 am"
@@ -99,5 +101,5 @@ def try_the_tickets_trips(tab, window):
 with open_tab() as tab:
     try_every_screen(tab)
     assert not faults, "\n".join([f"{len(faults)} screens have faults:", *faults])
-    for window in TICKET_WINDOWS:
-        try_the_tickets_trips(tab, window)
+    for window in TRIP_WINDOWS:
+        try_a_right_and_a_wrong_trip(tab, window)

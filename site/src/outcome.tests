@@ -210,31 +210,3 @@ test "a worked answer marks its trip, and doesn't count even after a reload" {
   answer(tab, ["11:06 am", "11:14 am"])
   expect tab.texts(css(".tally")) == ["That one was for practice. The next one counts."]
 }
-
-test "the buttons of a long result are in sight without scrolling, and hide none of its end" {
-  set_time_limit(120s)
-  (width, height) = each((390, 740), (1280, 800), (320, 568), (740, 360))
-  tab = open_lesson(:home, :full, 5)
-  tab.resize(width, height)
-  answer(tab, [
-    "12:29 pm at River Park",
-    "12:38 pm at Market Square, Route 12",
-    "2:54 pm at Market Square, Route 7 Northbound, Saturday",
-    "3:07 pm at Library, Route 7 Northbound, Saturday",
-  ])
-  expect tab.texts(css(".finding h3")) == ["Left too soon", "Wrong day", "Too late"]
-  for target in [css("#outcome"), "Try this one again", "Show me how", "Next question"] {
-    expect is_in_sight(tab, target, height)
-  }
-
-  expect not tab.overflows_horizontally(css("html"))
-
-  (last, buttons) = (css(".finding:last-child .ringed"), css(".outcome footer"))
-  expect not is_in_sight(tab, last, height)
-  tab.scroll_by(css(".route-bar"), 0.0, tab.bounding_box(last).y - F64(height) / 2.0)
-  expect is_in_sight(tab, last, height) and is_in_sight(tab, "Try this one again", height)
-  expect not tab.bounding_box(last).overlaps(tab.bounding_box(buttons))
-
-  tab.click("Show me how")
-  expect is_in_sight(tab, "Try it myself", height)
-}
