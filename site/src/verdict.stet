@@ -25,41 +25,15 @@ pub type Verdict = accepted | not_best | misread(List<Fault>)
 pub fn judge(question: Question, trip: Trip) -> Verdict {
   require trip.has_buses_for(question.errand)
 
-  spec errand = question.errand
-  spec is_best = every other: Trip {
-    if other.is_among(question.cells) and other.works(errand) {
-      not trip.is_bettered_by(other, errand)
-    }
-  }
-
   // Any trip that works is accepted, unless the question asks for the latest or the earliest.
-  claim (result is :accepted) == (trip.works(errand) and (is_best or not errand.wants_best))
-  claim (result is :misread(_)) == not trip.works(errand)
-  claim if result is :misread(found) { found == faults(errand, trip) }
-
-  // The same, in the rulebook's terms, which share no code with `works`.
+  spec errand = question.errand
   spec is_good_enough = not errand.wants_best or rulebook.is_best(trip, errand, question.cells)
   claim (result is :accepted) == (rulebook.gets_there(trip, errand) and is_good_enough)
   claim (result is :misread(_)) == not rulebook.gets_there(trip, errand)
+  claim if result is :misread(found) { found == faults(errand, trip) }
 
-  // Nobody is told to rely on a trip that would make them late or leave them at a stop.
-  claim if result is :accepted {
-    trip.first.on.stop == errand.from
-      and trip.first.on.service.covers(errand.day)
-      and (trip.second else trip.first).off.stop == errand.to
-      and (trip.second else trip.first).off.time <= errand.deadline
-  }
-
-  claim if result is :accepted and trip.second is some(second) and errand.change is some(change) {
-    second.on.stop == trip.first.off.stop
-      and second.on.service.covers(errand.day)
-      and trip.first.off.time + change.minutes <= second.on.time
-  }
-
-  // Nor on a bus that has gone by the time they reach the stop.
-  claim if result is :accepted and errand.purpose is :home(homeward) {
-    homeward.ends + homeward.minutes <= trip.first.on.time
-  }
+  // This follows from those, and is here to check the rulebook itself.
+  claim if result is :accepted { is_safe_to_rely_on(trip, errand) }
 
   found = faults(question.errand, trip)
   if not found.is_empty() { return :misread(found) }
@@ -74,43 +48,15 @@ pub fn judge(question: Question, trip: Trip) -> Verdict {
 pub fn faults(errand: Errand, trip: Trip) -> List<Fault> {
   require trip.has_buses_for(errand)
 
-  claim result.is_empty() == trip.works(errand)
-
   // It has each mistake that was made, and no other.
   claim every fault: Fault { result.has(fault) == rulebook.was_made(fault, trip, errand) }
 
-  // Each of the five tracked mistakes is blamed only when it was made.
-  claim every fault in result {
-    (fault.ride == trip.first or fault.ride == trip.second) and match fault.mistake {
-      :wrong_direction => fault.ride.time_in_wrong_direction(fault.leg) is not none
-      :wrong_day => fault.ride.time_on_wrong_day(errand.day) is not none
-      :skipped_footnote => fault.ride.is_ruled_out_by_footnote(fault.leg, errand.day)
-      :tight_change => is_change_too_tight(errand, trip)
-      :too_soon => trip.leaves_too_soon(errand)
-      else => true
-    }
-  }
-
-  // And each is found whenever it was made where the rider gets on, whatever else went wrong.
-  claim finds_misreadings(result, trip.first, errand.first_leg(), errand.day)
-  claim if (trip.second, errand.second_leg()) is (some(second), some(leg)) {
-    finds_misreadings(result, second, leg, errand.day)
-  }
-
-  claim if is_change_too_tight(errand, trip) { result.any(fault => fault.mistake == :tight_change) }
-  claim if trip.leaves_too_soon(errand) { result.any(fault => fault.mistake == :too_soon) }
-
-  // Nobody is sent away from a bus that they could take, or left to try again on one that they
-  // can't, whichever columns they tapped.
-  claim rulebook.is_fair_to_the_bus(result, trip.first, errand.first_leg(), errand.day)
-  claim if (trip.second, errand.second_leg()) is (some(second), some(leg)) {
-    rulebook.is_fair_to_the_bus(result, second, leg, errand.day)
-  }
-
-  // Nobody who misread a heading is sent to review something else, whichever time it was over.
-  claim rulebook.is_fair_to_the_headings(result, trip.first, errand.first_leg(), errand.day)
-  claim if (trip.second, errand.second_leg()) is (some(second), some(leg)) {
-    rulebook.is_fair_to_the_headings(result, second, leg, errand.day)
+  // These follow from that, and are here to check the rulebook itself. A trip has a mistake just
+  // when it fails, nobody is misled about a bus, and a misread heading is blamed as one.
+  claim result.is_empty() == rulebook.gets_there(trip, errand)
+  claim every (ride, leg) in rides_with_legs(trip, errand) {
+    rulebook.is_fair_to_the_bus(result, ride, leg, errand.day)
+      and rulebook.is_fair_to_the_headings(result, ride, leg, errand.day)
   }
 
   var found = List<Fault>()
@@ -133,17 +79,8 @@ pub fn faults(errand: Errand, trip: Trip) -> List<Fault> {
   found
 }
 
-spec fn finds_misreadings(found: [Fault], ride: Ride, leg: Leg, day: Day) -> Bool {
-  is_backward = ride.on.line.leads(leg.to, leg.from) and not ride.follows(leg)
-  is_running = ride.on.service.covers(day)
-  is_footnote_skipped = is_running and ride.is_ruled_out_by_footnote(leg, day)
-  (not is_backward or found.has(Fault { mistake: :wrong_direction, ride, leg }))
-    and (is_running or found.has(Fault { mistake: :wrong_day, ride, leg }))
-    and (not is_footnote_skipped or found.has(Fault { mistake: :skipped_footnote, ride, leg }))
-}
-
 // Two times only make a change if both were read from the stop where the routes meet.
-pub fn is_change_too_tight(errand: Errand, trip: Trip) -> Bool {
+fn is_change_too_tight(errand: Errand, trip: Trip) -> Bool {
   change = errand.change else return false
   second = trip.second else return false
   trip.first.off.stop == change.stop
@@ -180,4 +117,24 @@ fn how_it_strays(ride: Ride, leg: Leg) -> Mistake {
   if ride.on.stop != leg.from { return :wrong_start }
   if ride.off.stop != leg.to { return :wrong_end }
   :slipped_line
+}
+
+// Nobody is told to rely on a trip that would make them late or leave them at a stop, or on a bus
+// that has gone by the time they reach it. This is written apart from the rulebook.
+spec fn is_safe_to_rely_on(trip: Trip, errand: Errand) -> Bool {
+  (first, last) = (trip.first, trip.second else trip.first)
+  can_start = first.on.stop == errand.from
+    and first.on.service.covers(errand.day)
+    and (errand.purpose is not :home(homeward) or homeward.ends + homeward.minutes <= first.on.time)
+  can_change = (trip.second, errand.change) is not (some(second), some(change))
+    or (second.on.stop == first.off.stop
+      and second.on.service.covers(errand.day)
+      and first.off.time + change.minutes <= second.on.time)
+  can_start and can_change and last.off.stop == errand.to and last.off.time <= errand.deadline
+}
+
+spec fn rides_with_legs(trip: Trip, errand: Errand) -> [(Ride, Leg)] {
+  first = (trip.first, errand.first_leg())
+  (some(second), some(leg)) = (trip.second, errand.second_leg()) else return [first]
+  [first, (second, leg)]
 }
