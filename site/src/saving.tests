@@ -49,6 +49,14 @@ test "a first visit and Start over don't say that anything was lost" {
   expect tab.stored(:local, "drill.unread") == "\{"
 }
 
+test "if Start over can't replace a refused save, the page says that it can't save, and keeps it" {
+  tab = learner.open_save("\{")
+  tab.set_storage_full(true)
+  learner.start_over(tab)
+  expect not says_so(tab) and tab.has_text(role(:alert), "Your changes couldn't be saved")
+  expect save_in(tab) == "\{" and tab.stored(:local, "drill.unread") is none
+}
+
 type Damage = cut(Size) | overwritten(Text) | removed
 type Discovery = reload | heard | check | show | next | practice | use_switch
 
