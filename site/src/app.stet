@@ -4,13 +4,16 @@ import site
 import widgets/dialog
 import widgets/tabs
 import ./appointment { AppointmentCard }
+import ./attempt
 import ./course_line { CourseLine }
 import ./drill
 import ./leaflet { Leaflets, RouteBar }
 import ./lesson_card { LessonCard }
 import ./outcome { Outcome }
 import ./record { Record }
-import ./session { Screen }
+import ./saving
+import ./screens { Screen }
+import ./session
 import ./town_map { TownMap }
 import ./trip_slip { TripSlip }
 import ./verdict
@@ -23,7 +26,7 @@ const config = site.Config { base: "./" }
 
 // Progress is only erased once the learner has said yes.
 claim before session.start_over() { dialog.confirm returned true }
-claim never uses drill.Drill.new except [session.start_over, session.saved]
+claim never uses drill.Drill.new except [session.start_over, saving.slot]
 
 // Nothing else writes over what's saved.
 claim never uses Storage.set except [
@@ -46,16 +49,16 @@ view Page() {
       id="screens"
       aria-label="Screens"
       items={Screen.all}
-      selected={session.screen}
-      on.select={session.switch_to(value)}
+      selected={screens.current}
+      on.select={screens.switch_to(value)}
     >
       view label(screen) { {screen.title} }
     </tabs.Tabs>
   </header>
   <main>
-    if session.is_course_lost { <LostCourse/> }
+    if saving.is_course_lost { <LostCourse/> }
     <tabs.Panel id="screens" class="screen">
-      match session.screen {
+      match screens.current {
         :practice => <Practice/>
         :record => <Record/>
       }
@@ -72,12 +75,12 @@ view LostCourse() {
 }
 
 view Practice() {
-  live is_choosing = session.stage is :choosing
+  live is_choosing = attempt.stage is :choosing
 
   <div class="desk" key={session.setting}>
     <div class="pocket">
       <AppointmentCard errand={session.asked.errand}/>
-      <TownMap question={session.asked} traveled={session.told?.path}/>
+      <TownMap question={session.asked} traveled={attempt.told?.path}/>
     </div>
     <div class="papers">
       if session.asked.errand.change is not none { <RouteBar question={session.asked}/> }
@@ -91,9 +94,9 @@ view Practice() {
       <Outcome/>
       <Leaflets
         question={session.asked}
-        chosen={session.chosen}
+        chosen={attempt.chosen}
         is_locked={not @is_choosing}
-        on.tap={session.tap(value)}
+        on.tap={attempt.tap(value)}
       />
     </div>
   </div>

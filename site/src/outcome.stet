@@ -1,11 +1,12 @@
 // What happens on a trip once it's been checked, and what to do next.
 import icons { Icon }
 import ./advice { Advice }
+import ./attempt { Answer }
 import ./clock
 import ./leaflet { Clippings }
 import ./progress
 import ./rider_pass { RiderPass }
-import ./session { Answer }
+import ./session
 import ./story { Beat }
 import ./voice { ReadAloud }
 import ./walkthrough
@@ -21,9 +22,9 @@ live how_to_do_better = if @is_homeward {
 pub view Outcome() {
   // This is there before its words are, so that a screen reader hears of another tab's answer.
   <div class="notices" role="status">
-    if session.stage is :choosing and not session.can_count { <PracticeNotice/> }
+    if attempt.stage is :choosing and not session.can_count { <PracticeNotice/> }
   </div>
-  match session.stage {
+  match attempt.stage {
     :choosing => {}
     :checked(answer) => <Checked answer={answer}/>
     :shown => <WorkedAnswer/>
@@ -41,7 +42,7 @@ view PracticeNotice() {
 
 view Checked(answer: Answer) {
   live is_accepted = answer.verdict is :accepted
-  live beats = session.told?.beats else []
+  live beats = attempt.told?.beats else []
   live findings = match answer.verdict {
     :misread(faults) => faults.map(fault => advice.about(fault, session.asked, answer.trip))
     else => List<Advice>()
@@ -86,7 +87,7 @@ view WorkedAnswer() {
       for index, step in @steps key index { <li>{step}</li> }
     </ol>
     <footer>
-      <Way is_main on.choose={session.face_question()}>"Try it myself"</Way>
+      <Way is_main on.choose={session.try_question()}>"Try it myself"</Way>
       <Way on.choose={session.next_question()}>"Next question"</Way>
       <p class="tally">"The trip is marked in yellow below."</p>
     </footer>
@@ -114,7 +115,7 @@ view WaysOn(answer: Answer) {
 
 view WaysToRetry() {
   <footer>
-    <Way is_main on.choose={session.face_question()}>"Try this one again"</Way>
+    <Way is_main on.choose={session.try_question()}>"Try this one again"</Way>
     <Way on.choose={session.show_answer()}>"Show me how"</Way>
     <Way on.choose={session.next_question()}>"Next question"</Way>
   </footer>

@@ -104,6 +104,14 @@ test "a save that's removed from under an open tab is owned up to" {
   expect_no_silent_loss(:removed, Discovery.all[each(0..Discovery.all.size)])
 }
 
+test "the next save ends the message, even if the refused save has been removed meanwhile" {
+  tab = learner.open_save("\{")
+  expect says_so(tab)
+  tab.store(:local, "drill", none, is_heard: false)
+  flip_check_in(tab)
+  expect not says_so(tab)
+}
+
 test "another tab's Start over, and storage that was empty all along, lose nothing" {
   (tab, other) = (open_lesson(:day, :small, 5), open_tab("/"))
   learner.start_over(other)

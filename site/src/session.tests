@@ -1,6 +1,7 @@
 // Two tabs share one save, and one of them may not hear what the other has done.
 import json
 import test_tabs { css, open_tab, wait }
+import ./drill { Drill }
 import ./learner { answer, flip_check_in, move_on_unheard, open_lesson, saved_drill }
 
 with test_tabs
@@ -41,7 +42,7 @@ test "asking to be shown a question that another tab has left doesn't give the n
 test "a tab that didn't hear another's answer can't count the question again" {
   tab = open_tab("/")
   learner.tap(tab, ["11:06 am", "11:14 am"])
-  var answered = Drill(first_seed)
+  var answered = Drill(saving.first_seed)
   expect answered.record(:accepted)
   tab.store(:local, "drill", json.encode(answered), is_heard: false)
   tab.click("Check my trip")
@@ -78,7 +79,7 @@ test "another tab's switch takes effect here, and keeps the taps and then the re
 test "a tab that didn't hear of the switch brings up the new card before it judges or shows" {
   tab = open_tab("/")
   learner.tap(tab, ["11:06 am", "11:14 am"])
-  var switched = Drill(first_seed)
+  var switched = Drill(saving.first_seed)
   switched.set_check_in(true)
   tab.store(:local, "drill", json.encode(switched), is_heard: false)
   tab.click(each("Check my trip", "Show me how"))

@@ -1,5 +1,6 @@
 // The times that have been tapped, and what to tap next.
 import icons { Icon }
+import ./attempt
 import ./clock
 import ./picks { Step }
 import ./session
@@ -21,12 +22,12 @@ pub view TripSlip() {
     <p class="reminder" aria-hidden="true">{reminder(session.asked.errand)}</p>
     <p class="prompt" role="status">
       // Two tables can print the same time, and the key has the same news read out again.
-      if news(@steps) is some(said) { <mark key={session.last_tap}>{said}</mark> " " }
+      if news(@steps) is some(said) { <mark key={attempt.last_tap}>{said}</mark> " " }
       {prompt(@steps, @trip_name)}
     </p>
     <ol>
       for slot, step in @steps key slot {
-        <StepRow slot={slot} step={step} cell={session.chosen.slots[slot]}/>
+        <StepRow slot={slot} step={step} cell={attempt.chosen.slots[slot]}/>
       }
     </ol>
     <div class="buttons">
@@ -36,7 +37,7 @@ pub view TripSlip() {
       </button>
       <button
         class="primary"
-        disabled={session.chosen.trip() is none}
+        disabled={attempt.chosen.trip() is none}
         on.click={session.check_trip()}
       >
         "Check my trip"
@@ -47,7 +48,7 @@ pub view TripSlip() {
 
 // A row names the stop that's wanted, and not the one that was tapped, so a slip isn't given away.
 view StepRow(slot: Size, step: Step, cell: Cell?) {
-  <li class.current={session.chosen.next_empty() == slot} class.filled={cell is not none}>
+  <li class.current={attempt.chosen.next_empty() == slot} class.filled={cell is not none}>
     <span class="step-number">"{slot + 1}"</span>
     <span class="step-words">
       <span class="verb">"{step.verb} "</span>
@@ -58,7 +59,7 @@ view StepRow(slot: Size, step: Step, cell: Cell?) {
       <button
         class="ghost icon"
         aria-label="Take back step {slot + 1}"
-        on.click={session.take_back(slot)}
+        on.click={attempt.take_back(slot)}
       >
         <Icon name={icons.x}/>
       </button>
@@ -68,7 +69,7 @@ view StepRow(slot: Size, step: Step, cell: Cell?) {
 
 // What became of the time that the last tap pushed out of its step.
 fn news(steps: [Step]) -> Text? {
-  match try session.last_tap {
+  match try attempt.last_tap {
     :moved(held, to) => "{clock.text(held.time)} moved to step {to + 1}, “{steps[to].verb}”."
     :dropped(held) => "{clock.text(held.time)} was dropped to make room."
     :replaced(held, successor) =>
@@ -84,11 +85,11 @@ fn stop_name(step: Step) -> Text {
 }
 
 fn prompt(steps: [Step], trip_name: Str) -> Text {
-  if session.chosen.next_empty() is some(slot) {
+  if attempt.chosen.next_empty() is some(slot) {
     return "Tap the time you {steps[slot].verb.lower_ascii()} at {stop_name(steps[slot])}."
   }
 
-  if session.last_tap == :no_room {
+  if attempt.last_tap == :no_room {
     return "Your trip is full. To change a time, first tap it again."
   }
 
