@@ -1,6 +1,7 @@
 // Draws the timetables as printed leaflets, one for each route.
 import widgets/list_keys
 import ./clock { Time }
+import ./double_click { SteadyButton }
 import ./lesson { Skill }
 import ./picks { Picks }
 import ./printer
@@ -62,9 +63,13 @@ view TappableTable(tables: List<Table>, index: Size, chosen: Picks, is_locked: B
 
   <Timetable tables={tables} index={index} rows={@rows}>
     view time(cell) {
-      <TimeButton
-        cell={cell}
-        slot={chosen.slot_of(cell)}
+      slot = chosen.slot_of(cell)
+      <SteadyButton
+        id={id_of(cell.place)}
+        class="plain time"
+        aria-label={cell.label()}
+        aria-pressed={slot is not none}
+        data-step={slot.map(it => it + 1)}
         disabled={is_locked}
         tabindex={if cell.place == @cursor { 0 } else { -1 }}
         on.focus={@cursor = cell.place}
@@ -73,8 +78,10 @@ view TappableTable(tables: List<Table>, index: Size, chosen: Picks, is_locked: B
           event.prevent_default()
           Window.focus(id_of(next))
         }
-        on.tap={on.tap(cell)}
-      />
+        on.press={on.tap(cell)}
+      >
+        <Digits time={cell.time}/>
+      </SteadyButton>
     }
   </Timetable>
 }
@@ -160,21 +167,6 @@ view Timetable(tables: List<Table>, index: Size, rows: List<Int>, time: view(Cel
       <p class="footnote"><b>{note.letter}</b>" {note.exception.text()}"</p>
     }
   </div>
-}
-
-// A double click or an unsteady finger counts as one tap, or it would take the time straight back.
-view TimeButton(cell: Cell, slot: Size?, on.tap, ...button) {
-  <button
-    id={id_of(cell.place)}
-    class="plain time"
-    aria-label={cell.label()}
-    aria-pressed={slot is not none}
-    data-step={slot.map(it => it + 1)}
-    on.click={if event.click_count < 2 { on.tap() }}
-    ...
-  >
-    <Digits time={cell.time}/>
-  </button>
 }
 
 view Digits(time: Time) {

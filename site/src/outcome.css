@@ -104,7 +104,7 @@ footer {
   background: var(--sheet);
 }
 
-footer button, .practice-notice button { min-height: 2.75rem; font-size: 1rem }
+footer :global(button), .practice-notice :global(button) { min-height: 2.75rem; font-size: 1rem }
 .tally { margin-inline-start: 0.4rem }
 
 /* On a phone, the map comes between the result and the timetable. */
@@ -112,7 +112,7 @@ footer button, .practice-notice button { min-height: 2.75rem; font-size: 1rem }
   .outcome { order: -2 }
   .practice-notice { order: -5 }
   h2 { font-size: 1.2rem; scroll-margin-top: 1rem }
-  footer button { flex: 1 1 auto }
+  footer :global(button) { flex: 1 1 auto }
 }
 
 @media (width < 20rem) {

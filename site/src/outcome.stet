@@ -3,6 +3,7 @@ import icons { Icon }
 import ./advice { Advice }
 import ./attempt { Answer }
 import ./clock
+import ./double_click { SteadyButton }
 import ./leaflet { Clippings }
 import ./progress
 import ./rider_pass { RiderPass }
@@ -36,7 +37,7 @@ view PracticeNotice() {
     <p>
       <b>"This question is now for practice."</b>" It's been answered or shown, so it won't count."
     </p>
-    <Way is_main on.choose={session.next_question()}>"Next question"</Way>
+    <SteadyButton class="primary" on.press={session.next_question()}>"Next question"</SteadyButton>
   </div>
 }
 
@@ -87,8 +88,8 @@ view WorkedAnswer() {
       for index, step in @steps key index { <li>{step}</li> }
     </ol>
     <footer>
-      <Way is_main on.choose={session.try_question()}>"Try it myself"</Way>
-      <Way on.choose={session.next_question()}>"Next question"</Way>
+      <SteadyButton class="primary" on.press={session.try_question()}>"Try it myself"</SteadyButton>
+      <SteadyButton on.press={session.next_question()}>"Next question"</SteadyButton>
       <p class="tally">"The trip is marked in yellow below."</p>
     </footer>
   </section>
@@ -105,9 +106,9 @@ view WaysOn(answer: Answer) {
   live lesson = session.setting.lesson
 
   <footer>
-    <Way is_main on.choose={session.next_question()}>"Next question"</Way>
+    <SteadyButton class="primary" on.press={session.next_question()}>"Next question"</SteadyButton>
     if session.progress.has_finished(@lesson) and session.progress.is_open(@lesson) {
-      <Way on.choose={session.practice(@lesson)}>"Another like this"</Way>
+      <SteadyButton on.press={session.practice(@lesson)}>"Another like this"</SteadyButton>
     }
     <p class="tally">{tally(answer)}</p>
   </footer>
@@ -115,9 +116,11 @@ view WaysOn(answer: Answer) {
 
 view WaysToRetry() {
   <footer>
-    <Way is_main on.choose={session.try_question()}>"Try this one again"</Way>
-    <Way on.choose={session.show_answer()}>"Show me how"</Way>
-    <Way on.choose={session.next_question()}>"Next question"</Way>
+    <SteadyButton class="primary" on.press={session.try_question()}>
+      "Try this one again"
+    </SteadyButton>
+    <SteadyButton on.press={session.show_answer()}>"Show me how"</SteadyButton>
+    <SteadyButton on.press={session.next_question()}>"Next question"</SteadyButton>
   </footer>
 }
 
@@ -137,13 +140,6 @@ view Finding(given: Advice) {
     <p>{given.text}</p>
     <Clippings question={session.asked} ringed={given.evidence} skill={given.skill}/>
   </div>
-}
-
-// These appear under the pointer, so the second half of a double click mustn't press one.
-view Way(is_main: Bool = false, children: view(), on.choose) {
-  <button class.primary={is_main} on.click={if event.click_count < 2 { on.choose() }}>
-    children()
-  </button>
 }
 
 fn headline(answer: Answer) -> Str {

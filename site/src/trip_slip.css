@@ -52,7 +52,7 @@ li.filled { border-style: solid; background: var(--muted) }
 .step-words small { display: block; font-size: 0.8rem }
 
 .buttons { display: flex; grid-area: 1 / 2 / 3; align-self: end; gap: 0.5rem }
-.buttons button { min-height: 2.9rem; font-size: 1rem }
+.buttons :global(button) { min-height: 2.9rem; font-size: 1rem }
 
 @media (width < 78rem) {
   .filled .verb { display: none }
@@ -67,7 +67,7 @@ li.filled { border-style: solid; background: var(--muted) }
   .reminder { display: block }
   .prompt { font-size: 1rem }
   .buttons { grid-area: auto }
-  .buttons button { flex: 1; min-height: 2.5rem }
+  .buttons :global(button) { flex: 1; min-height: 2.5rem }
   ol { flex-wrap: wrap; gap: 0.2rem }
   li { flex: 1; gap: 0.15rem; min-height: 1.9rem; padding-inline-start: 0.15rem; border-width: 1px }
   .step-words small { display: none }
@@ -76,7 +76,7 @@ li.filled { border-style: solid; background: var(--muted) }
 }
 
 @media (width < 20rem) {
-  .buttons button { padding: 0.2rem; line-height: 1.1 }
+  .buttons :global(button) { padding: 0.2rem; line-height: 1.1 }
 }
 
 /* On a phone, half of the window has to stay free of the slip at its longest, the stops' names and

@@ -2,6 +2,7 @@
 import icons { Icon }
 import ./attempt
 import ./clock
+import ./double_click { SteadyButton }
 import ./picks { Step }
 import ./session
 import ./timetable { Cell }
@@ -31,10 +32,7 @@ pub view TripSlip() {
       }
     </ol>
     <div class="buttons">
-      // This may appear where "Next question" was, and a double click there mustn't give it away.
-      <button on.click={if event.click_count < 2 { session.show_answer() }}>
-        "Show me how"
-      </button>
+      <SteadyButton on.press={session.show_answer()}>"Show me how"</SteadyButton>
       <button
         class="primary"
         disabled={attempt.chosen.trip() is none}
