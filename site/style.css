@@ -35,28 +35,10 @@
   dialog.confirm { padding: 0.75rem }
 }
 
-/* A time that's reached by the keyboard mustn't be hidden behind the route bar or the trip slip. */
-html {
-  --route-bar: 0rem;
-  --slip-room: 12rem;
-  scroll-padding-block: calc(var(--route-bar) + 1rem) var(--slip-room);
-}
-
+/* A time that's reached by the keyboard mustn't be hidden behind the route bar. trip_slip.css does
+   the same for the slip, and counts on the bar's height. */
+html { --route-bar: 0rem; scroll-padding-top: calc(var(--route-bar) + 1rem) }
 html:has(.route-bar) { --route-bar: 3rem }
-
-/* On a phone, the slip's steps wrap, and so does its news of a time that was moved. */
-@media (width < 36rem) and (height >= 28rem) {
-  html { --slip-room: 17rem }
-}
-
-/* On the way home, it has more to repeat. */
-@media (width < 56rem) and (height >= 28rem) {
-  html:has(.slip.homeward) { scroll-padding-bottom: calc(var(--slip-room) + 2rem) }
-}
-
-@media (height < 28rem) {
-  html { --slip-room: 5rem }
-}
 
 body { display: flex; flex-direction: column; min-height: 100dvh; background: var(--desk) }
 

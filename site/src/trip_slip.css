@@ -1,15 +1,13 @@
-/* The slip rides along the bottom of the window, however long the timetable is. */
+/* The slip's look comes first, and then where it sits and how much room it needs. */
 .slip {
-  position: sticky;
-  bottom: 0;
-  z-index: 3;
+  --shadow-above: 0 -2px 14px #0003;
   display: grid;
   grid-template-columns: minmax(0, 1fr) auto;
   align-items: center;
   gap: 0.35rem 1.5rem;
-  padding: 0.55rem var(--margin) 0.65rem;
+  padding: 0.55rem var(--margin) var(--slip-foot, 0.65rem);
   background: var(--sheet);
-  box-shadow: 0 -2px 14px #0003;
+  box-shadow: var(--shadow-above);
 }
 
 .reminder { display: none; font-size: 0.85rem; line-height: 1.2 }
@@ -79,26 +77,82 @@ li.filled { border-style: solid; background: var(--muted) }
   .buttons :global(button) { padding: 0.2rem; line-height: 1.1 }
 }
 
-/* On a phone, half of the window has to stay free of the slip at its longest, the stops' names and
-   any route bar. Where it wouldn't, the slip waits at the foot of the page, and only its buttons
-   ride along. */
-@media (height >= 21rem) {
-  @media (width < 18rem), (width < 22.5rem) and (height < 33rem), (width < 36rem) and (height < 30rem) {
-    .slip { position: static; padding-bottom: 4.5rem }
-    .buttons { position: fixed; padding: 0.4rem var(--margin); box-shadow: inherit }
-  }
+/* WHERE THE SLIP SITS
 
-  @media (width < 22.5rem) and (height < 45rem), (width < 36rem) and (height < 36rem) {
-    .two-buses { position: static; padding-bottom: 4.5rem }
-    .two-buses .buttons { position: fixed; padding: 0.4rem var(--margin); box-shadow: inherit }
-  }
+   It rides along the bottom of the window, however long the timetable is. But on a phone, half of
+   the window has to stay free of it, of the stops' names (2.7rem) and, with two buses, of the route
+   bar (3rem). So the whole slip needs a window twice as high as those together, rounded up:
 
-  .buttons { inset: auto 0 0; z-index: 3; background: inherit }
+                     The slip at its longest     The height that it needs
+     Window's width  One bus     Two buses       One bus     Two buses
+     under 18rem     (it's never whole here)
+     18 to 22.5rem   13.6rem     16.7rem         33rem       45rem
+     22.5 to 36rem   12.3rem     12.3rem         30rem       36rem
+
+   In a shorter window, the slip waits at the foot of the page, and only its buttons ride along.
+   They take up to 4.5rem, so by the same sum they need 21rem, and below that they wait too.
+
+   The longest slip is a trip home's, with the news of a tap on it. If you change the slip, measure
+   that at the narrow end of each band, and correct this table, the conditions below it and the room
+   that the slip needs. test/large_text.py fails where less than half of a window is free. */
+@media (width < 18rem) and (height >= 21rem),
+  (18rem <= width < 22.5rem) and (21rem <= height < 33rem),
+  (22.5rem <= width < 36rem) and (21rem <= height < 30rem) {
+  .slip { --if-buttons-only: ; }
 }
 
-/* In a short window, the slip would cover most of the timetable. */
-@media (height < 28rem) {
+@media (18rem <= width < 22.5rem) and (33rem <= height < 45rem),
+  (22.5rem <= width < 36rem) and (30rem <= height < 36rem) {
+  .slip.two-buses { --if-buttons-only: ; }
+}
+
+/* A value that begins with var(--if-buttons-only) only counts where one of those two has set it, to
+   nothing. Elsewhere the fallback applies, or else the property's default. */
+.slip {
+  --slip-position: var(--if-buttons-only) static;
+  --slip-foot: var(--if-buttons-only) 4.5rem;
+  position: var(--slip-position, sticky);
+  bottom: 0;
+  z-index: 3;
+}
+
+.buttons {
+  position: var(--if-buttons-only) fixed;
+  inset: var(--if-buttons-only) auto 0 0;
+  z-index: var(--if-buttons-only) 3;
+  padding: var(--if-buttons-only) 0.4rem var(--margin);
+  background: var(--if-buttons-only) var(--sheet);
+  box-shadow: var(--if-buttons-only) var(--shadow-above);
+}
+
+/* Nothing rides along here. A wider window isn't held to half, but under 28rem the slip would cover
+   most of its timetable. */
+@media (width < 36rem) and (height < 21rem), (width >= 36rem) and (height < 28rem) {
   .slip { position: static }
+}
+
+/* THE ROOM THAT IT NEEDS
+
+   A time that's reached by the keyboard is scrolled this far clear of the window's bottom. Each
+   length is that of the most that can ride there, rounded up: the buttons (4.5rem), a phone's slip
+   (16.7rem) or a wider one (11.3rem). */
+:global(html) { scroll-padding-bottom: var(--slip-room) }
+
+@media (height < 28rem) {
+  :global(html) { --slip-room: 5rem }
+}
+
+@media (height >= 28rem) and (width < 36rem) {
+  :global(html) { --slip-room: 17rem }
+}
+
+@media (height >= 28rem) and (width >= 36rem) {
+  :global(html) { --slip-room: 12rem }
+}
+
+/* Where the slip repeats the errand, a trip home has about two more lines to repeat. */
+@media (height >= 28rem) and (width < 56rem) {
+  :global(html):has(.slip.homeward) { scroll-padding-bottom: calc(var(--slip-room) + 2rem) }
 }
 
 @media print {
