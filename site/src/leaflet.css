@@ -61,7 +61,9 @@ header p { font-size: 0.7rem; letter-spacing: 0.08em; text-align: end; text-tran
   padding: 1rem;
 }
 
-.timetable { container-type: inline-size; break-inside: avoid }
+.timetable { --stops: 3; --letters: 0rem; container-type: inline-size; break-inside: avoid }
+.timetable.full { --stops: 5 }
+.timetable.lettered { --letters: 2.3rem }
 
 table { width: 100%; border-bottom: 2px solid var(--ink); border-collapse: collapse; table-layout: fixed }
 
@@ -74,7 +76,7 @@ th, td { padding: 0; border: 0; color: inherit; text-align: center }
 th + th, td + td { border-inline-start: 1px solid #0002 }
 
 th {
-  height: 2.7rem;
+  height: 2.7rem; /* trip_slip.css counts on this height. */
   padding: 0.2rem 0.8cqi;
   border-bottom: 2px solid var(--ink);
   font-size: clamp(0.8rem, 3.1cqi, 1.05rem);
@@ -89,7 +91,7 @@ tbody tr:nth-child(even) { background: #f1ede1 }
 /* The tint works like a ruler laid under the line. */
 tbody tr:has([data-step]) { background: #fff3bf }
 
-.letter { width: 2.3rem; font-weight: 700 }
+.letter { width: var(--letters); font-weight: 700 }
 th.letter { font-size: 0.8rem; font-weight: 400 }
 
 .time {
@@ -169,39 +171,49 @@ th.letter { font-size: 0.8rem; font-weight: 400 }
   .time small { display: block }
 }
 
-/* The longest name, "Hospital", needs the whole of its column. */
-@container (width < 19.5rem) {
+/* The longest name, "Hospital", is just under 3.17rem wide. Once a full table's columns are below
+   3.44rem, with letters, it needs the whole of its column. */
+@container (width < calc(5 * 3.44rem + 2.3rem)) {
   .full th { padding-inline: 0 }
 }
 
-/* A table that's too narrow for its names and times takes 3.75rem for each stop, and scrolls
-   sideways under its headings. That comes sooner if it's full, or has a column of letters. */
+/* A table scrolls sideways under its headings once that name no longer fits a column. That's at
+   3.17rem in a full table, and 3.4rem in a small one, whose names keep their padding. So each width
+   below is the stops times that, plus any column of letters. A condition can't read a variable, so
+   they repeat --stops and --letters, and have to change with those.
+
+   Once it scrolls, a table has room to spare for each stop. */
+.timetable {
+  --scrolled-stop: 3.75rem;
+  --scrolled-table: calc(var(--stops) * var(--scrolled-stop) + var(--letters));
+}
+
 .more-stops { display: none; margin-bottom: 0.3rem; font-size: 0.85rem; font-weight: 700; text-align: center }
 .clipping .timetable { display: flex; flex-direction: column }
 .clipping .more-stops { order: 1; margin-block: 0.3rem 0 }
 
-@container (width < 18.15rem) {
+@container (width < calc(5 * 3.17rem + 2.3rem)) {
   /* The scroll-padding brings in a half-hidden time when the keys reach it. */
-  .scroller { overflow-x: auto; margin: -0.3rem; padding: 0.3rem; scroll-padding-inline: min(3.75rem, 48%) }
+  .scroller { overflow-x: auto; margin: -0.3rem; padding: 0.3rem; scroll-padding-inline: min(var(--scrolled-stop), 48%) }
   .scroller :is(.days, .heading) { position: sticky; left: 0; width: 100cqi }
   .leaflet th { position: static }
 
-  .full.lettered table { min-width: 21.05rem }
+  .full.lettered table { min-width: var(--scrolled-table) }
   .full.lettered .more-stops { display: block }
 }
 
-@container (width < 15.85rem) {
-  .full table { min-width: 18.75rem }
+@container (width < calc(5 * 3.17rem)) {
+  .full table { min-width: var(--scrolled-table) }
   .full .more-stops { display: block }
 }
 
-@container (width < 12.5rem) {
-  .lettered table { min-width: 13.55rem }
+@container (width < calc(3 * 3.4rem + 2.3rem)) {
+  .lettered table { min-width: var(--scrolled-table) }
   .lettered .more-stops { display: block }
 }
 
-@container (width < 10.2rem) {
-  table { min-width: 11.25rem }
+@container (width < calc(3 * 3.4rem)) {
+  table { min-width: var(--scrolled-table) }
   .more-stops { display: block }
 }
 
@@ -218,7 +230,7 @@ th.letter { font-size: 0.8rem; font-weight: 400 }
   .ringed { scroll-initial-target: nearest }
 }
 
-/* With the route bar, the stops' names would take half of a window this short. */
+/* The stops' names (2.7rem) and the route bar (3rem) would take half of a window this short. */
 @media (height < 12rem) {
   .leaflet th { position: static }
 }
