@@ -26,6 +26,18 @@ test "the first visit opens on a small table, with the question and what to tap"
   expect tab.texts(css(".prompt")) == ["Tap the time you get on at Union Depot."]
 }
 
+test "the example in README.md runs as it's shown" {
+  tab = open_tab("/")
+  answer(tab, ["10:46 am at Union Depot", "10:54 am at VA Clinic"])
+  expect tab.texts(css("#outcome, .timeline li, .tally")) == [
+    "You made it.",
+    "10:46 am You get on Route 4 at Union Depot, going eastbound.",
+    "10:54 am You get off at VA Clinic.",
+    "11:15 am Your appointment starts. You made it with 21 minutes to spare.",
+    "That's 1 of 3 for this lesson.",
+  ]
+}
+
 test "thirty-six right answers earn the pass, and practice goes on after it" {
   set_time_limit(120s)
   tab = open_tab("/")
