@@ -1,7 +1,7 @@
 // What the page shows and counts once a trip is checked, or its answer is shown.
 import test_tabs { css, open_tab, wait }
 import ./generator
-import ./learner { answer, is_in_sight, open_lesson, saved_drill, tap }
+import ./learner { answer, open_lesson, saved_drill, tap }
 import ./lesson { Lesson }
 import ./picks { Picks }
 import ./question

@@ -1,5 +1,5 @@
-import test_tabs { BrowserTab, css, open_tab }
-import ./learner { answer, answer_rightly, open_lesson, saved_drill }
+import test_tabs { css, open_tab }
+import ./learner { answer, answer_rightly, open_lesson }
 
 with test_tabs
 

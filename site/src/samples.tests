@@ -7,7 +7,7 @@ import ./drill { Drill, Setting }
 import ./generator
 import ./lesson { Lesson, Skill }
 import ./question { Question }
-import ./timetable { Bus, Cell, Exception, Footnote, Place, Service, Table }
+import ./timetable { Bus, Cell, Exception, Footnote, Table }
 import ./town { Line }
 import ./trip { Change, Errand, Homeward, Ride, Trip }
 import ./verdict { Verdict }
