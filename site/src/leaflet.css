@@ -171,18 +171,24 @@ th.letter { font-size: 0.8rem; font-weight: 400 }
   .time small { display: block }
 }
 
-/* The longest name, "Hospital", is just under 3.17rem wide. Once a full table's columns are below
-   3.44rem, with letters, it needs the whole of its column. */
-@container (width < calc(5 * 3.44rem + 2.3rem)) {
+/* The longest name, "Hospital", is just under 3.17rem wide. In a full table with letters, it needs
+   the whole of its column below 5 × 3.44rem + 2.3rem. */
+@container (width < 19.5rem) {
   .full th { padding-inline: 0 }
 }
 
-/* A table scrolls sideways under its headings once that name no longer fits a column. That's at
-   3.17rem in a full table, and 3.4rem in a small one, whose names keep their padding. So each width
-   below is the stops times that, plus any column of letters. A condition can't read a variable, so
-   they repeat --stops and --letters, and have to change with those.
+/* A table scrolls sideways under its headings once that name no longer fits a column. A small
+   table's names keep their padding, so its columns need a little more.
 
-   Once it scrolls, a table has room to spare for each stop. */
+                          Stops × column   + letters   = scrolls below
+     Full, with letters   5 × 3.17rem      2.3rem      18.15rem
+     Full                 5 × 3.17rem                  15.85rem
+     Small, with letters  3 × 3.4rem       2.3rem      12.5rem
+     Small                3 × 3.4rem                   10.2rem
+
+   If you change --stops, --letters or the names, do these sums again for the conditions below. They
+   don't use calc(), which would send most page tests from the simulated browser to Chromium. Once a
+   table scrolls, its own width follows by itself. */
 .timetable {
   --scrolled-stop: 3.75rem;
   --scrolled-table: calc(var(--stops) * var(--scrolled-stop) + var(--letters));
@@ -192,7 +198,7 @@ th.letter { font-size: 0.8rem; font-weight: 400 }
 .clipping .timetable { display: flex; flex-direction: column }
 .clipping .more-stops { order: 1; margin-block: 0.3rem 0 }
 
-@container (width < calc(5 * 3.17rem + 2.3rem)) {
+@container (width < 18.15rem) {
   /* The scroll-padding brings in a half-hidden time when the keys reach it. */
   .scroller { overflow-x: auto; margin: -0.3rem; padding: 0.3rem; scroll-padding-inline: min(var(--scrolled-stop), 48%) }
   .scroller :is(.days, .heading) { position: sticky; left: 0; width: 100cqi }
@@ -202,17 +208,17 @@ th.letter { font-size: 0.8rem; font-weight: 400 }
   .full.lettered .more-stops { display: block }
 }
 
-@container (width < calc(5 * 3.17rem)) {
+@container (width < 15.85rem) {
   .full table { min-width: var(--scrolled-table) }
   .full .more-stops { display: block }
 }
 
-@container (width < calc(3 * 3.4rem + 2.3rem)) {
+@container (width < 12.5rem) {
   .lettered table { min-width: var(--scrolled-table) }
   .lettered .more-stops { display: block }
 }
 
-@container (width < calc(3 * 3.4rem)) {
+@container (width < 10.2rem) {
   table { min-width: var(--scrolled-table) }
   .more-stops { display: block }
 }
