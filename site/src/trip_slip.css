@@ -1,11 +1,12 @@
 /* The slip's look comes first, and then where it sits and how much room it needs. */
 .slip {
+  --foot: 0.65rem;
   --shadow-above: 0 -2px 14px #0003;
   display: grid;
   grid-template-columns: minmax(0, 1fr) auto;
   align-items: center;
   gap: 0.35rem 1.5rem;
-  padding: 0.55rem var(--margin) var(--slip-foot, 0.65rem);
+  padding: 0.55rem var(--margin) var(--foot);
   background: var(--sheet);
   box-shadow: var(--shadow-above);
 }
@@ -95,6 +96,8 @@ li.filled { border-style: solid; background: var(--muted) }
    The longest slip is a trip home's, with the news of a tap on it. If you change the slip, measure
    that at the narrow end of each band, and correct this table, the conditions below it and the room
    that the slip needs. test/large_text.py fails where less than half of a window is free. */
+.slip { position: sticky; bottom: 0; z-index: 3 }
+
 @media (width < 18rem) and (height >= 21rem),
   (18rem <= width < 22.5rem) and (21rem <= height < 33rem),
   (22.5rem <= width < 36rem) and (21rem <= height < 30rem) {
@@ -107,22 +110,24 @@ li.filled { border-style: solid; background: var(--muted) }
 }
 
 /* A value that begins with var(--if-buttons-only) only counts where one of those two has set it, to
-   nothing. Elsewhere the fallback applies, or else the property's default. */
-.slip {
-  --slip-position: var(--if-buttons-only) static;
-  --slip-foot: var(--if-buttons-only) 4.5rem;
-  position: var(--slip-position, sticky);
-  bottom: 0;
-  z-index: 3;
-}
+   nothing. Elsewhere the fallback applies, or else the property's default. The page tests' simulated
+   browser can't read these, so they're kept to a phone's width. */
+@media (width < 36rem) {
+  .slip {
+    --waiting-position: var(--if-buttons-only) static;
+    --waiting-foot: var(--if-buttons-only) 4.5rem;
+    position: var(--waiting-position, sticky);
+    padding-bottom: var(--waiting-foot, var(--foot));
+  }
 
-.buttons {
-  position: var(--if-buttons-only) fixed;
-  inset: var(--if-buttons-only) auto 0 0;
-  z-index: var(--if-buttons-only) 3;
-  padding: var(--if-buttons-only) 0.4rem var(--margin);
-  background: var(--if-buttons-only) var(--sheet);
-  box-shadow: var(--if-buttons-only) var(--shadow-above);
+  .buttons {
+    position: var(--if-buttons-only) fixed;
+    inset: var(--if-buttons-only) auto 0 0;
+    z-index: var(--if-buttons-only) 3;
+    padding: var(--if-buttons-only) 0.4rem var(--margin);
+    background: var(--if-buttons-only) var(--sheet);
+    box-shadow: var(--if-buttons-only) var(--shadow-above);
+  }
 }
 
 /* Nothing rides along here. A wider window isn't held to half, but under 28rem the slip would cover
